@@ -1,0 +1,41 @@
+// A hull that's small enough to work out by hand, which the tests share.
+//
+//     1 Barge, 5 days
+//       2 Aft block, 3 days
+//         3 Bottom panel, 2 days
+//           10 Keel       10 t of A 12 mm at (2, 0, 0)
+//           11 Bilge       6 t of A 12 mm at (6, 2, 1)
+//         12 Bulkhead      4 t of AH36 10 mm at (10, -1, 3)
+//       4 Fore block, 10 days
+//         13 Deck         20 t of A 15 mm at (15, 0, 4)
+import ./outline { Form, Grade, Piece, Position, Stage, Steel }
+import ./units { Coordinate, Id, Kilograms, Thickness }
+
+pub fn plate(
+  id: Id,
+  name: Str,
+  kilograms: Kilograms,
+  at: (Coordinate, Coordinate, Coordinate),
+  grade: Grade = :a,
+  thickness: Thickness = 12,
+) -> Piece {
+  Piece {
+    id,
+    name,
+    steel: Steel { kilograms, grade, thickness },
+    position: Position { x: at.0, y: at.1, z: at.2 },
+    form: Form { length: 4, breadth: 2, height: 0 },
+  }
+}
+
+pub fn hull() -> Stage {
+  keel = plate(10, "Keel", 10_000, (2, 0, 0))
+  bilge = plate(11, "Bilge", 6_000, (6, 2, 1))
+  bulkhead = plate(12, "Bulkhead", 4_000, (10, -1, 3), grade: :ah36, thickness: 10)
+  deck = plate(13, "Deck", 20_000, (15, 0, 4), thickness: 15)
+
+  panel = Stage { id: 3, name: "Bottom panel", days: 2, parts: [:piece(keel), :piece(bilge)] }
+  aft = Stage { id: 2, name: "Aft block", days: 3, parts: [:stage(panel), :piece(bulkhead)] }
+  fore = Stage { id: 4, name: "Fore block", days: 10, parts: [:piece(deck)] }
+  Stage { id: 1, name: "Barge", days: 5, parts: [:stage(aft), :stage(fore)] }
+}

@@ -1,0 +1,73 @@
+// The planner's outline. Pieces are joined in stages, and stages in larger stages, up to the hull.
+// It's a real tree, so a piece can't be in two stages or in none, and no stage can be inside
+// itself.
+import ./units { Coordinate, Id, Kilograms, Length, Name, Thickness, WorkingDays }
+
+// These are the classification societies' grades of hull steel.
+pub table Grade | label: Str {
+  a             | "A"
+  b             | "B"
+  d             | "D"
+  e             | "E"
+  ah32          | "AH32"
+  dh32          | "DH32"
+  eh32          | "EH32"
+  ah36          | "AH36"
+  dh36          | "DH36"
+  eh36          | "EH36"
+}
+
+// As on a ship's drawings, x runs forward from the stern, y to port of the centerline, and z up
+// from the keel.
+pub type Axis = x | y | z
+pub data Position { x: Coordinate, y: Coordinate, z: Coordinate }
+
+// A piece's form is only used to draw it. A plate has one side of length zero.
+pub type Contour = square | bow | stern
+pub data Form { length: Length, breadth: Length, height: Length, contour: Contour = :square }
+
+pub data Steel { kilograms: Kilograms, grade: Grade, thickness: Thickness }
+
+// `position` is the piece's own center of gravity, in the finished hull.
+pub data Piece { key id: Id, name: Name, steel: Steel, position: Position, form: Form }
+
+pub data Stage { key id: Id, name: Name, days: WorkingDays, parts: List<Part> = [] }
+pub type Part = piece(Piece) | stage(Stage)
+
+pub fn Position.centimeters(self, axis: Axis) -> Int {
+  match axis {
+    :x => @x.units
+    :y => @y.units
+    :z => @z.units
+  }
+}
+
+pub fn Part.id(self) -> Id {
+  match self {
+    :piece(piece) => piece.id
+    :stage(stage) => stage.id
+  }
+}
+
+// This is anything that can be added up over an outline. A claim about every Measure covers weight,
+// balance and the pieces themselves at once.
+pub type Measure = weight | moment(Axis) | copies(Piece)
+
+pub spec fn amount(piece: Piece, measure: Measure) -> Int {
+  match measure {
+    :weight => piece.steel.kilograms
+    :moment(axis) => piece.steel.kilograms * piece.position.centimeters(axis)
+    :copies(other) => if piece == other { 1 } else { 0 }
+  }
+}
+
+pub spec fn part_total(part: Part, measure: Measure) -> Int {
+  match part {
+    :piece(piece) => amount(piece, measure)
+    :stage(stage) => stage.parts.sum(inner => part_total(inner, measure))
+  }
+}
+
+pub spec fn total(stage: Stage, measure: Measure) -> Int {
+  stage.parts.sum(part => part_total(part, measure))
+}
