@@ -49,6 +49,36 @@ pub fn Part.id(self) -> Id {
   }
 }
 
+pub fn Part.name(self) -> Str {
+  match self {
+    :piece(piece) => piece.name
+    :stage(stage) => stage.name
+  }
+}
+
+// Every piece in the stage, at any depth, in the outline's order.
+pub fn Stage.pieces(self) -> List<Piece> {
+  var found = List<Piece>()
+  for part in @parts {
+    match part {
+      :piece(piece) => found.push(piece)
+      :stage(inner) => found.append(inner.pieces())
+    }
+  }
+
+  found
+}
+
+// The stage itself and then every stage in it, in the outline's order.
+pub fn Stage.stages(self) -> List<Stage> {
+  var found: List<Stage> = [self]
+  for part in @parts {
+    if part is :stage(inner) { found.append(inner.stages()) }
+  }
+
+  found
+}
+
 // This is anything that can be added up over an outline. A claim about every Measure covers weight,
 // balance and the pieces themselves at once.
 pub type Measure = weight | moment(Axis) | copies(Piece)
