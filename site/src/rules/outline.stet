@@ -1,6 +1,7 @@
 // The planner's outline. Pieces are joined in stages, and stages in larger stages, up to the hull.
 // It's a real tree, so a piece can't be in two stages or in none, and no stage can be inside
 // itself.
+import ./lifting { Lift }
 import ./units { Coordinate, Id, Kilograms, Length, Name, Thickness, WorkingDays }
 
 // These are the classification societies' grades of hull steel.
@@ -31,7 +32,15 @@ pub data Steel { kilograms: Kilograms, grade: Grade, thickness: Thickness }
 // `position` is the piece's own center of gravity, in the finished hull.
 pub data Piece { key id: Id, name: Name, steel: Steel, position: Position, form: Form }
 
-pub data Stage { key id: Id, name: Name, days: WorkingDays, parts: List<Part> = [] }
+// `lift` is how a crane carries the stage away once it's finished, if one does.
+pub data Stage {
+  key id: Id,
+  name: Name,
+  days: WorkingDays,
+  lift: Lift? = none,
+  parts: List<Part> = [],
+}
+
 pub type Part = piece(Piece) | stage(Stage)
 
 pub fn Position.centimeters(self, axis: Axis) -> Int {

@@ -12,6 +12,7 @@ pub type Length = Meters where 0 <= it <= 1000, "Enter from 0 to 1,000 m."
 pub type Millimeters = Decimal(1)
 pub type Thickness = Millimeters where 1 <= it <= 500, "Enter from 1 to 500 mm."
 
+pub type Tonnes = Decimal(1)
 pub type Kilograms = Int where 1 <= it <= 10_000_000, "Enter from 1 to 10,000,000 kg."
 pub type WorkingDays = Int where 1 <= it <= 500, "Enter from 1 to 500 working days."
 pub type PlanDate = time.Date where 2000 <= it.year <= 2099, "Enter a date from 2000 to 2099."
