@@ -8,8 +8,12 @@
 //         12 Bulkhead      4 t of AH36 10 mm at (10, -1, 3)
 //       4 Fore block, 10 days
 //         13 Deck         20 t of A 15 mm at (15, 0, 4)
+import time
 import ./outline { Form, Grade, Piece, Position, Stage, Steel }
 import ./units { Coordinate, Id, Kilograms, Thickness }
+
+pub fn date(text: Str) -> time.Date { time.Date.parse(text) else panic("that isn't a date") }
+pub fn day(text: Str) -> Int { date(text).day_number() }
 
 pub fn plate(
   id: Id,
