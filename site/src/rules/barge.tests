@@ -1,7 +1,7 @@
 // A hull that's small enough to work out by hand, which the tests share.
 //
 //     1 Barge, 5 days
-//       2 Aft block, 3 days
+//       2 Aft block, 3 days, lifted by hooks at 0 m and 10 m
 //         3 Bottom panel, 2 days
 //           10 Keel       10 t of A 12 mm at (2, 0, 0)
 //           11 Bilge       6 t of A 12 mm at (6, 2, 1)
@@ -9,7 +9,10 @@
 //       4 Fore block, 10 days
 //         13 Deck         20 t of A 15 mm at (15, 0, 4)
 import time
+import ./calendar { Calendar, Holiday }
+import ./lifting { Crane, Lift }
 import ./outline { Form, Grade, Piece, Position, Stage, Steel }
+import ./plan { Plan }
 import ./units { Coordinate, Id, Kilograms, Thickness }
 
 pub fn date(text: Str) -> time.Date { time.Date.parse(text) else panic("that isn't a date") }
@@ -38,8 +41,27 @@ pub fn hull() -> Stage {
   bulkhead = plate(12, "Bulkhead", 4_000, (10, -1, 3), grade: :ah36, thickness: 10)
   deck = plate(13, "Deck", 20_000, (15, 0, 4), thickness: 15)
 
+  lift = Lift { crane: 1, direction: :along, hook_a: 0, hook_b: 10, gear: 0.5 }
   panel = Stage { id: 3, name: "Bottom panel", days: 2, parts: [:piece(keel), :piece(bilge)] }
-  aft = Stage { id: 2, name: "Aft block", days: 3, parts: [:stage(panel), :piece(bulkhead)] }
+  aft = Stage { id: 2, name: "Aft block", days: 3, lift, parts: [:stage(panel), :piece(bulkhead)] }
   fore = Stage { id: 4, name: "Fore block", days: 10, parts: [:piece(deck)] }
   Stage { id: 1, name: "Barge", days: 5, parts: [:stage(aft), :stage(fore)] }
+}
+
+pub fn plan() -> Plan {
+  holidays: List<Holiday> = [
+    Holiday { name: "New Year", first: date("2027-01-01"), last: date("2027-01-01") },
+    Holiday { name: "Seollal", first: date("2027-02-06"), last: date("2027-02-09") },
+  ]
+
+  var made = Plan {
+    hull: hull(),
+    due: date("2027-02-19"),
+    calendar: Calendar { holidays },
+    cranes: [Crane { id: 1, name: "Gantry", limit_a: 12, limit_b: 11 }],
+  }
+
+  made.lead_times[:a] = 30
+  made.lead_times[:ah36] = 35
+  made
 }

@@ -5,17 +5,17 @@ import ./lifting { Lift }
 import ./units { Coordinate, Id, Kilograms, Length, Name, Thickness, WorkingDays }
 
 // These are the classification societies' grades of hull steel.
-pub table Grade | label: Str {
-  a             | "A"
-  b             | "B"
-  d             | "D"
-  e             | "E"
-  ah32          | "AH32"
-  dh32          | "DH32"
-  eh32          | "EH32"
-  ah36          | "AH36"
-  dh36          | "DH36"
-  eh36          | "EH36"
+pub table Grade | label: Str | usual_lead_time: Int {
+  a             | "A"        | 35
+  b             | "B"        | 35
+  d             | "D"        | 42
+  e             | "E"        | 56
+  ah32          | "AH32"     | 49
+  dh32          | "DH32"     | 56
+  eh32          | "EH32"     | 70
+  ah36          | "AH36"     | 49
+  dh36          | "DH36"     | 63
+  eh36          | "EH36"     | 77
 }
 
 // As on a ship's drawings, x runs forward from the stern, y to port of the centerline, and z up
