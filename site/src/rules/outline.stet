@@ -2,7 +2,7 @@
 // It's a real tree, so a piece can't be in two stages or in none, and no stage can be inside
 // itself.
 import ./lifting { Lift }
-import ./units { Coordinate, Id, Kilograms, Length, Name, Thickness, WorkingDays }
+import ./units { Coordinate, Id, Kilograms, Length, Name, PlanDate, Thickness, WorkingDays }
 
 // These are the classification societies' grades of hull steel.
 pub table Grade | label: Str | usual_lead_time: Int {
@@ -30,7 +30,14 @@ pub data Form { length: Length, breadth: Length, height: Length, contour: Contou
 pub data Steel { kilograms: Kilograms, grade: Grade, thickness: Thickness }
 
 // `position` is the piece's own center of gravity, in the finished hull.
-pub data Piece { key id: Id, name: Name, steel: Steel, position: Position, form: Form }
+pub data Piece {
+  key id: Id,
+  name: Name,
+  steel: Steel,
+  position: Position,
+  form: Form,
+  ordered_on: PlanDate? = none,
+}
 
 // `lift` is how a crane carries the stage away once it's finished, if one does.
 pub data Stage {
@@ -86,6 +93,15 @@ pub fn Stage.stages(self) -> List<Stage> {
   }
 
   found
+}
+
+pub fn Stage.edit_pieces(edit self, change: fn(edit Piece)) {
+  for edit part in @parts {
+    match edit part {
+      :piece(piece) => change(edit piece)
+      :stage(inner) => inner.edit_pieces(change)
+    }
+  }
 }
 
 // This is anything that can be added up over an outline. A claim about every Measure covers weight,

@@ -8,6 +8,9 @@ import ./units { Id }
 // What one piece asks of the buyer. `stage` is the one that it's joined in.
 pub data Need { piece: Piece, stage: Id, arrive_by: Day, order_by: Day, lead_time: Int }
 
+// When the steel will come, if it has been ordered.
+pub fn Need.expected(self) -> Day? { (try @piece.ordered_on).day_number() + @lead_time }
+
 // `work` is the number of working days from the start of a piece's stage until the hull is done.
 data Fitting { piece: Piece, stage: Id, work: Size }
 

@@ -1,0 +1,111 @@
+// Totals the pieces' needs into orders for the mill.
+import ./calendar { Day, week_of }
+import ./outline { Grade, Stage }
+import ./schedule { Need }
+import ./units { Id, PlanDate, Thickness }
+
+// Needs share an order if they agree on all of this. Steel that has been ordered is kept apart from
+// steel that hasn't, so that regrouping can't put it on a second order.
+pub data Heading { week: Day, grade: Grade, thickness: Thickness, ordered_on: PlanDate? }
+pub data Order { heading: Heading, needs: List<Need> }
+
+// An order is `late` if it was placed, but too late for its steel to arrive in time.
+pub table Status | label: Str     | is_problem: Bool {
+  overdue        | "Overdue"      | true
+  this_week      | "This week"    | false
+  upcoming       | "To order"     | false
+  late           | "Arrives late" | true
+  placed         | "Ordered"      | false
+}
+
+fn heading_of(need: Need) -> Heading {
+  Heading {
+    week: week_of(need.order_by),
+    grade: need.piece.steel.grade,
+    thickness: need.piece.steel.thickness,
+    ordered_on: need.piece.ordered_on,
+  }
+}
+
+fn kilograms_of(need: Need) -> Int { need.piece.steel.kilograms }
+
+pub fn Order.kilograms(self) -> Int { @needs.sum(kilograms_of) }
+
+// Returns the orders by week, then grade, then thickness.
+pub fn total_up(needs: [Need]) -> List<Order> {
+  // Each need is on exactly one order, so no steel is added or lost.
+  claim every need: Need {
+    result.sum(order => order.needs.count(it => it == need)) == needs.count(it => it == need)
+  }
+
+  claim result.sum(order => order.needs.sum(kilograms_of)) == needs.sum(kilograms_of)
+
+  // That order has its week, grade and thickness.
+  claim every order in result {
+    every need in order.needs { heading_of(need) == order.heading }
+  }
+
+  var orders = List<Order>()
+  for need in needs { add(edit orders, need) }
+
+  orders.sort_by(
+    order => (order.heading.week, Int(order.heading.grade), order.heading.thickness.units)
+  )
+  orders
+}
+
+fn add(edit orders: List<Order>, need: Need) {
+  claim every other: Need {
+    orders.sum(order => order.needs.count(it => it == other))
+      == (old orders).sum(order => order.needs.count(it => it == other))
+        + if need == other { 1 } else { 0 }
+  }
+
+  heading = heading_of(need)
+  if orders.find_where(order => order.heading == heading) is some(at) {
+    orders[at].needs.push(need)
+  } else {
+    orders.push(Order { heading, needs: [need] })
+  }
+}
+
+// An order goes by its most urgent piece.
+pub fn Order.order_by(self) -> Day {
+  claim every need in @needs { result <= need.order_by }
+
+  @needs.map(need => need.order_by).min() else panic("an order has at least one piece")
+}
+
+pub fn Order.arrive_by(self) -> Day {
+  claim every need in @needs { result <= need.arrive_by }
+
+  @needs.map(need => need.arrive_by).min() else panic("an order has at least one piece")
+}
+
+pub fn Order.status(self, today: Day) -> Status {
+  most_urgent = @needs.min_by(need => need.arrive_by) else panic("an order has at least one piece")
+  status_of(most_urgent, today)
+}
+
+pub fn status_of(need: Need, today: Day) -> Status {
+  if need.expected() is some(arrival) {
+    if arrival > need.arrive_by { :late } else { :placed }
+  } else if need.order_by < today {
+    :overdue
+  } else if week_of(need.order_by) == week_of(today) {
+    :this_week
+  } else {
+    :upcoming
+  }
+}
+
+// Records that these pieces' steel was ordered. One that's already on order keeps its first date.
+pub fn place(edit hull: Stage, pieces: [Id], date: PlanDate) {
+  hull.edit_pieces(piece => {
+    if pieces.has(piece.id) and piece.ordered_on is none { piece.ordered_on = date }
+  })
+}
+
+pub fn cancel(edit hull: Stage, pieces: [Id]) {
+  hull.edit_pieces(piece => if pieces.has(piece.id) { piece.ordered_on = none })
+}

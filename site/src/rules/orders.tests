@@ -1,0 +1,50 @@
+import ./barge { date, day }
+import ./calendar { date_of }
+import ./plan { Plan }
+import ./regroup { Place }
+
+fn orders_for(plan: Plan) -> List<Order> { total_up(schedule.needs(plan)) }
+
+fn lines(plan: Plan) -> List<Text> {
+  orders_for(plan).map(order => {
+    heading = order.heading
+    "{date_of(heading.week)} {heading.grade.label} {heading.thickness} {order.kilograms()}"
+  })
+}
+
+test "pieces share an order only if the week, grade and thickness all match" {
+  expect lines(barge.plan())
+    == ["2026-12-28 A 15.0 20000", "2026-12-28 AH36 10.0 4000", "2027-01-04 A 12.0 16000"]
+}
+
+test "moving a piece moves its steel to another week" {
+  var plan = barge.plan()
+  expect regroup.move(edit plan.hull, 10, Place { into: 1 })
+  expect lines(plan)[2..] == ["2027-01-04 A 12.0 6000", "2027-01-11 A 12.0 10000"]
+}
+
+test "an order is due in its week, and overdue from the day after its date" {
+  order = orders_for(barge.plan())[2]
+  expect order.status(day("2027-01-03")) == :upcoming
+  expect order.status(day("2027-01-04")) == :this_week
+  expect order.status(day("2027-01-05")) == :overdue
+}
+
+test "steel that's on order isn't ordered again, until that order is canceled" {
+  var plan = barge.plan()
+  place(edit plan.hull, [10], date("2027-01-04"))
+  place(edit plan.hull, [10, 11], date("2027-01-05"))
+  expect orders_for(plan)[2..].map(order => order.status(day("2027-01-08"))) == [:placed, :late]
+
+  cancel(edit plan.hull, [10, 11])
+  expect plan == barge.plan()
+}
+
+test "an ordered piece that's moved to an earlier stage arrives late" {
+  var plan = barge.plan()
+  place(edit plan.hull, [12], date("2026-12-31"))
+  expect regroup.move(edit plan.hull, 12, Place { into: 4 })
+  expect orders_for(plan)[0].status(day("2027-01-08")) == :late
+}
+
+expect total_up([]).is_empty()
