@@ -2,7 +2,7 @@
 import ./calendar { Calendar }
 import ./lifting { Crane }
 import ./outline { Grade, Stage }
-import ./units { PlanDate }
+import ./units { Id, PlanDate }
 
 // The mill doesn't keep the yard's holidays, so these are calendar days.
 pub type LeadTime = Int where 0 <= it <= 730, "Enter from 0 to 730 days."
@@ -19,3 +19,5 @@ pub data Plan {
 pub fn Plan.lead_time(self, grade: Grade) -> Int {
   @lead_times.get(grade) else grade.usual_lead_time
 }
+
+pub fn Plan.crane(self, id: Id) -> Crane? { @cranes.first_where(crane => crane.id == id) }

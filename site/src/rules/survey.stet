@@ -1,0 +1,67 @@
+// All that follows from a plan, worked out once so that every part of the page shows the same.
+import ./calendar { Day }
+import ./lifting { Check, Crane, Lift }
+import ./mass { Mass }
+import ./orders { Order }
+import ./outline { Stage }
+import ./plan { Plan }
+import ./schedule { Need }
+import ./units { Id }
+
+pub data Hoist { lift: Lift, crane: Crane, check: Check }
+
+// A stage with its weight, its first and last days, and its lift. `next` is the stage it goes into.
+pub data Job {
+  stage: Stage,
+  next: Id?,
+  depth: Int,
+  mass: Mass,
+  start: Day,
+  finish: Day,
+  hoist: Hoist?,
+}
+
+// The jobs are in the outline's order, so the first is the hull.
+pub data Survey { jobs: List<Job>, needs: List<Need>, orders: List<Order> }
+
+pub fn of(plan: Plan) -> Survey {
+  needs = schedule.needs(plan)
+  jobs = jobs_in(plan, plan.hull, plan.due.day_number(), none, 0)
+  Survey { jobs, orders: orders.total_up(needs), needs }
+}
+
+fn jobs_in(plan: Plan, stage: Stage, deadline: Day, next: Id?, depth: Int) -> List<Job> {
+  days = plan.calendar.countdown(deadline, stage.days)
+  (start, finish) = (days[stage.days - 1], days[0])
+  total = mass.roll_up(stage)
+  hoist = stage.lift.map(lift => hoist_for(plan, total, lift))
+
+  var jobs: List<Job> = [Job { stage: copy stage, next, depth, mass: total, start, finish, hoist }]
+  for part in stage.parts {
+    if part is :stage(inner) {
+      jobs.append(jobs_in(plan, inner, start - 1, stage.id, depth + 1))
+    }
+  }
+
+  jobs
+}
+
+pub fn hoist_for(plan: Plan, load: Mass, lift: Lift) -> Hoist {
+  crane = plan.crane(lift.crane) else panic("a plan has every crane that its lifts use")
+  Hoist { lift, check: lifting.check(load, lift, crane), crane }
+}
+
+pub fn Job.is_flagged(self) -> Bool { @hoist is some(hoist) and hoist.check.verdict != :passes }
+
+pub fn Survey.job(self, id: Id) -> read Job? {
+  @jobs.get(try @jobs.find_where(job => job.stage.id == id))
+}
+
+pub fn Survey.need(self, id: Id) -> read Need? {
+  @needs.get(try @needs.find_where(need => need.piece.id == id))
+}
+
+// The stage that a piece or another stage is joined in.
+pub fn Survey.parent(self, id: Id) -> Id? {
+  if @need(id) is some(need) { need.stage } else { @job(id)?.next }
+}

@@ -1,0 +1,77 @@
+import time
+import ./barge
+import ./calendar { Holiday, date_of }
+import ./regroup { Place }
+
+test "each stage has its own weight and days" {
+  rows = of(barge.plan()).jobs
+    .map(job => "{job.stage.name} {job.mass.kilograms} {date_of(job.start)} {date_of(job.finish)}")
+  expect rows == [
+    "Barge 40000 2027-02-15 2027-02-19",
+    "Aft block 20000 2027-02-10 2027-02-12",
+    "Bottom panel 16000 2027-02-04 2027-02-05",
+    "Fore block 20000 2027-01-28 2027-02-12",
+  ]
+}
+
+test "a lift carries all that's in its stage, however deep" {
+  var plan = barge.plan()
+  expect of(plan).jobs[1].hoist?.check == Check { load_a: 10.9, load_b: 10.1, verdict: :passes }
+
+  expect regroup.move(edit plan.hull, 13, Place { into: 3 })
+  expect of(plan).jobs[1].hoist?.check == Check { load_a: 0.9, load_b: 40.1, verdict: :overweight }
+}
+
+type PartId = Int where 2 <= it <= 13
+type StageId = Int where 1 <= it <= 4
+type Offset = Int where 0 <= it <= 70
+
+// This model works forward a day at a time, as the yard would, and shares no code with the rules.
+fn is_open(plan: Plan, date: time.Date) -> Bool {
+  is_weekend = date.weekday() == 7 or (date.weekday() == 6 and not plan.calendar.works_saturdays)
+  not is_weekend and plan.calendar.holidays.all(it => date < it.first or date > it.last)
+}
+
+fn later(date: time.Date, days: Int) -> time.Date { date.plus_days(days) else panic("it's near") }
+
+fn finish_of(plan: Plan, survey: Survey, stage: Stage) -> time.Date? {
+  var date = try stage.parts
+    .filter_map(part => match part {
+      :piece(piece) => survey.need(piece.id).map(need => date_of(need.arrive_by))
+      :stage(inner) => finish_of(plan, survey, inner)
+    })
+    .max()
+
+  for _ in 0..stage.days {
+    date = later(date, 1)
+    while not is_open(plan, date) { date = later(date, 1) }
+  }
+
+  date
+}
+
+test "a yard that starts when the steel comes finishes each stage on its day" (
+  moves: List<(PartId, StageId)>,
+  closures: List<(Offset, Offset)>,
+  works_saturdays: Bool,
+) {
+  var plan = barge.plan()
+  plan.calendar.works_saturdays = works_saturdays
+  for (id, into) in moves { _ = regroup.move(edit plan.hull, id, Place { into }) }
+  for (before_due, length) in closures {
+    first = later(plan.due, -before_due)
+    plan.calendar.holidays.push(Holiday { name: "Closed", first, last: later(first, length / 7) })
+  }
+
+  survey = of(plan)
+  for job in survey.jobs {
+    if job.mass.kilograms > 0 {
+      expect finish_of(plan, survey, job.stage) == date_of(job.finish)
+    }
+  }
+
+  expect date_of(survey.jobs[0].finish) <= plan.due
+  ordered = survey.orders.flat_map(order => order.needs.map(need => need.piece.id))
+  expect ordered.sorted() == [10, 11, 12, 13]
+  expect Set.of(survey.orders.map(order => order.heading)).size == survey.orders.size
+}
