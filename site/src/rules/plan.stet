@@ -1,4 +1,5 @@
 // All that a person enters: one hull, and the yard that builds it.
+import json { Json }
 import ./calendar { Calendar }
 import ./lifting { Crane }
 import ./outline { Grade, Stage }
@@ -16,8 +17,57 @@ pub data Plan {
   lead_times: Map<Grade, LeadTime> = Map(),
 }
 
+pub Plan is Json
+
+// Real outlines have five or six levels. One with very many couldn't be read back after it's saved.
+const max_levels = 12
+
+// Why a change wasn't made or a file wasn't opened, as a sentence to show.
+pub data Refusal { reason: Text }
+
 pub fn Plan.lead_time(self, grade: Grade) -> Int {
   @lead_times.get(grade) else grade.usual_lead_time
 }
 
 pub fn Plan.crane(self, id: Id) -> Crane? { @cranes.first_where(crane => crane.id == id) }
+
+fn Plan.part_ids(self) -> List<Id> {
+  @hull.stages().map(stage => stage.id) + @hull.pieces().map(piece => piece.id)
+}
+
+fn has_repeats(ids: [Id]) -> Bool { Set.of(ids).size < ids.size }
+
+fn levels(stage: Stage) -> Int {
+  below = stage.parts.map(part => if part is :stage(inner) { levels(inner) } else { 0 })
+  1 + (below.max() else 0)
+}
+
+// Checks what the types can't. Every plan that's opened or changed goes through this.
+pub fn Plan.validate(self) {
+  if has_repeats(@part_ids()) or has_repeats(@cranes.map(crane => crane.id)) {
+    fail Refusal { reason: "Two things in the plan have the same id." }
+  }
+
+  if levels(@hull) > max_levels {
+    fail Refusal { reason: "Stages can be at most {max_levels} levels deep." }
+  }
+
+  for stage in @hull.stages() {
+    if stage.lift is some(lift) and @crane(lift.crane) is none {
+      fail Refusal { reason: "That would leave “{stage.name}” without the crane that lifts it." }
+    }
+  }
+}
+
+pub fn to_json(plan: Plan) -> Text {
+  json.encode_deep(plan) catch _ { panic("a valid plan is shallow enough to save") }
+}
+
+pub fn from_json(text: Str) -> Plan {
+  plan = json.decode<Plan>(text) catch error {
+    fail Refusal { reason: "That file isn't a hull plan ({error})." }
+  }
+
+  plan.validate()
+  plan
+}

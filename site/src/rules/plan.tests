@@ -1,0 +1,27 @@
+import ./barge
+
+fn nested(count: Int) -> Plan {
+  var plan = barge.plan()
+  for id in 100..100 + count - levels(barge.hull()) {
+    plan.hull = Stage { id, name: "Outer", days: 1, parts: [:stage(copy plan.hull)] }
+  }
+
+  plan
+}
+
+fn tampered(from: Str, to: Str) -> Text { to_json(barge.plan()).replace(from, to) }
+
+test "a plan reads back as it was saved, even at the greatest depth" {
+  plan = nested(each(3, max_levels))
+  expect from_json(to_json(plan)) == plan
+}
+
+test "a plan that would give wrong answers isn't opened" {
+  expect from_json(tampered(`"id":11`, `"id":10`)) fails Refusal { .. }
+  expect from_json(tampered(`"id":11`, `"id":2`)) fails Refusal { .. }
+  expect from_json(tampered(`"crane":1`, `"crane":7`)) fails Refusal { .. }
+  expect from_json(tampered(`"kilograms":6000`, `"kilograms":-6000`)) fails Refusal { .. }
+  expect from_json(tampered(`"hook_b":10`, `"hook_b":0`)) fails Refusal { .. }
+  expect from_json(to_json(nested(max_levels + 1))) fails Refusal { .. }
+  expect from_json("a shopping list") fails Refusal { .. }
+}
