@@ -32,7 +32,12 @@ pub data Lift {
 } where hook_a != hook_b, "The hooks can't be at the same place."
 
 // A block tips if its center of gravity isn't between the hooks.
-pub type Verdict = passes | overweight | tips
+pub table Verdict | label: Str {
+  passes          | "Passes"
+  overweight      | "Overweight"
+  tips            | "Tips over"
+}
+
 pub data Check { load_a: Tonnes, load_b: Tonnes, verdict: Verdict }
 
 pub fn Crane.limit(self, hook: Hook) -> Tonnes {

@@ -1,12 +1,12 @@
 import ./barge { date, day }
-import ./survey
+import ./survey { Survey }
 
 test "whatever the day, the sample has one lift to put right and no steel that's late" {
   today = each("2027-01-08", "2027-03-01", "2027-09-19", "2040-12-31")
   plan = tanker(date(today))
   plan.validate()
 
-  found = survey.of(plan)
+  found = Survey(plan)
   expect found.jobs.filter(job => job.is_flagged()).map(job => job.stage.name)
     == ["H40 cargo block"]
   expect not found.orders.any(order => order.status(day(today)).is_problem)

@@ -24,7 +24,7 @@ pub data Job {
 // The jobs are in the outline's order, so the first is the hull.
 pub data Survey { jobs: List<Job>, needs: List<Need>, orders: List<Order> }
 
-pub fn of(plan: Plan) -> Survey {
+pub fn Survey.new(plan: Plan) -> Survey {
   needs = schedule.needs(plan)
   jobs = jobs_in(plan, plan.hull, plan.due.day_number(), none, 0)
   Survey { jobs, orders: orders.total_up(needs), needs }

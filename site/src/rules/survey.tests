@@ -4,7 +4,7 @@ import ./calendar { Holiday, date_of }
 import ./regroup { Place }
 
 test "each stage has its own weight and days" {
-  rows = of(barge.plan()).jobs
+  rows = Survey(barge.plan()).jobs
     .map(job => "{job.stage.name} {job.mass.kilograms} {date_of(job.start)} {date_of(job.finish)}")
   expect rows == [
     "Barge 40000 2027-02-15 2027-02-19",
@@ -16,10 +16,11 @@ test "each stage has its own weight and days" {
 
 test "a lift carries all that's in its stage, however deep" {
   var plan = barge.plan()
-  expect of(plan).jobs[1].hoist?.check == Check { load_a: 10.9, load_b: 10.1, verdict: :passes }
+  expect Survey(plan).jobs[1].hoist?.check == Check { load_a: 10.9, load_b: 10.1, verdict: :passes }
 
   expect regroup.move(edit plan.hull, 13, Place { into: 3 })
-  expect of(plan).jobs[1].hoist?.check == Check { load_a: 0.9, load_b: 40.1, verdict: :overweight }
+  expect Survey(plan).jobs[1].hoist?.check
+    == Check { load_a: 0.9, load_b: 40.1, verdict: :overweight }
 }
 
 type PartId = Int where 2 <= it <= 13
@@ -63,7 +64,7 @@ test "a yard that starts when the steel comes finishes each stage on its day" (
     plan.calendar.holidays.push(Holiday { name: "Closed", first, last: later(first, length / 7) })
   }
 
-  survey = of(plan)
+  survey = Survey(plan)
   for job in survey.jobs {
     if job.mass.kilograms > 0 {
       expect finish_of(plan, survey, job.stage) == date_of(job.finish)

@@ -1,0 +1,26 @@
+// Steps and readings that the page tests share. In a test, today is Monday 1 March 2027.
+import test_tabs { BrowserTab, css, open_blank_tab }
+import ./rules/barge
+import ./rules/plan { Plan, to_json }
+
+pub fn open(plan: Plan) -> BrowserTab {
+  tab = open_blank_tab()
+  tab.resize(1400, 1000)
+  tab.visit("/")
+  tab.store(:local, "plan", to_json(plan))
+  tab.reload()
+  tab
+}
+
+pub fn open_barge() -> BrowserTab { open(barge.plan()) }
+
+// Selects each of these rows in turn, which also opens it.
+pub fn select(tab: BrowserTab, names: [Str]) {
+  for name in names { tab.click(css(".outline .name", text: name)) }
+}
+
+pub fn drag(tab: BrowserTab, name: Str, onto: Str) {
+  tab.drag(css(".outline .name", text: name), css(".outline .name", text: onto))
+}
+
+pub fn outline(tab: BrowserTab) -> List<Text> { tab.texts(css(".outline .line")) }

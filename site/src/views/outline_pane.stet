@@ -1,0 +1,85 @@
+// The assembly outline, where pieces and stages are selected and dragged.
+import icons { Icon }
+import extra/tree_view
+import extra/tree_view/movable
+import extra/viewers/trees
+import ../rules/outline { Stage }
+import ../rules/plan { Refusal }
+import ../rules/regroup { Place }
+import ../rules/schedule { Need }
+import ../rules/survey { Job }
+import ../rules/units { Id }
+import ../store
+import ../words
+
+pub view OutlinePane() {
+  live content = trees.from_items([item_for(store.current.hull, is_open: true)])
+  live tree = tree_view.tree(
+    @content,
+    selected: "{store.selected}",
+    selects_branches: true,
+    on.select: store.select(id_of(value)),
+  )
+
+  <section class="outline" aria-label="Outline">
+    <div class="legend" aria-hidden="true">
+      <span>"Drag a row to another stage"</span><span>"Weight"</span><span>"Steel in by"</span>
+    </div>
+    <movable.Movable tree={@tree} label="Assembly outline" class="rows" on.move={drop(value)}>
+      view text(row) {
+        if store.results.job(id_of(row.id)) is some(job) { <StageRow job={job}/> }
+        if store.results.need(id_of(row.id)) is some(need) { <PieceRow need={need}/> }
+      }
+    </movable.Movable>
+  </section>
+}
+
+view StageRow(job: Job) {
+  <span class="line stage" class.flagged={job.is_flagged()}>
+    <span class="name">{job.stage.name}</span>
+    if job.hoist is some(hoist) and job.is_flagged() {
+      <span class="badge danger">
+        <Icon name={icons.triangle_alert}/>{hoist.check.verdict.label}
+      </span>
+    }
+    <span class="weight">{words.tonnes(job.mass.kilograms)}</span>
+    <span class="date"></span>
+  </span>
+}
+
+view PieceRow(need: Need) {
+  <span class="line">
+    <span class="swatch grade-{need.piece.steel.grade.name}"></span>
+    <span class="name">{need.piece.name}</span>
+    <span class="weight">{words.tonnes(need.piece.steel.kilograms)}</span>
+    <span class="date">{words.short_day(need.arrive_by)}</span>
+  </span>
+}
+
+fn item_for(stage: Stage, is_open: Bool = false) -> trees.Item {
+  children = stage.parts.map(part => match part {
+    :piece(piece) => trees.Item { id: "{piece.id}", label: piece.name }
+    :stage(inner) => item_for(inner)
+  })
+
+  trees.Item {
+    id: "{stage.id}",
+    label: stage.name,
+    children,
+    is_branch: true,
+    starts_open: is_open,
+  }
+}
+
+fn id_of(row_id: Str) -> Id { row_id.to_int() else panic("a row's id is its part's") }
+
+// Nothing can be outside the hull, so a row that's dropped beside it goes into it.
+fn drop(move: movable.Move) {
+  into = move.parent.map(parent => id_of(parent)) else store.current.hull.id
+  place = Place { into, before: move.before.map(next => id_of(next)) }
+  store.change(plan => {
+    if not regroup.move(edit plan.hull, id_of(move.id), place) {
+      fail Refusal { reason: "A stage can't go inside itself." }
+    }
+  })
+}
