@@ -24,6 +24,7 @@
 }
 .masthead h1 { display: flex; align-items: center; gap: 0.6rem; margin: 0; font-size: 1.1rem; }
 .masthead h1 svg { width: 1.6rem; height: 1.6rem; color: var(--crane); }
+.masthead .toolbar { display: flex; gap: 0.25rem; margin-left: auto; }
 
 /* Mild steels are in cool colors, and high-tensile steels in warm ones. */
 .grade-a { --grade: #6f9bc2; }

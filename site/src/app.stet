@@ -1,16 +1,38 @@
 // Hull Blocks and Lifts: a ship's assembly outline, with its crane lifts and its steel orders.
 import icons { Icon }
+import widgets/shortcuts
 import widgets/toasts
+import widgets/tooltips
+import ./store
 import ./views/figures { Figures }
 import ./views/outline_pane { OutlinePane }
+import ./views/toolbar { Toolbar }
+
+type Shortcut = undo | redo
+
+const commands = [
+  shortcuts.Command { id: Shortcut.undo, label: "Undo", keys: "mod+z" },
+  shortcuts.Command { id: Shortcut.redo, label: "Redo", keys: "mod+shift+z" },
+]
+
+fn run(shortcut: Shortcut) {
+  match shortcut {
+    :undo => store.step_back()
+    :redo => store.step_forward()
+  }
+}
 
 view Page() {
-  <div class="app">
+  var listener = shortcuts.Listener()
+
+  <div class="app" on.keydown={if @listener.press(event, commands) is some(id) { run(id) }}>
     <header class="masthead dark">
       <h1><Icon name={icons.ship}/>"Hull Blocks and Lifts"</h1>
       <Figures/>
+      <Toolbar/>
     </header>
     <main><OutlinePane/></main>
     <toasts.ToastList/>
+    <tooltips.Tooltips/>
   </div>
 }

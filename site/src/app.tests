@@ -46,3 +46,47 @@ test "dragging a piece changes its date and the lift, but not the hull, and is s
 test "a first visit shows the sample" {
   expect open_tab("/").texts(css(".outline .flagged .name")) == ["H40 cargo block"]
 }
+
+test "a move reports the hooks' loads and the steel's dates, before and after" {
+  tab = open_barge()
+  select(tab, ["Aft block"])
+  drag(tab, "Bulkhead", "Fore block")
+  expect tab.is_visible("Moved Bulkhead to Fore block")
+  expect tab.texts(css(".impact li")) == [
+    "Lift of Aft block Passes Hook A 10.9 → 10.9 t Hook B 10.1 → 6.1 t",
+    "Steel for Bulkhead Overdue In by 5 Feb → 27 Jan Order by 31 Dec → 23 Dec",
+  ]
+}
+
+test "a move can be undone and redone, and its report goes with it" {
+  tab = open_barge()
+  select(tab, ["Fore block", "Aft block"])
+  before = outline(tab)
+  expect tab.is_disabled("Undo")
+
+  drag(tab, "Bottom panel", "Fore block")
+  after = outline(tab)
+  expect after != before and tab.count(css(".impact")) == 1
+
+  tab.press("ctrl+z")
+  expect outline(tab) == before and tab.count(css(".impact")) == 0
+  tab.click("Redo")
+  expect outline(tab) == after
+}
+
+test "a stage can't be dragged into one of its own" {
+  tab = open_barge()
+  select(tab, ["Aft block"])
+  drag(tab, "Aft block", "Bottom panel")
+  expect tab.is_disabled("Undo")
+}
+
+test "two tabs share the plan, and neither can undo the other's work" {
+  first = open_barge()
+  second = open_tab("/")
+  select(first, ["Aft block"])
+  drag(first, "Bulkhead", "Fore block")
+  select(second, ["Aft block"])
+  drag(second, "Bottom panel", "Fore block")
+  expect outline(first).has("Fore block 40.0 t") and first.is_disabled("Undo")
+}

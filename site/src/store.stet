@@ -2,8 +2,11 @@
 import locale
 import storage
 import time
+import extra/undo
 import widgets/toasts
-import ./rules/plan { Plan, from_json, to_json }
+import ./rules/impact { Impact }
+import ./rules/plan { Plan, Refusal, from_json, to_json }
+import ./rules/regroup { Place }
 import ./rules/sample
 import ./rules/survey { Survey }
 import ./rules/units { Id }
@@ -12,7 +15,21 @@ pub var date_today = local_date()
 pub live today = Int(@date_today.day_number())
 
 var first_plan = sample.tanker(local_date())
-live saved = storage.slot("plan", @first_plan, from_text: read_saved, to_text: to_json)
+
+live saved = storage.slot(
+  "plan",
+  @first_plan,
+  from_text: read_saved,
+  to_text: to_json,
+  on.outside_change: forget_history(),
+)
+
+var history = undo.History<Plan>.new(max_steps: 200)
+pub live can_undo = @history.can_undo()
+pub live can_redo = @history.can_redo()
+
+// The latest change and what came of it, if that was a regrouping.
+pub var last_move: (Text, Impact)? = none
 
 pub live current = @saved.value
 pub live results = Survey(@current)
@@ -43,7 +60,7 @@ fn read_saved(text: Str) -> Plan? {
 pub fn select(id: Id) { @chosen = id }
 
 // Makes the whole change, or else none of it. Returns false, and says why, if it's refused.
-pub fn change(make: fn(edit Plan) fails plan.Refusal) -> ignorable Bool {
+pub fn change(make: fn(edit Plan) fails Refusal) -> ignorable Bool {
   var changed = copy @current
   {
     make(edit changed)
@@ -53,6 +70,47 @@ pub fn change(make: fn(edit Plan) fails plan.Refusal) -> ignorable Bool {
     return false
   }
 
-  @saved.set(changed)
+  if changed != @current {
+    @history.record(@current)
+    save(changed)
+  }
+
   true
+}
+
+fn save(plan: Plan) {
+  @saved.set(plan)
+  forget_move()
+}
+
+pub fn move(id: Id, place: Place) {
+  before = copy @results
+  was_moved = change(plan => {
+    if not regroup.move(edit plan.hull, id, place) {
+      fail Refusal { reason: "It can't be moved there." }
+    }
+  })
+
+  if was_moved and before.parent(id) != place.into {
+    @last_move =
+      ("Moved {before.name(id)} to {before.name(place.into)}", Impact.between(before, @results))
+  }
+}
+
+pub fn forget_move() { @last_move = none }
+
+pub fn step_back() {
+  var plan = copy @current
+  if @history.undo(edit plan) { save(plan) }
+}
+
+pub fn step_forward() {
+  var plan = copy @current
+  if @history.redo(edit plan) { save(plan) }
+}
+
+// Once another tab has changed the plan, an undo here would erase that tab's work.
+fn forget_history() {
+  @history.clear()
+  forget_move()
 }

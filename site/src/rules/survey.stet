@@ -65,3 +65,7 @@ pub fn Survey.need(self, id: Id) -> read Need? {
 pub fn Survey.parent(self, id: Id) -> Id? {
   if @need(id) is some(need) { need.stage } else { @job(id)?.next }
 }
+
+pub fn Survey.name(self, id: Id) -> Text {
+  @need(id)?.piece.name else @job(id)?.stage.name else panic("no part has this id")
+}

@@ -1,16 +1,16 @@
 // The assembly outline, where pieces and stages are selected and dragged.
-import icons { Icon }
 import extra/tree_view
 import extra/tree_view/movable
 import extra/viewers/trees
 import ../rules/outline { Stage }
-import ../rules/plan { Refusal }
 import ../rules/regroup { Place }
 import ../rules/schedule { Need }
 import ../rules/survey { Job }
 import ../rules/units { Id }
 import ../store
 import ../words
+import ./badges { VerdictBadge }
+import ./impact_card { ImpactCard }
 
 pub view OutlinePane() {
   live content = trees.from_items([item_for(store.current.hull, is_open: true)])
@@ -31,6 +31,7 @@ pub view OutlinePane() {
         if store.results.need(id_of(row.id)) is some(need) { <PieceRow need={need}/> }
       }
     </movable.Movable>
+    <ImpactCard/>
   </section>
 }
 
@@ -38,9 +39,7 @@ view StageRow(job: Job) {
   <span class="line stage" class.flagged={job.is_flagged()}>
     <span class="name">{job.stage.name}</span>
     if job.hoist is some(hoist) and job.is_flagged() {
-      <span class="badge danger">
-        <Icon name={icons.triangle_alert}/>{hoist.check.verdict.label}
-      </span>
+      <VerdictBadge verdict={hoist.check.verdict}/>
     }
     <span class="weight">{words.tonnes(job.mass.kilograms)}</span>
     <span class="date"></span>
@@ -77,9 +76,5 @@ fn id_of(row_id: Str) -> Id { row_id.to_int() else panic("a row's id is its part
 fn drop(move: movable.Move) {
   into = move.parent.map(parent => id_of(parent)) else store.current.hull.id
   place = Place { into, before: move.before.map(next => id_of(next)) }
-  store.change(plan => {
-    if not regroup.move(edit plan.hull, id_of(move.id), place) {
-      fail Refusal { reason: "A stage can't go inside itself." }
-    }
-  })
+  store.move(id_of(move.id), place)
 }

@@ -1,0 +1,34 @@
+// What a regrouping did to the lifts and to the steel's dates.
+import ./lifting { Check }
+import ./schedule { Need }
+import ./survey { Survey }
+import ./units { Id }
+
+pub data LiftChange { key stage: Id, name: Text, before: Check, after: Check }
+pub data DateChange { before: Need, after: Need }
+pub data Impact { lifts: List<LiftChange> = [], dates: List<DateChange> = [] }
+
+pub fn Impact.between(before: Survey, after: Survey) -> Impact {
+  var impact = Impact {}
+  for job in after.jobs {
+    was = before.job(job.stage.id)?.hoist?.check else continue
+    now = job.hoist?.check else continue
+    if was != now {
+      impact.lifts.push(LiftChange {
+        stage: job.stage.id,
+        name: job.stage.name,
+        before: was,
+        after: now,
+      })
+    }
+  }
+
+  for need in after.needs {
+    was = before.need(need.piece.id) else continue
+    if was.arrive_by != need.arrive_by {
+      impact.dates.push(DateChange { before: was, after: need })
+    }
+  }
+
+  impact
+}

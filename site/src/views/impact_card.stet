@@ -1,0 +1,63 @@
+// Says what the last regrouping changed, so that nobody has to remember the old figures.
+import icons { Icon }
+import ../rules/impact { DateChange, LiftChange }
+import ../rules/lifting { Hook }
+import ../rules/orders { status_of }
+import ../store
+import ../words
+import ./badges { StatusBadge, VerdictBadge }
+
+pub view ImpactCard() {
+  <div role="status">
+    if store.last_move is some((title, impact)) {
+      <section class="impact">
+        <header>
+          <h2>{title}</h2>
+          <button
+            class="ghost icon small"
+            aria-label="Close this report"
+            on.click={store.forget_move()}
+          >
+            <Icon name={icons.x}/>
+          </button>
+        </header>
+        <ul>
+          for change in impact.lifts { <LiftLine change={change}/> }
+          if impact.lifts.is_empty() { <li class="muted">"No hook's load changed."</li> }
+          for change in impact.dates key change.after.piece.id { <DateLine change={change}/> }
+          if impact.dates.is_empty() { <li class="muted">"No steel's date changed."</li> }
+        </ul>
+      </section>
+    }
+  </div>
+}
+
+view LiftLine(change: LiftChange) {
+  <li>
+    <div><b>"Lift of {change.name}"</b><VerdictBadge verdict={change.after.verdict}/></div>
+    for hook in Hook.all {
+      <small>"{hook.label} {change.before.load(hook)} → {change.after.load(hook)} t"</small>
+    }
+  </li>
+}
+
+view DateLine(change: DateChange) {
+  live status = status_of(change.after, store.today)
+
+  <li>
+    <div>
+      <b>"Steel for {change.after.piece.name}"</b>
+      if @status.is_problem { <StatusBadge status={@status}/> }
+    </div>
+    <small>
+      "In by {words.short_day(change.before.arrive_by)} → {words.short_day(change.after.arrive_by)}"
+    </small>
+    if change.after.expected() is some(arrival) {
+      <small>"On order, comes {words.short_day(arrival)}"</small>
+    } else {
+      <small>
+        "Order by {words.short_day(change.before.order_by)} → {words.short_day(change.after.order_by)}"
+      </small>
+    }
+  </li>
+}
