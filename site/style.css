@@ -38,3 +38,16 @@
 .grade-dh36 { --grade: #c2597c; }
 .grade-eh36 { --grade: #8f66c9; }
 .swatch { display: inline-block; flex: none; width: 0.7em; height: 0.7em; border-radius: 2px; background: var(--grade); }
+
+.blueprint {
+  overflow: hidden;
+  border-radius: var(--radius);
+  background:
+    linear-gradient(#ffffff0a 1px, transparent 1px) 0 0 / 24px 24px,
+    linear-gradient(90deg, #ffffff0a 1px, transparent 1px) 0 0 / 24px 24px,
+    var(--navy);
+}
+
+@media (width < 860px) {
+  .app { height: auto; }
+}

@@ -5,8 +5,8 @@ import widgets/toasts
 import widgets/tooltips
 import ./store
 import ./views/figures { Figures }
-import ./views/outline_pane { OutlinePane }
 import ./views/toolbar { Toolbar }
+import ./views/workspace { Workspace }
 
 type Shortcut = undo | redo
 
@@ -31,7 +31,7 @@ view Page() {
       <Figures/>
       <Toolbar/>
     </header>
-    <main><OutlinePane/></main>
+    <main><Workspace/></main>
     <toasts.ToastList/>
     <tooltips.Tooltips/>
   </div>

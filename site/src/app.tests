@@ -90,3 +90,13 @@ test "two tabs share the plan, and neither can undo the other's work" {
   drag(second, "Bottom panel", "Fore block")
   expect outline(first).has("Fore block 40.0 t") and first.is_disabled("Undo")
 }
+
+test "the picture lights up what's selected, and a click on a piece selects it" {
+  tab = open_barge()
+  select(tab, ["Aft block"])
+  expect tab.count(css(".hull .plate")) == 4 and tab.count(css(".hull .plate.dim")) == 1
+
+  tab.click(css(".hull .plate.dim"))
+  expect tab.texts(css(".outline [aria-selected=true] .name")) == ["Deck"]
+  expect tab.count(css(".hull .plate.dim")) == 3
+}

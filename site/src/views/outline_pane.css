@@ -17,3 +17,8 @@
 .weight, .date { flex: none; text-align: right; font-variant-numeric: tabular-nums; }
 .weight { margin-left: auto; }
 .date { width: 4rem; color: var(--muted-foreground); }
+
+@media (width < 860px) {
+  .outline { height: auto; border-bottom: 1px solid var(--border); }
+  .rows { flex: none; max-height: 45dvh; }
+}

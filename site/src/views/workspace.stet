@@ -1,0 +1,37 @@
+// The outline beside the rest of the page, or above it in a narrow window.
+import extra/panes { Pane, Panes }
+import ./hull_picture { HullPicture }
+import ./outline_pane { OutlinePane }
+
+const layout = [
+  Pane { label: "Outline", size: 440, least: 340 },
+  Pane { label: "Details", least: 480 },
+]
+
+var is_wide = has_room()
+
+task follow_the_window {
+  loop {
+    await Window.wait_for(["resize"])
+    @is_wide = has_room()
+  }
+}
+
+fn has_room() -> Bool { Window.size().0 >= 860 }
+
+pub view Workspace() {
+  if @is_wide {
+    <Panes panes={layout}>
+      view pane(index) {
+        if index == 0 { <OutlinePane/> } else { <Details/> }
+      }
+    </Panes>
+  } else {
+    <OutlinePane/>
+    <Details/>
+  }
+}
+
+view Details() {
+  <div class="sheet-body"><HullPicture/></div>
+}
