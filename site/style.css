@@ -39,6 +39,8 @@
 .grade-eh36 { --grade: #8f66c9; }
 .swatch { display: inline-block; flex: none; width: 0.7em; height: 0.7em; border-radius: 2px; background: var(--grade); }
 
+.pair { display: grid; grid-template-columns: repeat(auto-fit, minmax(min(22rem, 100%), 1fr)); align-items: start; gap: 1rem; }
+
 .blueprint {
   overflow: hidden;
   border-radius: var(--radius);

@@ -100,3 +100,33 @@ test "the picture lights up what's selected, and a click on a piece selects it" 
   expect tab.texts(css(".outline [aria-selected=true] .name")) == ["Deck"]
   expect tab.count(css(".hull .plate.dim")) == 3
 }
+
+test "a stage's card has its own weight, balance and days" {
+  tab = open_barge()
+  select(tab, ["Aft block"])
+  expect tab.texts(css(".part dd"))[..3] == [
+    "20.0 t in 3 pieces",
+    "4.80 m forward 0.90 m up, 0.40 m to port",
+    "3 working days Wed 10 Feb 2027 to Fri 12 Feb 2027",
+  ]
+  expect tab.texts(css(".part option")) == ["Barge", "Fore block"]
+}
+
+test "a piece's card shows the working behind its dates, and can move it" {
+  tab = open_barge()
+  select(tab, ["Aft block", "Bottom panel", "Keel"])
+  expect tab.texts(css(".part dd"))[..2]
+    == ["10,000 kg of grade A, 12 mm", "2.00 m forward 0.00 m up, on the centerline"]
+  expect tab.texts(css(".journey li")) == [
+    "Mon 4 Jan 2027 Last day to order 30 days of lead time",
+    "Wed 3 Feb 2027 Steel must be in the yard",
+    "Thu 4 Feb 2027 Bottom panel starts 2 working days",
+    "Wed 10 Feb 2027 Aft block starts 3 working days",
+    "Mon 15 Feb 2027 Barge starts 5 working days",
+    "Fri 19 Feb 2027 The hull is finished",
+  ]
+
+  tab.type("Joined in", "Barge")
+  expect tab.is_visible("Moved Keel to Barge")
+  expect tab.texts(css(".journey .when"))[..2] == ["Wed 13 Jan 2027", "Fri 12 Feb 2027"]
+}

@@ -69,3 +69,15 @@ pub fn Survey.parent(self, id: Id) -> Id? {
 pub fn Survey.name(self, id: Id) -> Text {
   @need(id)?.piece.name else @job(id)?.stage.name else panic("no part has this id")
 }
+
+// A stage and then each one that it goes into, up to the hull.
+pub fn Survey.route(self, stage: Id) -> List<Job> {
+  var route = List<Job>()
+  var next: Id? = stage
+  while next is some(id) and @job(id) is some(job) {
+    route.push(job)
+    next = job.next
+  }
+
+  route
+}

@@ -1,6 +1,6 @@
 // The outline beside the rest of the page, or above it in a narrow window.
 import extra/panes { Pane, Panes }
-import ./hull_picture { HullPicture }
+import ./assembly_tab { AssemblyTab }
 import ./outline_pane { OutlinePane }
 
 const layout = [
@@ -33,5 +33,5 @@ pub view Workspace() {
 }
 
 view Details() {
-  <div class="sheet-body"><HullPicture/></div>
+  <div class="sheet-body"><AssemblyTab/></div>
 }
