@@ -5,6 +5,7 @@ import time
 import extra/undo
 import widgets/toasts
 import ./rules/impact { Impact }
+import ./rules/lifting { Lift }
 import ./rules/plan { Plan, Refusal, from_json, to_json }
 import ./rules/regroup { Place }
 import ./rules/sample
@@ -34,8 +35,8 @@ pub var last_move: (Text, Impact)? = none
 pub live current = @saved.value
 pub live results = Survey(@current)
 
-// The hull stands in for a selection that has been removed.
-var chosen: Id? = none
+// The page opens at the first lift that fails. The hull stands in when there's no other selection.
+var chosen = @results.jobs.first_where(job => job.is_flagged())?.stage.id
 
 pub live selected = if @chosen is some(id) and @results.parent(id) is not none {
   id
@@ -95,6 +96,10 @@ pub fn move(id: Id, place: Place) {
     @last_move =
       ("Moved {before.name(id)} to {before.name(place.into)}", Impact.between(before, @results))
   }
+}
+
+pub fn set_lift(stage: Id, lift: Lift) {
+  change(plan => plan.hull.edit_stage(stage, it => it.lift = lift))
 }
 
 pub fn forget_move() { @last_move = none }

@@ -2,7 +2,7 @@
 // center of gravity, so the block is a beam on two supports and the nearer hook carries more.
 import ./mass { Mass }
 import ./outline { Axis }
-import ./units { Coordinate, Id, Name, Tonnes }
+import ./units { Coordinate, Id, Meters, Name, Tonnes }
 
 // Tonnes are counted in tenths.
 const kilograms_per_tenth = 100
@@ -46,6 +46,15 @@ pub fn Crane.limit(self, hook: Hook) -> Tonnes {
 
 pub fn Lift.position(self, hook: Hook) -> Coordinate {
   if hook == :a { @hook_a } else { @hook_b }
+}
+
+// Returns none if the hook can't go there.
+pub fn Lift.with_hook(self, hook: Hook, to: Meters) -> Lift? {
+  at = try Coordinate.of(to)
+  match hook {
+    :a => if at == @hook_b { none } else { Lift { ..self, hook_a: at } }
+    :b => if at == @hook_a { none } else { Lift { ..self, hook_b: at } }
+  }
 }
 
 pub fn Check.load(self, hook: Hook) -> Tonnes {

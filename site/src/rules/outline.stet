@@ -104,6 +104,13 @@ pub fn Stage.edit_pieces(edit self, change: fn(edit Piece)) {
   }
 }
 
+pub fn Stage.edit_stage(edit self, id: Id, change: fn(edit Stage)) {
+  if @id == id { return change(edit self) }
+  for edit part in @parts {
+    if edit part is :stage(inner) { inner.edit_stage(id, change) }
+  }
+}
+
 // This is anything that can be added up over an outline. A claim about every Measure covers weight,
 // balance and the pieces themselves at once.
 pub type Measure = weight | moment(Axis) | copies(Piece)

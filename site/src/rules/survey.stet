@@ -1,6 +1,6 @@
 // All that follows from a plan, worked out once so that every part of the page shows the same.
 import ./calendar { Day }
-import ./lifting { Check, Crane, Lift }
+import ./lifting { Check, Crane, Hook, Lift }
 import ./mass { Mass }
 import ./orders { Order }
 import ./outline { Stage }
@@ -49,6 +49,10 @@ fn jobs_in(plan: Plan, stage: Stage, deadline: Day, next: Id?, depth: Int) -> Li
 pub fn hoist_for(plan: Plan, load: Mass, lift: Lift) -> Hoist {
   crane = plan.crane(lift.crane) else panic("a plan has every crane that its lifts use")
   Hoist { lift, check: lifting.check(load, lift, crane), crane }
+}
+
+pub fn Hoist.is_at_fault(self, hook: Hook) -> Bool {
+  @check.verdict == :tips or @check.load(hook) > @crane.limit(hook)
 }
 
 pub fn Job.is_flagged(self) -> Bool { @hoist is some(hoist) and hoist.check.verdict != :passes }

@@ -1,7 +1,16 @@
+import ../store
 import ./hull_picture { HullPicture }
+import ./lift_card { LiftCard }
 import ./part_card { PartCard }
 
 pub view AssemblyTab() {
+  // This is the first lift that carries whatever is selected.
+  live stage = store.results.need(store.selected)?.stage else store.selected
+  live lifted = store.results.route(@stage).first_where(job => job.hoist is not none)
+
   <HullPicture/>
-  <div class="pair"><PartCard/></div>
+  <div class="pair">
+    if @lifted is some(job) and job.stage.lift is some(lift) { <LiftCard job={job} lift={lift}/> }
+    <div class="stack"><PartCard/></div>
+  </div>
 }

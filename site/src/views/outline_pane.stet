@@ -58,7 +58,7 @@ view PieceRow(need: Need) {
 fn item_for(stage: Stage, is_open: Bool = false) -> trees.Item {
   children = stage.parts.map(part => match part {
     :piece(piece) => trees.Item { id: "{piece.id}", label: piece.name }
-    :stage(inner) => item_for(inner)
+    :stage(inner) => item_for(inner, is_open: inner.id == store.selected)
   })
 
   trees.Item {

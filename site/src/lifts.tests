@@ -1,0 +1,70 @@
+import test_tabs { BrowserTab, css }
+import ./drawing/lift_scene
+import ./driver { open_barge, outline, select }
+
+with test_tabs
+
+const as_planned: List<Text> = [
+  "Hook A, at 0.00 m 10.9 t of 12.0 t",
+  "Hook B, at 10.00 m 10.1 t of 11.0 t",
+]
+
+fn hooks(tab: BrowserTab) -> List<Text> { tab.texts(css(".hooks > div")) }
+
+// Where something is across the lift's picture, in the picture's own units.
+fn middle(tab: BrowserTab, selector: Str) -> F64 {
+  (box, picture) = (tab.bounding_box(css(selector)), tab.bounding_box(css(".lift > svg")))
+  (box.x + box.width / 2.0 - picture.x) * lift_scene.width / picture.width
+}
+
+// Takes hold of hook B, and carries it so many meters toward hook A, which is 10 m away.
+fn carry_hook_b(tab: BrowserTab, meters: F64) {
+  (a, b) = (middle(tab, "[aria-label='Hook A']"), middle(tab, "[aria-label='Hook B']"))
+  tab.point_at(css(".lift > svg"), b, 70.0)
+  tab.pointer_down()
+  tab.point_at(css(".lift > svg"), b - (b - a) * meters / 10.0, 70.0)
+}
+
+test "a lift shows each hook's load, and hangs the center of gravity where it is" {
+  tab = open_barge()
+  select(tab, ["Aft block"])
+  expect hooks(tab) == as_planned and tab.texts(css(".lift .badge")) == ["Passes"]
+
+  (a, b) = (middle(tab, "[aria-label='Hook A']"), middle(tab, "[aria-label='Hook B']"))
+  expect ((middle(tab, ".lift .center") - a) / (b - a)).to_fixed(2) == "0.48"
+}
+
+test "a dragged hook shows its loads as it goes, and is one step to undo" {
+  tab = open_barge()
+  select(tab, ["Aft block"])
+  carry_hook_b(tab, 2.0)
+  expect hooks(tab) == ["Hook A, at 0.00 m 8.5 t of 12.0 t", "Hook B, at 8.00 m 12.5 t of 11.0 t"]
+  expect tab.texts(css(".gauge.over")) == ["12.5 t of 11.0 t"] and tab.is_disabled("Undo")
+
+  tab.pointer_up()
+  expect outline(tab).has("Aft block Overweight 20.0 t")
+  tab.click("Undo")
+  expect hooks(tab) == as_planned and tab.is_disabled("Undo")
+}
+
+test "Escape puts a dragged hook back" {
+  tab = open_barge()
+  select(tab, ["Aft block"])
+  carry_hook_b(tab, 7.0)
+  expect tab.texts(css(".lift .badge")) == ["Tips over"]
+  tab.press("escape")
+  tab.pointer_up()
+  expect hooks(tab) == as_planned and tab.is_disabled("Undo")
+}
+
+test "the arrow keys move a hook, and an undo during a drag ends the drag" {
+  tab = open_barge()
+  select(tab, ["Aft block"])
+  tab.press_in("Hook A", "right")
+  expect hooks(tab) == ["Hook A, at 0.10 m 11.1 t of 12.0 t", "Hook B, at 10.00 m 10.0 t of 11.0 t"]
+
+  carry_hook_b(tab, 2.0)
+  tab.press("ctrl+z")
+  tab.pointer_up()
+  expect hooks(tab) == as_planned
+}
