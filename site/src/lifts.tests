@@ -1,6 +1,8 @@
 import test_tabs { BrowserTab, css }
 import ./drawing/lift_scene
-import ./driver { open_barge, outline, select }
+import ./driver { open, open_barge, outline, select }
+import ./rules/barge
+import ./rules/lifting { Limit }
 
 with test_tabs
 
@@ -67,4 +69,39 @@ test "the arrow keys move a hook, and an undo during a drag ends the drag" {
   tab.press("ctrl+z")
   tab.pointer_up()
   expect hooks(tab) == as_planned
+}
+
+fn open_with_limits(a: Limit, b: Limit) -> BrowserTab {
+  var plan = barge.plan()
+  plan.cranes[0].limit_a = a
+  plan.cranes[0].limit_b = b
+  open(plan)
+}
+
+test "each way that's offered to put a lift right does so" {
+  ways: List<Text> = [
+    "Slide the hooks to 0.55 m and 10.55 m",
+    "Leave off Bulkhead (4.0 t)",
+    "Leave off Bottom panel (16.0 t)",
+  ]
+  tab = open_with_limits(12.1, 9.1)
+  expect tab.texts(css(".advice b")) == ["Hook B is 1.0 t over."]
+  expect tab.texts(css(".advice button")) == ways
+
+  tab.click(ways[each(0..3)])
+  expect tab.count(css(".advice, .outline .flagged")) == 0
+}
+
+test "hooks aren't slid off the end of the block, and a hopeless lift says so" {
+  expect open_with_limits(5, 30).texts(css(".advice button")) == ["Leave off Bottom panel (16.0 t)"]
+  expect open_with_limits(1, 1).has_text(css(".advice"), "No single change")
+}
+
+test "a hook with no steel under it is pointed out" {
+  tab = open_barge()
+  select(tab, ["Aft block", "Bulkhead"])
+  expect tab.count(css(".lift .warning")) == 0
+  tab.type("Joined in", "Barge")
+  select(tab, ["Aft block"])
+  expect tab.texts(css(".lift .warning")) == ["Hook B has none of this stage's steel under it."]
 }

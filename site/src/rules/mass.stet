@@ -28,6 +28,22 @@ fn Mass.plus(self, other: Mass) -> Mass {
   }
 }
 
+pub fn Mass.minus(self, other: Mass) -> Mass {
+  Mass {
+    kilograms: @kilograms - other.kilograms,
+    moment_x: @moment_x - other.moment_x,
+    moment_y: @moment_y - other.moment_y,
+    moment_z: @moment_z - other.moment_z,
+  }
+}
+
+pub fn of_part(part: Part) -> Mass {
+  match part {
+    :piece(piece) => of_piece(piece)
+    :stage(stage) => roll_up(stage)
+  }
+}
+
 pub fn of_piece(piece: Piece) -> Mass {
   kilograms: Int = piece.steel.kilograms
   Mass {

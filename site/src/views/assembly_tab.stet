@@ -1,4 +1,5 @@
 import ../store
+import ./advice { Advice }
 import ./hull_picture { HullPicture }
 import ./lift_card { LiftCard }
 import ./part_card { PartCard }
@@ -11,6 +12,11 @@ pub view AssemblyTab() {
   <HullPicture/>
   <div class="pair">
     if @lifted is some(job) and job.stage.lift is some(lift) { <LiftCard job={job} lift={lift}/> }
-    <div class="stack"><PartCard/></div>
+    <div class="stack">
+      <PartCard/>
+      if @lifted is some(job) and job.hoist is some(hoist) and job.is_flagged() {
+        <Advice job={job} hoist={hoist}/>
+      }
+    </div>
   </div>
 }

@@ -2,6 +2,7 @@
 import ../drawing/lift_scene { Scene }
 import ../drawing/shapes { center_of }
 import ../rules/lifting { Hook, Lift }
+import ../rules/remedies { is_over_steel }
 import ../rules/survey { Hoist, Job, hoist_for }
 import ../rules/units { Meters }
 import ../store
@@ -91,6 +92,9 @@ pub view LiftCard(job: Job, lift: Lift) {
         </div>
       }
     </div>
+    for hook in Hook.all if not is_over_steel(job.stage, @shown.lift, hook) {
+      <p class="warning">"{hook.label} has none of this stage's steel under it."</p>
+    }
     <p class="muted">"Drag a hook to shift the load. Each also carries {lift.gear} t of gear."</p>
   </section>
 }
