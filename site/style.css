@@ -39,6 +39,9 @@
 .grade-eh36 { --grade: #8f66c9; }
 .swatch { display: inline-block; flex: none; width: 0.7em; height: 0.7em; border-radius: 2px; background: var(--grade); }
 
+.lede { max-width: 46rem; margin: 0; color: var(--muted-foreground); }
+.under { display: block; }
+.long { max-height: calc(100dvh - 13rem); }
 .pair { display: grid; grid-template-columns: repeat(auto-fit, minmax(min(22rem, 100%), 1fr)); align-items: start; gap: 1rem; }
 
 .blueprint {

@@ -24,3 +24,6 @@ pub fn drag(tab: BrowserTab, name: Str, onto: Str) {
 }
 
 pub fn outline(tab: BrowserTab) -> List<Text> { tab.texts(css(".outline .line")) }
+
+// A long table has a blank row at each end, which stands for the rows that are out of sight.
+pub fn rows(tab: BrowserTab) -> List<Text> { tab.texts(css("tbody tr")).filter(row => row != "") }

@@ -1,6 +1,6 @@
-import test_tabs { BrowserTab, css }
+import test_tabs { BrowserTab, css, role }
 import ./drawing/lift_scene
-import ./driver { open, open_barge, outline, select }
+import ./driver { drag, open, open_barge, outline, rows, select }
 import ./rules/barge
 import ./rules/lifting { Limit }
 
@@ -104,4 +104,19 @@ test "a hook with no steel under it is pointed out" {
   tab.type("Joined in", "Barge")
   select(tab, ["Aft block"])
   expect tab.texts(css(".lift .warning")) == ["Hook B has none of this stage's steel under it."]
+}
+
+test "the list of lifts and the figure at the top follow a drag" {
+  tab = open_barge()
+  tab.click(role(:tab, "Lifts"))
+  expect rows(tab)
+    == ["Aft block Gantry Fri 12 Feb 2027 20.0 t 10.9 t of 12.0 t 10.1 t of 11.0 t Passes"]
+  expect tab.texts(css("#lift-count dd"))[0] == "1 of 1 pass"
+
+  drag(tab, "Fore block", "Aft block")
+  expect rows(tab)
+    == ["Aft block Gantry Fri 12 Feb 2027 40.0 t 0.9 t of 12.0 t 40.1 t of 11.0 t Overweight"]
+  expect tab.texts(css("#lift-count dd"))[0] == "1 of 1 flagged"
+  tab.click("See Aft block")
+  expect tab.texts(css(".advice b")) == ["Hook B is 29.1 t over."]
 }

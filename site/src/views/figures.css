@@ -2,6 +2,8 @@
 .figures > div { padding: 0 1.5rem; border-left: 1px solid #ffffff24; white-space: nowrap; }
 dt, dd { margin: 0; font-size: 0.75rem; font-weight: 400; color: #a9bdd1; }
 dt + dd { font-size: 1.2rem; font-weight: 650; line-height: 1.25; color: white; }
+.alarm dt + dd { color: #ff9d94; }
+.link { font: inherit; color: inherit; text-decoration: underline; }
 
 @media (width < 1200px) {
   .figures { order: 1; flex-basis: 100%; }

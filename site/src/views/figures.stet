@@ -1,4 +1,5 @@
 // The figures for the whole hull, which stay in sight.
+import ../navigation
 import ../store
 import ../words
 
@@ -18,5 +19,28 @@ pub view Figures() {
       <dd>{words.center_along(@whole)}</dd>
       <dd>{words.center_across(@whole)}</dd>
     </div>
+    <LiftFigure/>
   </dl>
+}
+
+view LiftFigure() {
+  live count = store.results.jobs.count(job => job.hoist is not none)
+  live flagged = store.results.jobs.filter(job => job.is_flagged())
+
+  <div id="lift-count" class.alarm={not @flagged.is_empty()}>
+    <dt>"Crane lifts"</dt>
+    if @flagged.first() is some(job) {
+      <dd>"{@flagged.size} of {@count} flagged"</dd>
+      <dd>
+        <button class="link" on.click={navigation.show_part(job.stage.id)}>
+          "See {job.stage.name}"
+        </button>
+      </dd>
+    } else if @count == 0 {
+      <dd>"None yet"</dd>
+    } else {
+      <dd>"{@count} of {@count} pass"</dd>
+      <dd>"Every hook is within its limit"</dd>
+    }
+  </div>
 }

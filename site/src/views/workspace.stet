@@ -1,6 +1,9 @@
 // The outline beside the rest of the page, or above it in a narrow window.
 import extra/panes { Pane, Panes }
+import widgets/tabs
+import ../navigation { Tab }
 import ./assembly_tab { AssemblyTab }
+import ./lifts_tab { LiftsTab }
 import ./outline_pane { OutlinePane }
 
 const layout = [
@@ -33,5 +36,22 @@ pub view Workspace() {
 }
 
 view Details() {
-  <div class="sheet-body"><AssemblyTab/></div>
+  <div class="details">
+    <tabs.Tabs
+      id="views"
+      class="tab-row"
+      aria-label="Views"
+      items={Tab.all}
+      selected={navigation.tab}
+      on.select={navigation.open(value)}
+    >
+      view label(tab) { {tab.label} }
+    </tabs.Tabs>
+    <tabs.Panel id="views" class="tab-body">
+      match navigation.tab {
+        :assembly => <AssemblyTab/>
+        :lifts => <LiftsTab/>
+      }
+    </tabs.Panel>
+  </div>
 }
