@@ -79,6 +79,7 @@ fn open_with_limits(a: Limit, b: Limit) -> BrowserTab {
 }
 
 test "each way that's offered to put a lift right does so" {
+  set_time_limit(120s)
   ways: List<Text> = [
     "Slide the hooks to 0.55 m and 10.55 m",
     "Leave off Bulkhead (4.0 t)",

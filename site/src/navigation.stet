@@ -5,6 +5,7 @@ import ./store
 pub table Tab | label: Str {
   assembly    | "Assembly"
   lifts       | "Lifts"
+  orders      | "Steel orders"
 }
 
 pub var tab = Tab.assembly

@@ -26,6 +26,12 @@ pub fn month(day: Day) -> Text { time.month_names[date_of(day).month - 1].first_
 
 pub fn short_day(day: Day) -> Text { "{date_of(day).day} {month(day)}" }
 
+// The year and the week's ISO number come first, so that a table puts these in order.
+pub fn week(monday: Day) -> Text {
+  (year, number) = date_of(monday).iso_week()
+  "{year} week {number}, from {short_day(monday)}"
+}
+
 pub fn long_day(day: Day) -> Text {
   date = date_of(day)
   "{weekdays[date.weekday() - 1]} {short_day(day)} {date.year}"

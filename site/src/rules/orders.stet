@@ -31,6 +31,8 @@ fn kilograms_of(need: Need) -> Int { need.piece.steel.kilograms }
 
 pub fn Order.kilograms(self) -> Int { @needs.sum(kilograms_of) }
 
+pub fn Order.is_placed(self) -> Bool { @heading.ordered_on is not none }
+
 // Returns the orders by week, then grade, then thickness.
 pub fn total_up(needs: [Need]) -> List<Order> {
   // Each need is on exactly one order, so no steel is added or lost.

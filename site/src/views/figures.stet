@@ -20,6 +20,7 @@ pub view Figures() {
       <dd>{words.center_across(@whole)}</dd>
     </div>
     <LiftFigure/>
+    <OrderFigure/>
   </dl>
 }
 
@@ -42,5 +43,28 @@ view LiftFigure() {
       <dd>"{@count} of {@count} pass"</dd>
       <dd>"Every hook is within its limit"</dd>
     }
+  </div>
+}
+
+view OrderFigure() {
+  live unplaced = store.results.orders.filter(order => not order.is_placed())
+  live next = @unplaced.min_by(order => order.order_by())
+  live problems = store.results.orders.count(order => order.status(store.today).is_problem)
+
+  <div id="next-order" class.alarm={@problems > 0}>
+    <dt>"Next steel order"</dt>
+    <dd>
+      if @next is some(order) { {words.long_day(order.order_by())} } else { "None to place" }
+    </dd>
+    <dd>
+      if @problems > 0 {
+        <button class="link" on.click={navigation.open(:orders)}>
+          "{@problems.with_noun("order", "orders")} overdue or late"
+        </button>
+      } else if @next is some(first) {
+        due = @unplaced.filter(order => order.heading.week == first.heading.week)
+        "{words.tonnes(due.sum(order => order.kilograms()))} due that week"
+      }
+    </dd>
   </div>
 }

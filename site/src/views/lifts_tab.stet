@@ -1,4 +1,4 @@
-// Every lift in the plan, in the order that the cranes will make them.
+// Every lift in the plan, in the order that their stages finish.
 import fields
 import extra/data_table { column }
 import ../navigation

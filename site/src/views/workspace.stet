@@ -4,6 +4,7 @@ import widgets/tabs
 import ../navigation { Tab }
 import ./assembly_tab { AssemblyTab }
 import ./lifts_tab { LiftsTab }
+import ./orders_tab { OrdersTab }
 import ./outline_pane { OutlinePane }
 
 const layout = [
@@ -51,6 +52,7 @@ view Details() {
       match navigation.tab {
         :assembly => <AssemblyTab/>
         :lifts => <LiftsTab/>
+        :orders => <OrdersTab/>
       }
     </tabs.Panel>
   </div>

@@ -1,0 +1,50 @@
+import test_tabs { BrowserTab, css, role }
+import ./driver { drag, open, rows, select }
+import ./rules/barge { date }
+import ./rules/plan { Plan }
+
+with test_tabs
+
+// The hull takes 19 to 23 April, the aft block 14 to 16, its panel 12 and 13, and the fore block 5
+// to 16.
+fn open_orders() -> BrowserTab {
+  tab = open(Plan { ..barge.plan(), due: date("2027-04-23") })
+  tab.click(role(:tab, "Steel orders"))
+  tab
+}
+
+test "orders are totaled by week, grade and thickness" {
+  tab = open_orders()
+  expect rows(tab) == [
+    "2027 week 9, from 1 Mar 1 20.000 t",
+    "A 15 mm Deck 3 Mar 2 Apr 20.000 t This week",
+    "2027 week 10, from 8 Mar 2 20.000 t",
+    "A 12 mm Keel, Bilge 10 Mar 9 Apr 16.000 t To order",
+    "AH36 10 mm Bulkhead 9 Mar 13 Apr 4.000 t To order",
+  ]
+  expect tab.texts(css("#next-order dd")) == ["Wed 3 Mar 2027", "20.0 t due that week"]
+
+  tab.click("By grade")
+  expect rows(tab).filter(row => not row.contains("mm")) == ["A 2 36.000 t", "AH36 1 4.000 t"]
+}
+
+test "the chart follows a drag, and still adds up to the hull" {
+  tab = open_orders()
+  select(tab, ["Aft block", "Bottom panel"])
+  drag(tab, "Keel", "Fore block")
+  expect tab.texts(css(".weekly ol li")) == ["30.0 t 1 Mar", "10.0 t 8 Mar"]
+  expect tab.texts(css(".weekly h2")) == ["40.000 t still to order, of 40.000 t"]
+  expect tab.attribute(css(".slab.grade-ah36"), "style") == "height: 16px;"
+}
+
+test "orders that are past their date are counted at the top" {
+  expect open(barge.plan()).texts(css("#next-order dd"))
+    == ["Mon 28 Dec 2026", "3 orders overdue or late"]
+}
+
+test "weeks stay in order across the end of a year" {
+  tab = open(barge.plan())
+  tab.click("3 orders overdue or late")
+  expect rows(tab).filter(row => row.contains("week"))
+    == ["2026 week 53, from 28 Dec 2 24.000 t", "2027 week 1, from 4 Jan 1 16.000 t"]
+}

@@ -1,0 +1,102 @@
+// The steel to buy, totaled by week, grade and thickness.
+import fields
+import extra/data_table { column }
+import ../rules/orders { Order }
+import ../store
+import ../words
+import ./badges { StatusBadge }
+import ./week_chart { WeekChart }
+
+// These are the values that the columns sort and filter by. `index` is the order's place in the
+// survey.
+data OrderRow {
+  index: Int,
+  week: Text,
+  grade: Text,
+  thickness: Text,
+  pieces: Text,
+  order_by: Int,
+  arrive_by: Int,
+  kilograms: Int,
+  status: Text,
+}
+
+pub OrderRow is fields.Fields
+
+table Grouping | label: Str {
+  week         | "By week"
+  grade        | "By grade"
+  thickness    | "By thickness"
+}
+
+var grouping = Grouping.week
+
+fn row_for(index: Int, order: Order, today: Int) -> OrderRow {
+  OrderRow {
+    index,
+    week: words.week(order.heading.week),
+    grade: order.heading.grade.label,
+    thickness: words.thickness(order.heading.thickness),
+    pieces: order.needs.map(need => need.piece.name).join(", "),
+    order_by: order.order_by(),
+    arrive_by: order.arrive_by(),
+    kilograms: order.kilograms(),
+    status: order.status(today).label,
+  }
+}
+
+pub view OrdersTab() {
+  live columns = [
+    column("grade", "Grade", filter: true, width: 92),
+    column("thickness", "Thickness", width: 110),
+    column("week", "Week", hidden: true),
+    column("pieces", "For", sortable: false),
+    column("order_by", "Order by", width: 104, searchable: false),
+    column("arrive_by", "In by", width: 84, searchable: false),
+    column("kilograms", "Weight", width: 108, searchable: false),
+    column("status", "Status", filter: true, width: 148),
+  ]
+  live all = store.results.orders
+  live rows = List.filled_by(@all.size, index => row_for(index, @all[index], store.today))
+  live table = data_table.table(@rows, row => "{row.index}", @columns, is_paged: false)
+
+  <WeekChart/>
+  <div class="row">
+    <div class="segmented" role="group" aria-label="Totals">
+      for choice in Grouping.all {
+        <button aria-pressed={@grouping == choice} on.click={@grouping = choice}>
+          {choice.label}
+        </button>
+      }
+    </div>
+    <data_table.Filter table={@table} field="grade"/>
+    <data_table.Filter table={@table} field="status"/>
+  </div>
+  <data_table.GroupedTable
+    table={@table}
+    label="Steel orders"
+    class="long"
+    group_by={@grouping.name}
+    empty="There's no steel to order until the outline has a piece."
+  >
+    view cell(row, field) {
+      order = @all.get(row.index) else return
+      match field {
+        "grade" => <b>
+          <span class="swatch grade-{order.heading.grade.name}"></span>" {row.grade}"
+        </b>
+        "pieces" => <span class="muted" data-tip={row.pieces}>{row.pieces}</span>
+        "order_by" => "{words.short_day(row.order_by)}"
+        "arrive_by" => "{words.short_day(row.arrive_by)}"
+        "kilograms" => "{words.exact_tonnes(row.kilograms)}"
+        "status" => <StatusBadge status={order.status(store.today)}/>
+        else => "{@table.cell_text(row, field)}"
+      }
+    }
+    view subtotal(group, field) {
+      if field == "kilograms" {
+        {words.exact_tonnes(@table.rows_at(group.positions).sum(row => row.kilograms))}
+      }
+    }
+  </data_table.GroupedTable>
+}
