@@ -1,3 +1,4 @@
+import csv
 import test_tabs { BrowserTab, css, role }
 import ./driver { drag, open, rows, select }
 import ./rules/barge { date }
@@ -47,4 +48,42 @@ test "weeks stay in order across the end of a year" {
   tab.click("3 orders overdue or late")
   expect rows(tab).filter(row => row.contains("week"))
     == ["2026 week 53, from 28 Dec 2 24.000 t", "2027 week 1, from 4 Jan 1 16.000 t"]
+}
+
+test "steel that's on order stays so when it's moved, and is flagged if it will now be late" {
+  tab = open_orders()
+  tab.click("Mark 16.000 t of A, 12 mm as ordered")
+  tab.click("Save")
+  expect tab.texts(css(".weekly h2")) == ["24.000 t still to order, of 40.000 t"]
+
+  // It comes on 31 March, and its panel now starts on the 29th.
+  drag(tab, "Aft block", "Fore block")
+  expect rows(tab).filter(row => row.contains("Keel"))
+    == ["A 12 mm Keel, Bilge 24 Feb 26 Mar 16.000 t Arrives late"]
+  expect tab.texts(css(".impact li"))
+    .has("Steel for Keel Arrives late In by 9 Apr → 26 Mar On order, comes 31 Mar")
+
+  tab.click("Mark 16.000 t of A, 12 mm as not ordered")
+  expect tab.texts(css(".weekly h2")) == ["40.000 t still to order, of 40.000 t"]
+}
+
+test "an order can't be dated in the future, and canceling the form changes nothing" {
+  tab = open_orders()
+  tab.click("Mark 20.000 t of A, 15 mm as ordered")
+  tab.type("Ordered on", "2027-03-02")
+  tab.click("Save")
+  expect tab.count(css(".field-error")) == 1
+  tab.click("Cancel")
+  expect tab.is_disabled("Undo")
+}
+
+test "the spreadsheet has a line for each order" {
+  tab = open_orders()
+  tab.click("Download CSV")
+  lines = csv.rows(tab.downloads()[0].text(), ',').map(cells => cells.join("|"))
+  expect lines[1..] == [
+    "2027-03-01|A|15.0|20000|2027-03-03|2027-04-02||Deck",
+    "2027-03-08|A|12.0|16000|2027-03-10|2027-04-09||Keel, Bilge",
+    "2027-03-08|AH36|10.0|4000|2027-03-09|2027-04-13||Bulkhead",
+  ]
 }

@@ -31,6 +31,10 @@ fn kilograms_of(need: Need) -> Int { need.piece.steel.kilograms }
 
 pub fn Order.kilograms(self) -> Int { @needs.sum(kilograms_of) }
 
+pub fn Order.piece_ids(self) -> List<Id> { @needs.map(need => need.piece.id) }
+
+pub fn Order.piece_names(self) -> Text { @needs.map(need => need.piece.name).join(", ") }
+
 pub fn Order.is_placed(self) -> Bool { @heading.ordered_on is not none }
 
 // Returns the orders by week, then grade, then thickness.

@@ -6,6 +6,7 @@ import ../store
 pub view Plate(face: Face, is_dim: Bool = false, ...polygon) {
   <polygon
     class="plate grade-{face.grade.name}"
+    role="presentation"
     class.dim={is_dim}
     style.--light="{face.light}%"
     points={face.points()}

@@ -1,10 +1,14 @@
 // The steel to buy, totaled by week, grade and thickness.
+import browser
 import fields
+import icons { Icon }
 import extra/data_table { column }
+import ../order_sheet
 import ../rules/orders { Order }
 import ../store
 import ../words
 import ./badges { StatusBadge }
+import ./place_order { OrderButton, PlaceOrderDialog }
 import ./week_chart { WeekChart }
 
 // These are the values that the columns sort and filter by. `index` is the order's place in the
@@ -37,7 +41,7 @@ fn row_for(index: Int, order: Order, today: Int) -> OrderRow {
     week: words.week(order.heading.week),
     grade: order.heading.grade.label,
     thickness: words.thickness(order.heading.thickness),
-    pieces: order.needs.map(need => need.piece.name).join(", "),
+    pieces: order.piece_names(),
     order_by: order.order_by(),
     arrive_by: order.arrive_by(),
     kilograms: order.kilograms(),
@@ -55,12 +59,20 @@ pub view OrdersTab() {
     column("arrive_by", "In by", width: 84, searchable: false),
     column("kilograms", "Weight", width: 108, searchable: false),
     column("status", "Status", filter: true, width: 148),
+    data_table.actions_column("Mark as ordered"),
   ]
   live all = store.results.orders
   live rows = List.filled_by(@all.size, index => row_for(index, @all[index], store.today))
   live table = data_table.table(@rows, row => "{row.index}", @columns, is_paged: false)
 
+  // This leaves out what the filters hide, so a buyer can send just one grade or this week's orders.
+  fn download() {
+    shown = @table.matching_rows().map(row => @all[row.index])
+    Files.download(File([order_sheet.to_csv(shown)], "steel-orders.csv"))
+  }
+
   <WeekChart/>
+  <PlaceOrderDialog/>
   <div class="row">
     <div class="segmented" role="group" aria-label="Totals">
       for choice in Grouping.all {
@@ -71,6 +83,7 @@ pub view OrdersTab() {
     </div>
     <data_table.Filter table={@table} field="grade"/>
     <data_table.Filter table={@table} field="status"/>
+    <button class="end" on.click={download()}><Icon name={icons.download}/>"Download CSV"</button>
   </div>
   <data_table.GroupedTable
     table={@table}
@@ -90,6 +103,7 @@ pub view OrdersTab() {
         "arrive_by" => "{words.short_day(row.arrive_by)}"
         "kilograms" => "{words.exact_tonnes(row.kilograms)}"
         "status" => <StatusBadge status={order.status(store.today)}/>
+        "actions" => <OrderButton order={order}/>
         else => "{@table.cell_text(row, field)}"
       }
     }

@@ -1,0 +1,16 @@
+// The frame that every form shares. A click outside doesn't close it, so half an entry isn't lost.
+import widgets/dialog
+
+pub view FormDialog(title: Str, children: view(), on.close) {
+  <dialog.AlertDialog aria-label={title} on.close={on.close()}>
+    <h2>{title}</h2>
+    children()
+  </dialog.AlertDialog>
+}
+
+pub view Buttons(submit: Str, on.cancel) {
+  <footer>
+    <button type="button" on.click={on.cancel()}>"Cancel"</button>
+    <button class="primary">{submit}</button>
+  </footer>
+}
