@@ -6,6 +6,7 @@ import ./assembly_tab { AssemblyTab }
 import ./lifts_tab { LiftsTab }
 import ./orders_tab { OrdersTab }
 import ./outline_pane { OutlinePane }
+import ./schedule_tab { ScheduleTab }
 
 const layout = [
   Pane { label: "Outline", size: 440, least: 340 },
@@ -52,6 +53,7 @@ view Details() {
       match navigation.tab {
         :assembly => <AssemblyTab/>
         :lifts => <LiftsTab/>
+        :schedule => <ScheduleTab/>
         :orders => <OrdersTab/>
       }
     </tabs.Panel>
