@@ -44,6 +44,14 @@
 .long { max-height: calc(100dvh - 13rem); }
 .pair { display: grid; grid-template-columns: repeat(auto-fit, minmax(min(22rem, 100%), 1fr)); align-items: start; gap: 1rem; }
 
+dialog:has(.fields) { width: 36rem; max-width: calc(100vw - 2rem); }
+.fields { display: flex; flex-flow: row wrap; align-items: start; gap: 0.75rem; min-width: 0; padding: 0; border: 0; }
+.fields > * { flex: 1 1 7rem; min-width: 0; margin: 0; }
+.fields > .double { flex: 2 1 14.75rem; }
+.fields > .field-error { order: 1; flex-basis: 100%; }
+.fields legend { margin-bottom: 0.4rem; padding: 0; font-size: 0.8rem; font-weight: 400; color: var(--muted-foreground); }
+.fields :is(input, select) { width: 100%; min-width: 0; }
+
 .blueprint {
   overflow: hidden;
   border-radius: var(--radius);

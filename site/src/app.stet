@@ -1,10 +1,12 @@
 // Hull Blocks and Lifts: a ship's assembly outline, with its crane lifts and its steel orders.
 import icons { Icon }
+import widgets/dialog
 import widgets/shortcuts
 import widgets/toasts
 import widgets/tooltips
 import ./store
 import ./views/figures { Figures }
+import ./views/part_editor { PartDialog }
 import ./views/toolbar { Toolbar }
 import ./views/workspace { Workspace }
 
@@ -32,6 +34,8 @@ view Page() {
       <Toolbar/>
     </header>
     <main><Workspace/></main>
+    <PartDialog/>
+    <dialog.ConfirmDialog/>
     <toasts.ToastList/>
     <tooltips.Tooltips/>
   </div>

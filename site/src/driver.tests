@@ -27,3 +27,9 @@ pub fn outline(tab: BrowserTab) -> List<Text> { tab.texts(css(".outline .line"))
 
 // A long table has a blank row at each end, which stands for the rows that are out of sight.
 pub fn rows(tab: BrowserTab) -> List<Text> { tab.texts(css("tbody tr")).filter(row => row != "") }
+
+// Types in each of a form's fields, which are given by their labels, and saves it.
+pub fn fill(tab: BrowserTab, entries: [(Str, Str)]) {
+  for (label, text) in entries { tab.type(label, text) }
+  tab.click("Save")
+}

@@ -5,7 +5,7 @@ import ./store
 pub table Tab | label: Str {
   assembly    | "Assembly"
   lifts       | "Lifts"
-  schedule | "Schedule"
+  schedule    | "Schedule"
   orders      | "Steel orders"
 }
 

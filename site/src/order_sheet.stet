@@ -5,13 +5,21 @@ import ./rules/orders { Order }
 
 pub fn to_csv(orders: [Order]) -> Text {
   var sheet = csv.Writer.for_people(',')
-  sheet.write_row(["Week of", "Grade", "Thickness (mm)", "Weight (kg)", "Order by", "In the yard by", "Ordered on", "Pieces"])
+  sheet.write_row([
+    "Week of", "Grade", "Thickness (mm)", "Weight (kg)", "Order by", "In the yard by", "Ordered on",
+    "Pieces",
+  ])
   for order in orders {
     heading = order.heading
     sheet.write_row([
-      "{date_of(heading.week)}", heading.grade.label, "{heading.thickness}", "{order.kilograms()}",
-      "{date_of(order.order_by())}", "{date_of(order.arrive_by())}",
-      heading.ordered_on.map(date => "{date}") else "", order.piece_names(),
+      "{date_of(heading.week)}",
+      heading.grade.label,
+      "{heading.thickness}",
+      "{order.kilograms()}",
+      "{date_of(order.order_by())}",
+      "{date_of(order.arrive_by())}",
+      heading.ordered_on.map(date => "{date}") else "",
+      order.piece_names(),
     ])
   }
 

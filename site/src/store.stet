@@ -44,6 +44,9 @@ pub live selected = if @chosen is some(id) and @results.parent(id) is not none {
   @current.hull.id
 }
 
+// The selected stage, or the one that the selected piece is joined in.
+pub live selected_stage = @results.need(@selected)?.stage else @selected
+
 // A page that's left open overnight has to notice that an order has fallen due.
 task follow_the_date {
   loop {
@@ -95,6 +98,14 @@ pub fn move(id: Id, place: Place) {
   if was_moved and before.parent(id) != place.into {
     @last_move =
       ("Moved {before.name(id)} to {before.name(place.into)}", Impact.between(before, @results))
+  }
+}
+
+pub fn ungroup(stage: Id) {
+  before = copy @results
+  select(before.parent(stage) else return)
+  if change(plan => { _ = regroup.ungroup(edit plan.hull, stage) }) {
+    @last_move = ("Ungrouped {before.name(stage)}", Impact.between(before, @results))
   }
 }
 

@@ -35,6 +35,14 @@ fn Plan.part_ids(self) -> List<Id> {
   @hull.stages().map(stage => stage.id) + @hull.pieces().map(piece => piece.id)
 }
 
+pub fn Plan.unused_part_id(self) -> Id { first_unused(Set.of(@part_ids())) }
+
+fn first_unused(ids: Set<Id>) -> Id {
+  var id: Id = 0
+  while ids.has(id) { id += 1 }
+  id
+}
+
 fn has_repeats(ids: [Id]) -> Bool { Set.of(ids).size < ids.size }
 
 fn levels(stage: Stage) -> Int {

@@ -6,8 +6,7 @@ import ./part_card { PartCard }
 
 pub view AssemblyTab() {
   // This is the first lift that carries whatever is selected.
-  live stage = store.results.need(store.selected)?.stage else store.selected
-  live lifted = store.results.route(@stage).first_where(job => job.hoist is not none)
+  live lifted = store.results.route(store.selected_stage).first_where(job => job.hoist is not none)
 
   <HullPicture/>
   <div class="pair">

@@ -8,9 +8,14 @@ pub view FormDialog(title: Str, children: view(), on.close) {
   </dialog.AlertDialog>
 }
 
-pub view Buttons(submit: Str, on.cancel) {
+pub view Buttons(on.cancel) {
   <footer>
     <button type="button" on.click={on.cancel()}>"Cancel"</button>
-    <button class="primary">{submit}</button>
+    <button class="primary">"Save"</button>
   </footer>
+}
+
+// A phone's keypad for numbers has no minus sign, so this is a plain text field.
+pub view NumberField(label: Str, name: HtmlName, initial: Str) {
+  <label>{label}<input name={name} value={initial} autocomplete="off"/></label>
 }

@@ -65,7 +65,8 @@ pub view OrdersTab() {
   live rows = List.filled_by(@all.size, index => row_for(index, @all[index], store.today))
   live table = data_table.table(@rows, row => "{row.index}", @columns, is_paged: false)
 
-  // This leaves out what the filters hide, so a buyer can send just one grade or this week's orders.
+  // This leaves out what the filters hide, so a buyer can send just one grade or this week's
+  // orders.
   fn download() {
     shown = @table.matching_rows().map(row => @all[row.index])
     Files.download(File([order_sheet.to_csv(shown)], "steel-orders.csv"))

@@ -1,4 +1,6 @@
 .outline { display: flex; flex-direction: column; height: 100%; background: var(--card); }
+header { display: flex; align-items: center; min-height: 2.6rem; padding: 0 0.5rem 0 1rem; }
+h2 { flex: 1; margin: 0; font-size: 1rem; }
 .rows { flex: 1; min-height: 8rem; padding: 0.25rem 0.5rem; }
 
 .legend {

@@ -11,6 +11,7 @@ import ../store
 import ../words
 import ./badges { VerdictBadge }
 import ./impact_card { ImpactCard }
+import ./part_editor { AddButtons }
 
 pub view OutlinePane() {
   live content = trees.from_items([item_for(store.current.hull, is_open: true)])
@@ -22,6 +23,7 @@ pub view OutlinePane() {
   )
 
   <section class="outline" aria-label="Outline">
+    <header><h2>"Outline"</h2><AddButtons/></header>
     <div class="legend" aria-hidden="true">
       <span>"Drag a row to another stage"</span><span>"Weight"</span><span>"Steel in by"</span>
     </div>

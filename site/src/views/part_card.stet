@@ -9,6 +9,7 @@ import ../rules/units { Id }
 import ../store
 import ../words
 import ./badges { StatusBadge }
+import ./part_editor { PartButtons }
 
 pub view PartCard() {
   <section class="part card" aria-label="Selection">
@@ -18,7 +19,7 @@ pub view PartCard() {
 }
 
 view StageFacts(job: Job) {
-  <header><h2>{job.stage.name}</h2></header>
+  <header><h2>{job.stage.name}</h2><PartButtons id={job.stage.id}/></header>
   <dl>
     <dt>"Weight"</dt>
     <dd>
@@ -37,7 +38,7 @@ view StageFacts(job: Job) {
 view PieceFacts(need: Need) {
   live steel = need.piece.steel
 
-  <header><h2>{need.piece.name}</h2></header>
+  <header><h2>{need.piece.name}</h2><PartButtons id={need.piece.id}/></header>
   <dl>
     <dt>"Steel"</dt>
     <dd>

@@ -32,11 +32,21 @@ fn take_back(order: Order) {
 
 pub view OrderButton(order: Order) {
   if order.is_placed() {
-    <button class="ghost icon small" aria-label="Mark {describe(order)} as not ordered" data-tip="Mark as not ordered" on.click={take_back(order)}>
+    <button
+      class="ghost icon small"
+      aria-label="Mark {describe(order)} as not ordered"
+      data-tip="Mark as not ordered"
+      on.click={take_back(order)}
+    >
       <Icon name={icons.rotate_ccw}/>
     </button>
   } else {
-    <button class="icon small" aria-label="Mark {describe(order)} as ordered" data-tip="Mark as ordered" on.click={@placing = order}>
+    <button
+      class="icon small"
+      aria-label="Mark {describe(order)} as ordered"
+      data-tip="Mark as ordered"
+      on.click={@placing = order}
+    >
       <Icon name={icons.check}/>
     </button>
   }
@@ -49,10 +59,16 @@ pub view PlaceOrderDialog() {
         <p>"{describe(order)}, for {order.piece_names()}."</p>
         <label>
           "Ordered on"
-          <input name="date" type="date" value="{store.date_today}" max="{store.date_today}" required/>
+          <input
+            name="date"
+            type="date"
+            value="{store.date_today}"
+            max="{store.date_today}"
+            required
+          />
         </label>
         <small class="muted">"The last day to order is {words.long_day(order.order_by())}."</small>
-        <Buttons submit="Save" on.cancel={@placing = none}/>
+        <Buttons on.cancel={@placing = none}/>
       </form>
     </FormDialog>
   }

@@ -31,12 +31,16 @@ view Backdrop(range: Span) {
   live yard = store.current.calendar
 
   <div class="backdrop">
-    for run in range.runs(day => not @yard.is_working(day)) { <Stretch span={run} range={range} class="closed"/> }
+    for run in range.runs(day => not @yard.is_working(day)) {
+      <Stretch span={run} range={range} class="closed"/>
+    }
     for run in range.runs(day => holiday_on(day) is not none) {
       <Stretch span={run} range={range} class="holiday" data-tip={holiday_on(run.first)}/>
     }
     for day in range.ticks(most: 10) {
-      <span class="tick" style.left="{range.percent(day - range.first)}%">{words.short_day(day)}</span>
+      <span class="tick" style.left="{range.percent(day - range.first)}%">
+        {words.short_day(day)}
+      </span>
     }
     if range.first <= store.today <= range.last {
       <span class="today" style.left="{range.percent(store.today - range.first)}%">"Today"</span>
@@ -53,14 +57,36 @@ view StageLine(job: Job, range: Span) {
   live lead = Span.around(@needs.flat_map(need => [need.order_by, need.arrive_by]))
 
   <li class.selected={job.stage.id == store.selected}>
-    <button class="plain" style.padding-left="{0.5 + 0.75 * F64(job.depth)}rem" on.click={store.select(job.stage.id)}>{job.stage.name}</button>
+    <button
+      class="plain"
+      style.padding-left="{0.5 + 0.75 * F64(job.depth)}rem"
+      on.click={store.select(job.stage.id)}
+    >
+      {job.stage.name}
+    </button>
     <div class="lane">
       if @lead is some(span) {
-        label = "First order by {words.short_day(span.first)}, steel in by {words.short_day(span.last)}"
-        <Stretch span={span} range={range} class="lead" role="img" aria-label={label} data-tip={label}/>
+        label =
+          "First order by {words.short_day(span.first)}, steel in by {words.short_day(span.last)}"
+        <Stretch
+          span={span}
+          range={range}
+          class="lead"
+          role="img"
+          aria-label={label}
+          data-tip={label}
+        />
       }
       dates = "{words.short_day(job.start)} to {words.short_day(job.finish)}"
-      <Stretch span={Span { first: job.start, last: job.finish }} range={range} class="work" class.flagged={job.is_flagged()} role="img" aria-label={dates} data-tip={dates}>
+      <Stretch
+        span={Span { first: job.start, last: job.finish }}
+        range={range}
+        class="work"
+        class.flagged={job.is_flagged()}
+        role="img"
+        aria-label={dates}
+        data-tip={dates}
+      >
         "{job.stage.days}"
       </Stretch>
     </div>
@@ -68,7 +94,12 @@ view StageLine(job: Job, range: Span) {
 }
 
 view Stretch(span: Span, range: Span, children: view(), ...div) {
-  <div class="stretch" style.left="{range.percent(span.first - range.first)}%" style.width="{range.percent(span.days())}%" ...>
+  <div
+    class="stretch"
+    style.left="{range.percent(span.first - range.first)}%"
+    style.width="{range.percent(span.days())}%"
+    ...
+  >
     children()
   </div>
 }

@@ -1,0 +1,86 @@
+import test_tabs { BrowserTab, css, open_tab }
+import ./driver { fill, open_barge, outline, select }
+
+with test_tabs
+
+test "a new piece goes in the selected stage, and counts toward the hull" {
+  tab = open_barge()
+  select(tab, ["Fore block"])
+  tab.click("Add piece")
+  fill(tab, [
+    ("Name", " 선수 외판 "),
+    ("Weight (kg)", "10000"),
+    ("Thickness (mm)", "12.5"),
+    ("Forward of the stern", "20.4"),
+  ])
+  expect outline(tab)[2..] == ["Fore block 30.0 t", "Deck 20.0 t 27 Jan", "선수 외판 10.0 t 27 Jan"]
+  expect tab.texts(css("#hull-center dd"))[0] == "12.00 m forward"
+}
+
+test "a form with mistakes says what they are, and starts afresh once it's left" {
+  tab = open_barge()
+  tab.click("Add piece")
+  fill(tab, [("Weight (kg)", "-5"), ("Thickness (mm)", "12")])
+  expect tab.texts(css(".field-error")) == ["Enter a name.", "Enter from 1 to 10,000,000 kg."]
+  tab.press("escape")
+  expect tab.is_disabled("Undo")
+  tab.click("Add piece")
+  expect tab.value("Weight (kg)") == ""
+}
+
+test "steel that's on order can only be changed by ordering it afresh" {
+  tab = open_barge()
+  select(tab, ["Fore block", "Deck"])
+  tab.click("Edit")
+  fill(tab, [("Ordered on", "2026-12-20")])
+  tab.click("Edit")
+  fill(tab, [("Grade", "AH36")])
+  expect tab.has_text(css(".toast"), "on order")
+  fill(tab, [("Ordered on", "")])
+  expect tab.texts(css(".journey li"))[0]
+    == "Wed 23 Dec 2026 Last day to order 35 days of lead time"
+}
+
+test "a stage's days and lift can be changed, and the lift taken away" {
+  tab = open_barge()
+  select(tab, ["Aft block"])
+  tab.click("Edit")
+  fill(tab, [("Working days", "4"), ("Hook B at (m)", "0")])
+  expect tab.has_text(css("dialog"), "The hooks can't be at the same place.")
+  fill(tab, [("Hook B at (m)", "4")])
+  expect outline(tab)[1..4]
+    == ["Aft block Tips over 20.0 t", "Bottom panel 16.0 t", "Bulkhead 4.0 t 4 Feb"]
+
+  tab.click("Edit")
+  tab.click("A crane lifts it when it's finished")
+  tab.click("Save")
+  expect tab.texts(css("#lift-count dd")) == ["None yet"]
+}
+
+test "a stage can be added, and ungrouping one keeps its pieces, even at a double click" {
+  tab = open_barge()
+  tab.click("Add stage")
+  fill(tab, [("Name", "Mast")])
+  select(tab, ["Aft block", "Bottom panel"])
+  tab.double_click("Ungroup")
+  expect outline(tab) == [
+    "Barge 40.0 t",
+    "Aft block 20.0 t",
+    "Keel 10.0 t 5 Feb",
+    "Bilge 6.0 t 5 Feb",
+    "Bulkhead 4.0 t 5 Feb",
+    "Fore block 20.0 t",
+    "Mast 0.0 t",
+  ]
+}
+
+test "a piece that's deleted in another tab isn't brought back by an open form" {
+  first = open_barge()
+  second = open_tab("/")
+  for tab in [first, second] { select(tab, ["Fore block", "Deck"]) }
+  first.click("Edit")
+  second.click("Delete this piece")
+  second.click("Delete")
+  expect outline(second) == ["Barge 20.0 t", "Aft block 20.0 t", "Fore block 0.0 t"]
+  expect first.is_visible("It has been removed in another tab.")
+}

@@ -1,0 +1,132 @@
+// The buttons that add, edit and remove parts, and the dialog that they open.
+import icons { Icon }
+import widgets/dialog
+import ../rules/edits
+import ../rules/outline { Part, Piece, Stage }
+import ../rules/regroup
+import ../rules/units { Id }
+import ../store
+import ../words
+import ./form_dialog { FormDialog }
+import ./piece_form { PieceForm }
+import ./stage_form { StageForm }
+
+type Subject = new_piece(into: Id) | new_stage(into: Id) | existing(Id)
+
+var subject: Subject? = none
+
+fn close() { @subject = none }
+
+fn add(part: Part, into: Id) {
+  if store.change(plan => edits.add(edit plan.hull, part, into)) {
+    store.select(part.id())
+    close()
+  }
+}
+
+fn save_piece(piece: Piece) {
+  if store.change(plan => edits.revise(edit plan.hull, piece)) { close() }
+}
+
+fn save_stage(stage: Stage) {
+  if store.change(plan => plan.hull.edit_stage(stage.id, it => it = copy stage)) { close() }
+}
+
+action delete(piece: Piece) {
+  skip if running
+
+  detail = "The hull will be {words.tonnes(piece.steel.kilograms)} lighter."
+    + if piece.ordered_on is none { "" } else { " Its steel is already on order." }
+  if await dialog.confirm(
+    "Delete {piece.name}?",
+    detail: detail,
+    accept: "Delete",
+    is_destructive: true,
+  ) {
+    store.select(store.selected_stage)
+    store.change(plan => { _ = regroup.remove(edit plan.hull, piece.id) })
+  }
+}
+
+pub view AddButtons() {
+  live tip = "Adds it to {store.results.name(store.selected_stage)}"
+
+  <button
+    class="ghost small"
+    data-tip={@tip}
+    on.click={@subject = :new_piece(store.selected_stage)}
+  >
+    <Icon name={icons.plus}/>"Add piece"
+  </button>
+  <button
+    class="ghost small"
+    data-tip={@tip}
+    on.click={@subject = :new_stage(store.selected_stage)}
+  >
+    <Icon name={icons.plus}/>"Add stage"
+  </button>
+}
+
+pub view PartButtons(id: Id) {
+  <button class="small" on.click={@subject = :existing(id)}>
+    <Icon name={icons.pencil}/>"Edit"
+  </button>
+  if store.results.need(id) is some(need) {
+    <button
+      class="small icon"
+      aria-label="Delete this piece"
+      data-tip="Delete this piece"
+      on.click={delete(need.piece)}
+    >
+      <Icon name={icons.trash_2}/>
+    </button>
+  } else if id != store.current.hull.id {
+    <button
+      class="small"
+      data-tip="Removes the stage, and leaves its parts in the next one"
+      on.click={if event.click_count <= 1 { store.ungroup(id) }}
+    >
+      <Icon name={icons.ungroup}/>"Ungroup"
+    </button>
+  }
+}
+
+pub view PartDialog() {
+  if @subject is some(subject) {
+    <FormDialog title={title_for(subject)} on.close={close()}>
+      match subject {
+        :new_piece(into) => <PieceForm
+          piece={none}
+          on.save={add(:piece(value), into)}
+          on.cancel={close()}
+        />
+        :new_stage(into) => <StageForm
+          key={into}
+          stage={none}
+          on.save={add(:stage(value), into)}
+          on.cancel={close()}
+        />
+        :existing(id) => <EditForm id={id}/>
+      }
+    </FormDialog>
+  }
+}
+
+view EditForm(id: Id) {
+  if store.results.need(id) is some(need) {
+    <PieceForm piece={need.piece} on.save={save_piece(value)} on.cancel={close()}/>
+  } else if store.results.job(id) is some(job) {
+    <StageForm key={id} stage={job.stage} on.save={save_stage(value)} on.cancel={close()}/>
+  } else {
+    <p>"It has been removed in another tab."</p>
+    <button on.click={close()}>"Close"</button>
+  }
+}
+
+fn title_for(about: Subject) -> Text {
+  match about {
+    :new_piece(_) => "Add a piece"
+    :new_stage(_) => "Add a stage"
+    :existing(id) => if store.results.job(id) is none { "Edit the piece" } else { "Edit the stage" }
+  }
+}
