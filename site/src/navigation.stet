@@ -7,6 +7,7 @@ pub table Tab | label: Str {
   lifts       | "Lifts"
   schedule    | "Schedule"
   orders      | "Steel orders"
+  yard        | "Yard"
 }
 
 pub var tab = Tab.assembly

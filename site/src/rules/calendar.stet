@@ -21,6 +21,11 @@ pub fn week_of(day: Day) -> Day {
 
 pub fn Holiday.covers(self, day: Day) -> Bool { @first.day_number() <= day <= @last.day_number() }
 
+pub fn Calendar.add(edit self, holiday: Holiday) {
+  @holidays.push(holiday)
+  @holidays.sort_by(it => it.first)
+}
+
 pub fn Calendar.is_working(self, day: Day) -> Bool {
   days_a_week = if @works_saturdays { 6 } else { 5 }
   day - week_of(day) < days_a_week and not @holidays.any(holiday => holiday.covers(day))

@@ -25,17 +25,30 @@ const max_levels = 12
 // Why a change wasn't made or a file wasn't opened, as a sentence to show.
 pub data Refusal { reason: Text }
 
-pub fn Plan.lead_time(self, grade: Grade) -> Int {
+pub fn Plan.lead_time(self, grade: Grade) -> LeadTime {
   @lead_times.get(grade) else grade.usual_lead_time
 }
 
 pub fn Plan.crane(self, id: Id) -> Crane? { @cranes.first_where(crane => crane.id == id) }
+
+// Adds a crane, or replaces the one with its id.
+pub fn Plan.put_crane(edit self, crane: Crane) {
+  if @cranes.find_where(other => other.id == crane.id) is some(at) {
+    @cranes[at] = crane
+  } else {
+    @cranes.push(crane)
+  }
+}
+
+fn Plan.crane_ids(self) -> List<Id> { @cranes.map(crane => crane.id) }
 
 fn Plan.part_ids(self) -> List<Id> {
   @hull.stages().map(stage => stage.id) + @hull.pieces().map(piece => piece.id)
 }
 
 pub fn Plan.unused_part_id(self) -> Id { first_unused(Set.of(@part_ids())) }
+
+pub fn Plan.unused_crane_id(self) -> Id { first_unused(Set.of(@crane_ids())) }
 
 fn first_unused(ids: Set<Id>) -> Id {
   var id: Id = 0
@@ -52,8 +65,12 @@ fn levels(stage: Stage) -> Int {
 
 // Checks what the types can't. Every plan that's opened or changed goes through this.
 pub fn Plan.validate(self) {
-  if has_repeats(@part_ids()) or has_repeats(@cranes.map(crane => crane.id)) {
+  if has_repeats(@part_ids()) or has_repeats(@crane_ids()) {
     fail Refusal { reason: "Two things in the plan have the same id." }
+  }
+
+  if Set.of(@calendar.holidays).size < @calendar.holidays.size {
+    fail Refusal { reason: "A holiday can't be listed twice." }
   }
 
   if levels(@hull) > max_levels {

@@ -3,10 +3,12 @@ import extra/panes { Pane, Panes }
 import widgets/tabs
 import ../navigation { Tab }
 import ./assembly_tab { AssemblyTab }
+import ./holiday_list { MissingHolidays }
 import ./lifts_tab { LiftsTab }
 import ./orders_tab { OrdersTab }
 import ./outline_pane { OutlinePane }
 import ./schedule_tab { ScheduleTab }
+import ./yard_tab { YardTab }
 
 const layout = [
   Pane { label: "Outline", size: 440, least: 340 },
@@ -50,11 +52,13 @@ view Details() {
       view label(tab) { {tab.label} }
     </tabs.Tabs>
     <tabs.Panel id="views" class="tab-body">
+      <MissingHolidays/>
       match navigation.tab {
         :assembly => <AssemblyTab/>
         :lifts => <LiftsTab/>
         :schedule => <ScheduleTab/>
         :orders => <OrdersTab/>
+        :yard => <YardTab/>
       }
     </tabs.Panel>
   </div>

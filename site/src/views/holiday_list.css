@@ -1,0 +1,2 @@
+.list { max-height: 26rem; overflow: hidden auto; }
+.alert { margin: 0; }
