@@ -20,6 +20,8 @@ test "a new piece goes in the selected stage, and counts toward the hull" {
 test "a form with mistakes says what they are, and starts afresh once it's left" {
   tab = open_barge()
   tab.click("Add piece")
+  tab.click("Save")
+  expect tab.count(css(".field-error")) == 3
   fill(tab, [("Weight (kg)", "-5"), ("Thickness (mm)", "12")])
   expect tab.texts(css(".field-error")) == ["Enter a name.", "Enter from 1 to 10,000,000 kg."]
   tab.press("escape")
@@ -60,6 +62,8 @@ test "a stage's days and lift can be changed, and the lift taken away" {
 test "a stage can be added, and ungrouping one keeps its pieces, even at a double click" {
   tab = open_barge()
   tab.click("Add stage")
+  tab.click("Save")
+  expect tab.texts(css(".field-error")) == ["Enter a name."]
   fill(tab, [("Name", "Mast")])
   select(tab, ["Aft block", "Bottom panel"])
   tab.double_click("Ungroup")
@@ -83,4 +87,36 @@ test "a piece that's deleted in another tab isn't brought back by an open form" 
   second.click("Delete")
   expect outline(second) == ["Barge 20.0 t", "Aft block 20.0 t", "Fore block 0.0 t"]
   expect first.is_visible("It has been removed in another tab.")
+}
+
+test "an open form doesn't undo what another tab has changed" {
+  first = open_barge()
+  second = open_tab("/")
+  for tab in [first, second] {
+    select(tab, ["Fore block", "Deck"])
+    tab.click("Edit")
+  }
+
+  first.type("Name", "Main deck")
+  fill(second, [("Weight (kg)", "25000")])
+
+  // The first press only points out the other tab's change.
+  first.click("Save")
+  first.click("Save")
+  expect outline(second)[3] == "Main deck 25.0 t 27 Jan"
+}
+
+test "a stage can be given its first lift" {
+  tab = open_barge()
+  select(tab, ["Fore block"])
+  tab.click("Edit")
+  tab.click("A crane lifts it when it's finished")
+  fill(tab, [
+    ("Crane", "Gantry"),
+    ("Line of the hooks", "Side to side"),
+    ("Hook A at (m)", "-0.9"),
+    ("Hook B at (m)", "1.1"),
+    ("Gear on each hook (t)", "0"),
+  ])
+  expect tab.texts(css(".gauge")) == ["11.0 t of 12.0 t", "9.0 t of 11.0 t"]
 }

@@ -65,6 +65,8 @@ test "a lift goes by the limits that are entered, and its crane can't be removed
 test "a lift can be given to a new crane" {
   tab = open_yard()
   tab.click("Add crane")
+  tab.click("Save")
+  expect tab.count(css(".field-error")) == 3
   fill(tab, [("Name", "Jib"), ("Hook A's limit (t)", "5"), ("Hook B's limit (t)", "50")])
   tab.click(role(:tab, "Assembly"))
   select(tab, ["Aft block"])

@@ -1,22 +1,20 @@
+import calls
+import editing { Draft }
+import form_state
 import icons { Icon }
 import ../rules/lifting { Crane, Limit }
 import ../rules/units { Id, Name }
 import ../store
-import ./form_dialog { Buttons, FormDialog, NumberField }
+import ./form_dialog { Buttons, FormDialog }
 
 pub view Cranes() {
   // A new crane has an id that's not in the plan yet.
-  var editing: Id? = none
-
-  fn save(id: Id, name: Name, limit_a: Limit, limit_b: Limit) {
-    store.change(plan => plan.put_crane(Crane { id, name: name.trim(), limit_a, limit_b }))
-    @editing = none
-  }
+  var open_crane: Id? = none
 
   <section class="card stack cranes">
     <div class="row">
       <h2>"Cranes"</h2>
-      <button class="small end" on.click={@editing = store.current.unused_crane_id()}>
+      <button class="small end" on.click={@open_crane = store.current.unused_crane_id()}>
         <Icon name={icons.plus}/>"Add crane"
       </button>
     </div>
@@ -33,7 +31,7 @@ pub view Cranes() {
           <button
             class="ghost icon small"
             aria-label="Edit {crane.name}"
-            on.click={@editing = crane.id}
+            on.click={@open_crane = crane.id}
           >
             <Icon name={icons.pencil}/>
           </button>
@@ -48,28 +46,39 @@ pub view Cranes() {
       }
     </ul>
   </section>
-  if @editing is some(id) {
+  if @open_crane is some(id) {
     crane = store.current.crane(id)
     <FormDialog
       title={if crane is none { "Add a crane" } else { "Edit the crane" }}
-      on.close={@editing = none}
+      on.close={@open_crane = none}
     >
-      <form on.submit={save(id, form)}>
-        <label>"Name" <input name="name" value={crane?.name else ""} autocomplete="off"/></label>
-        <div class="fields">
-          <NumberField
-            label="Hook A's limit (t)"
-            name="limit_a"
-            initial={crane.map(it => "{it.limit_a}") else ""}
-          />
-          <NumberField
-            label="Hook B's limit (t)"
-            name="limit_b"
-            initial={crane.map(it => "{it.limit_b}") else ""}
-          />
-        </div>
-        <Buttons on.cancel={@editing = none}/>
-      </form>
+      <CraneForm key={id} id={id} crane={crane} on.close={@open_crane = none}/>
     </FormDialog>
   }
+}
+
+data CraneEntry { name: Name, limit_a: Limit, limit_b: Limit }
+
+view CraneForm(id: Id, crane: Crane?, on.close) {
+  var draft = Draft.of(crane.map(it => CraneEntry {
+    name: it.name,
+    limit_a: it.limit_a,
+    limit_b: it.limit_b,
+  })).preset((edit new) => new.switch(true))
+
+  fn save(change: calls.Edit<CraneEntry?>) {
+    entry = form_state.typed(change) else return
+    CraneEntry { name, limit_a, limit_b } = entry
+    store.change(plan => plan.put_crane(Crane { id, name: name.trim(), limit_a, limit_b }))
+    on.close()
+  }
+
+  <form edits={edit @draft} key={id} autocomplete="off" on.submit={save(form)}>
+    <label>"Name" <input value={edit @draft.name}/></label>
+    <div class="fields">
+      <label>"Hook A's limit (t)" <input value={edit @draft.limit_a}/></label>
+      <label>"Hook B's limit (t)" <input value={edit @draft.limit_b}/></label>
+    </div>
+    <Buttons on.cancel={on.close()}/>
+  </form>
 }

@@ -14,8 +14,3 @@ pub view Buttons(on.cancel) {
     <button class="primary">"Save"</button>
   </footer>
 }
-
-// A phone's keypad for numbers has no minus sign, so this is a plain text field.
-pub view NumberField(label: Str, name: HtmlName, initial: Str) {
-  <label>{label}<input name={name} value={initial} autocomplete="off"/></label>
-}

@@ -96,6 +96,7 @@ pub view PartDialog() {
     <FormDialog title={title_for(subject)} on.close={close()}>
       match subject {
         :new_piece(into) => <PieceForm
+          key={into}
           piece={none}
           on.save={add(:piece(value), into)}
           on.cancel={close()}
@@ -114,9 +115,9 @@ pub view PartDialog() {
 
 view EditForm(id: Id) {
   if store.results.need(id) is some(need) {
-    <PieceForm piece={need.piece} on.save={save_piece(value)} on.cancel={close()}/>
+    <PieceForm key={id} piece={need.piece} on.save={save_piece(value)} on.cancel={close()}/>
   } else if store.results.job(id) is some(job) {
-    <StageForm key={id} stage={job.stage} on.save={save_stage(value)} on.cancel={close()}/>
+    <StageForm key={id} stage={copy job.stage} on.save={save_stage(value)} on.cancel={close()}/>
   } else {
     <p>"It has been removed in another tab."</p>
     <button on.click={close()}>"Close"</button>

@@ -1,60 +1,71 @@
+import calls
+import editing { Draft }
+import form_state
 import ../rules/outline { Contour, Form, Grade, Piece, Position, Steel }
 import ../rules/units { Name, PlanDate }
 import ../store
-import ./form_dialog { Buttons, NumberField }
+import ./form_dialog { Buttons }
+
+data PieceEntry { name: Name, steel: Steel, position: Position, form: Form, ordered_on: PlanDate? }
+
+fn entry_for(piece: Piece) -> PieceEntry {
+  PieceEntry {
+    name: piece.name,
+    steel: piece.steel,
+    position: piece.position,
+    form: piece.form,
+    ordered_on: piece.ordered_on,
+  }
+}
 
 // With no `piece`, this makes a new one.
 pub view PieceForm(piece: Piece?, on.save: Piece, on.cancel) {
-  live at = piece?.position else Position { x: 0, y: 0, z: 0 }
-  live drawn = piece?.form else Form { length: 10, breadth: 3, height: 0 }
+  var draft = Draft.of(piece.map(entry_for)).preset((edit new) => {
+    if piece is none {
+      new.steel.grade.set(:a)
+      new.position.set(Position { x: 0, y: 0, z: 0 })
+      new.form.set(Form { length: 10, breadth: 3, height: 0 })
+    }
+  })
 
-  fn submit(name: Name, steel: Steel, position: Position, size: Form, ordered_on: PlanDate?) {
+  fn submit(change: calls.Edit<PieceEntry?>) {
+    entry = form_state.typed(change) else return
+    PieceEntry { name, steel, position, form: size, ordered_on } = entry
     id = piece?.id else store.current.unused_part_id()
     on.save(Piece { id, name: name.trim(), steel, position, form: size, ordered_on })
   }
 
-  <form on.submit={submit(form)}>
+  <form edits={edit @draft} key={piece?.id} autocomplete="off" on.submit={submit(form)}>
     <div class="fields">
-      <label class="double">
-        "Name" <input name="name" value={piece?.name else ""} autocomplete="off"/>
-      </label>
+      <label class="double">"Name" <input value={edit @draft.name}/></label>
       <label>
-        "Ordered on"
-        <input name="ordered_on" type="date" max="{store.date_today}" value={piece?.ordered_on}/>
+        "Ordered on" <input type="date" max="{store.date_today}" value={edit @draft.ordered_on}/>
       </label>
     </div>
     <div class="fields">
-      <NumberField
-        label="Weight (kg)"
-        name="steel.kilograms"
-        initial={piece.map(it => "{it.steel.kilograms}") else ""}
-      />
+      <label>"Weight (kg)" <input value={edit @draft.steel.kilograms}/></label>
       <label>
         "Grade"
-        <select name="steel.grade" value={(piece?.steel.grade else Grade.a).name}>
+        <select value={edit @draft.steel.grade}>
           for grade in Grade.all { <option value={grade.name}>{grade.label}</option> }
         </select>
       </label>
-      <NumberField
-        label="Thickness (mm)"
-        name="steel.thickness"
-        initial={piece.map(it => "{it.steel.thickness}") else ""}
-      />
+      <label>"Thickness (mm)" <input value={edit @draft.steel.thickness}/></label>
     </div>
     <fieldset class="fields">
       <legend>"Its center of gravity in the hull, in meters"</legend>
-      <NumberField label="Forward of the stern" name="position.x" initial="{@at.x}"/>
-      <NumberField label="To port (− is starboard)" name="position.y" initial="{@at.y}"/>
-      <NumberField label="Above the keel" name="position.z" initial="{@at.z}"/>
+      <label>"Forward of the stern" <input value={edit @draft.position.x}/></label>
+      <label>"To port (− is starboard)" <input value={edit @draft.position.y}/></label>
+      <label>"Above the keel" <input value={edit @draft.position.z}/></label>
     </fieldset>
     <fieldset class="fields">
       <legend>"Its size in the pictures, in meters. A flat plate has one side of 0."</legend>
-      <NumberField label="Length" name="size.length" initial="{@drawn.length}"/>
-      <NumberField label="Breadth" name="size.breadth" initial="{@drawn.breadth}"/>
-      <NumberField label="Height" name="size.height" initial="{@drawn.height}"/>
+      <label>"Length" <input value={edit @draft.form.length}/></label>
+      <label>"Breadth" <input value={edit @draft.form.breadth}/></label>
+      <label>"Height" <input value={edit @draft.form.height}/></label>
       <label>
         "Shape"
-        <select name="size.contour" value={@drawn.contour.name}>
+        <select value={edit @draft.form.contour}>
           for contour in Contour.all { <option value={contour.name}>{contour.name}</option> }
         </select>
       </label>

@@ -11,7 +11,8 @@ fn Week.kilograms(self) -> Int { @orders.sum(order => order.kilograms()) }
 
 // Weeks with no orders are kept, so that a gap shows as one.
 fn weeks_of(all: [Order]) -> List<Week> {
-  (some(first), some(last)) = (all.first(), all.last()) else return []
+  first = all.first() else return []
+  last = all[all.size - 1]
   List.filled_by((last.heading.week - first.heading.week) / 7 + 1, index => {
     monday = first.heading.week + index * 7
     Week { monday, orders: all.filter(order => order.heading.week == monday) }
