@@ -33,6 +33,7 @@ pub live can_redo = @history.can_redo()
 pub var last_move: (Text, Impact)? = none
 
 pub live current = @saved.value
+pub live is_unreadable = @saved.is_unreadable
 pub live results = Survey(@current)
 
 // The page opens at the first lift that fails. The hull stands in when there's no other selection.

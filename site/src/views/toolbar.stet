@@ -1,6 +1,7 @@
 // The buttons that act on the whole plan.
 import icons { Icon }
 import ../store
+import ./plan_menu { PlanMenu }
 
 pub view Toolbar() {
   <div class="toolbar">
@@ -22,5 +23,6 @@ pub view Toolbar() {
     >
       <Icon name={icons.redo_2}/>
     </button>
+    <PlanMenu/>
   </div>
 }

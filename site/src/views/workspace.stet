@@ -2,6 +2,7 @@
 import extra/panes { Pane, Panes }
 import widgets/tabs
 import ../navigation { Tab }
+import ../store
 import ./assembly_tab { AssemblyTab }
 import ./holiday_list { MissingHolidays }
 import ./lifts_tab { LiftsTab }
@@ -52,6 +53,11 @@ view Details() {
       view label(tab) { {tab.label} }
     </tabs.Tabs>
     <tabs.Panel id="views" class="tab-body">
+      if store.is_unreadable {
+        <p class="alert danger">
+          "The plan in this browser couldn't be read, so this is the sample."
+        </p>
+      }
       <MissingHolidays/>
       match navigation.tab {
         :assembly => <AssemblyTab/>

@@ -1,0 +1,52 @@
+import test_tabs { BrowserTab, css, role }
+import ./driver { open_barge, outline }
+import ./navigation { Tab }
+
+with test_tabs
+
+fn open_file(tab: BrowserTab, text: Str) {
+  tab.add_file("plan.json", "application/json", text.bytes)
+  tab.type(css("input[type=file]"), "plan.json")
+}
+
+fn start_empty(tab: BrowserTab) {
+  tab.click("Plan")
+  tab.click("Start an empty hull")
+  tab.click("Replace")
+}
+
+test "a plan that's saved to a file can be opened again" {
+  tab = open_barge()
+  tab.click("Plan")
+  tab.click("Save to a file")
+  start_empty(tab)
+  open_file(tab, tab.downloads()[0].text())
+  tab.click("Replace")
+  expect outline(tab) == ["Barge 40.0 t", "Aft block 20.0 t", "Fore block 20.0 t"]
+}
+
+test "a file that isn't a plan leaves the plan alone" {
+  tab = open_barge()
+  open_file(tab, "[1, 2]")
+  expect tab.has_text(css(".toast"), "That file isn't a hull plan") and tab.is_disabled("Undo")
+}
+
+test "every tab has something to say about an empty hull, and the old plan is an undo away" {
+  tab = open_barge()
+  start_empty(tab)
+  hints = ["Add a piece", "No stage has a lift", "New hull", "no steel to order", "Goliath crane"]
+  for index, it in Tab.all {
+    tab.click(role(:tab, it.label))
+    expect tab.has_text(css(".tab-body"), hints[index])
+  }
+
+  tab.click("Undo")
+  expect outline(tab)[0] == "Barge 40.0 t"
+}
+
+test "a saved plan that can't be read isn't passed off as the sample" {
+  tab = open_barge()
+  tab.store(:local, "plan", "damaged")
+  tab.reload()
+  expect tab.has_text(css(".alert"), "couldn't be read") and tab.stored(:local, "plan") == "damaged"
+}
