@@ -64,3 +64,10 @@ dialog:has(.fields) { width: 36rem; max-width: calc(100vw - 2rem); }
 @media (width < 860px) {
   .app { height: auto; }
 }
+
+@media (width < 480px) {
+  .masthead { column-gap: 0; }
+  .masthead h1 { font-size: 1rem; }
+  .masthead h1 svg { display: none; }
+  .masthead .toolbar { gap: 0; }
+}

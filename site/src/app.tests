@@ -1,5 +1,6 @@
-import test_tabs { css, open_tab }
+import test_tabs { css, open_tab, role }
 import ./driver { drag, open_barge, outline, select }
+import ./navigation
 
 with test_tabs
 
@@ -14,13 +15,13 @@ test "the outline rolls up weights, and says when each piece's steel is needed" 
   tab = open_barge()
   select(tab, ["Aft block", "Bottom panel"])
   expect outline(tab) == [
-    "Barge 40.0 t",
-    "Aft block 20.0 t",
-    "Bottom panel 16.0 t",
+    "Barge 40.0 t 27 Jan",
+    "Aft block 20.0 t 3 Feb",
+    "Bottom panel 16.0 t 3 Feb",
     "Keel 10.0 t 3 Feb",
     "Bilge 6.0 t 3 Feb",
     "Bulkhead 4.0 t 5 Feb",
-    "Fore block 20.0 t",
+    "Fore block 20.0 t 27 Jan",
   ]
   expect tab.texts(css("#hull-weight dd, #hull-center dd")) == hull_figures
 }
@@ -34,17 +35,32 @@ test "dragging a piece changes its date and the lift, but not the hull, and is s
   tab.reload()
   select(tab, ["Aft block"])
   expect outline(tab) == [
-    "Barge 40.0 t",
-    "Aft block Overweight 40.0 t",
-    "Bottom panel 16.0 t",
+    "Barge 40.0 t 3 Feb",
+    "Aft block Overweight 40.0 t 3 Feb",
+    "Bottom panel 16.0 t 3 Feb",
     "Bulkhead 4.0 t 5 Feb",
     "Deck 20.0 t 5 Feb",
     "Fore block 0.0 t",
   ]
 }
 
-test "a first visit shows the sample" {
-  expect open_tab("/").texts(css(".outline .flagged .name")) == ["H40 cargo block"]
+test "a first visit shows the sample, and its hint does what it says" {
+  tab = open_tab("/")
+  tab.resize(1400, 1000)
+  expect tab.texts(css(".outline .flagged .name")) == ["H40 cargo block"]
+  expect tab.count(css(".hint")) == 1 and tab.is_visible("Hook B is 2.5 t over.")
+
+  drag(tab, "Collision bulkhead", "F50 bow block")
+  expect tab.count(css(".hint")) == 0 and tab.is_visible("12 of 12 pass")
+}
+
+test "every tab fits a phone" {
+  tab = open_tab("/")
+  tab.resize(390, 800)
+  for it in navigation.Tab.all {
+    tab.click(role(:tab, it.label))
+    expect not tab.overflows_horizontally(css("html"))
+  }
 }
 
 test "a move reports the hooks' loads and the steel's dates, before and after" {
@@ -88,7 +104,7 @@ test "two tabs share the plan, and neither can undo the other's work" {
   drag(first, "Bulkhead", "Fore block")
   select(second, ["Aft block"])
   drag(second, "Bottom panel", "Fore block")
-  expect outline(first).has("Fore block 40.0 t") and first.is_disabled("Undo")
+  expect outline(first).has("Fore block 40.0 t 25 Jan") and first.is_disabled("Undo")
 }
 
 test "the picture lights up what's selected, and a click on a piece selects it" {

@@ -13,7 +13,8 @@ test "a new piece goes in the selected stage, and counts toward the hull" {
     ("Thickness (mm)", "12.5"),
     ("Forward of the stern", "20.4"),
   ])
-  expect outline(tab)[2..] == ["Fore block 30.0 t", "Deck 20.0 t 27 Jan", "선수 외판 10.0 t 27 Jan"]
+  expect outline(tab)[2..]
+    == ["Fore block 30.0 t 27 Jan", "Deck 20.0 t 27 Jan", "선수 외판 10.0 t 27 Jan"]
   expect tab.texts(css("#hull-center dd"))[0] == "12.00 m forward"
 }
 
@@ -51,7 +52,7 @@ test "a stage's days and lift can be changed, and the lift taken away" {
   expect tab.has_text(css("dialog"), "The hooks can't be at the same place.")
   fill(tab, [("Hook B at (m)", "4")])
   expect outline(tab)[1..4]
-    == ["Aft block Tips over 20.0 t", "Bottom panel 16.0 t", "Bulkhead 4.0 t 4 Feb"]
+    == ["Aft block Tips over 20.0 t 2 Feb", "Bottom panel 16.0 t 2 Feb", "Bulkhead 4.0 t 4 Feb"]
 
   tab.click("Edit")
   tab.click("A crane lifts it when it's finished")
@@ -68,12 +69,12 @@ test "a stage can be added, and ungrouping one keeps its pieces, even at a doubl
   select(tab, ["Aft block", "Bottom panel"])
   tab.double_click("Ungroup")
   expect outline(tab) == [
-    "Barge 40.0 t",
-    "Aft block 20.0 t",
+    "Barge 40.0 t 27 Jan",
+    "Aft block 20.0 t 5 Feb",
     "Keel 10.0 t 5 Feb",
     "Bilge 6.0 t 5 Feb",
     "Bulkhead 4.0 t 5 Feb",
-    "Fore block 20.0 t",
+    "Fore block 20.0 t 27 Jan",
     "Mast 0.0 t",
   ]
 }
@@ -85,7 +86,7 @@ test "a piece that's deleted in another tab isn't brought back by an open form" 
   first.click("Edit")
   second.click("Delete this piece")
   second.click("Delete")
-  expect outline(second) == ["Barge 20.0 t", "Aft block 20.0 t", "Fore block 0.0 t"]
+  expect outline(second) == ["Barge 20.0 t 3 Feb", "Aft block 20.0 t 3 Feb", "Fore block 0.0 t"]
   expect first.is_visible("It has been removed in another tab.")
 }
 

@@ -22,7 +22,8 @@ test "a plan that's saved to a file can be opened again" {
   start_empty(tab)
   open_file(tab, tab.downloads()[0].text())
   tab.click("Replace")
-  expect outline(tab) == ["Barge 40.0 t", "Aft block 20.0 t", "Fore block 20.0 t"]
+  expect outline(tab)
+    == ["Barge 40.0 t 27 Jan", "Aft block 20.0 t 3 Feb", "Fore block 20.0 t 27 Jan"]
 }
 
 test "a file that isn't a plan leaves the plan alone" {
@@ -41,7 +42,7 @@ test "every tab has something to say about an empty hull, and the old plan is an
   }
 
   tab.click("Undo")
-  expect outline(tab)[0] == "Barge 40.0 t"
+  expect outline(tab)[0] == "Barge 40.0 t 27 Jan"
 }
 
 test "a saved plan that can't be read isn't passed off as the sample" {

@@ -44,7 +44,7 @@ test "a dragged hook shows its loads as it goes, and is one step to undo" {
   expect tab.texts(css(".gauge.over")) == ["12.5 t of 11.0 t"] and tab.is_disabled("Undo")
 
   tab.pointer_up()
-  expect outline(tab).has("Aft block Overweight 20.0 t")
+  expect outline(tab).has("Aft block Overweight 20.0 t 3 Feb")
   tab.click("Undo")
   expect hooks(tab) == as_planned and tab.is_disabled("Undo")
 }

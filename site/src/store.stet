@@ -33,6 +33,7 @@ pub live can_redo = @history.can_redo()
 pub var last_move: (Text, Impact)? = none
 
 pub live current = @saved.value
+pub live is_untouched = @saved.found is none
 pub live is_unreadable = @saved.is_unreadable
 pub live results = Survey(@current)
 

@@ -94,6 +94,11 @@ pub fn back_to_front(take all: List<Face>) -> List<Face> {
   all
 }
 
+// Paints the faces that are lit last, so that a piece deep in a block can still be seen.
+pub fn lit_last(all: [Face], is_lit: fn(Id) -> Bool) -> List<Face> {
+  all.filter(face => not is_lit(face.piece)) + all.filter(face => is_lit(face.piece))
+}
+
 pub data Bounds { low: Point, high: Point }
 
 pub fn Bounds.new(points: [Point]) -> Bounds {

@@ -65,6 +65,12 @@ pub fn Survey.need(self, id: Id) -> read Need? {
   @needs.get(try @needs.find_where(need => need.piece.id == id))
 }
 
+// The first day by which any of a stage's steel is needed, at whatever depth it's joined.
+pub fn Survey.first_arrival(self, stage: Stage) -> Day? {
+  ids = Set.of(stage.stages().map(inner => inner.id))
+  @needs.filter_map(need => if ids.has(need.stage) { need.arrive_by } else { none }).min()
+}
+
 // The stage that a piece or another stage is joined in.
 pub fn Survey.parent(self, id: Id) -> Id? {
   if @need(id) is some(need) { need.stage } else { @job(id)?.next }

@@ -9,3 +9,4 @@
 p { margin: 0 0 0.15rem; }
 b { color: var(--bad); }
 button { justify-content: start; height: auto; text-align: left; white-space: normal; }
+button:not(:hover) { background: var(--card); box-shadow: 0 0 0 1px var(--border); }

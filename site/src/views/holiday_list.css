@@ -1,2 +1,1 @@
-.list { max-height: 26rem; overflow: hidden auto; }
 .alert { margin: 0; }

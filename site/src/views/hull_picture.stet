@@ -1,6 +1,7 @@
 // The hull in three dimensions, with the selection lit up in its grades' colors.
 import extra/zoomable { Zoomable }
 import ../drawing/hull_scene { Camera, Scene }
+import ../drawing/shapes
 import ../rules/units { Id }
 import ../store
 import ./marks { CenterMark, GradeKey, Plate }
@@ -19,7 +20,8 @@ pub view HullPicture() {
         role="img"
         aria-label="The hull's pieces, grouped by stage"
       >
-        for face in @scene.faces key (face.piece, face.index) {
+        for face in shapes.lit_last(@scene.faces, piece => @lit.has(piece))
+            key (face.piece, face.index) {
           <Plate face={face} is_dim={not @lit.has(face.piece)} on.click={store.select(face.piece)}/>
         }
         if @scene.center is some(center) {

@@ -4,7 +4,7 @@ import ../drawing/shapes { center_of }
 import ../rules/lifting { Hook, Lift }
 import ../rules/remedies { is_over_steel }
 import ../rules/survey { Hoist, Job, hoist_for }
-import ../rules/units { Meters }
+import ../rules/units { Id, Meters }
 import ../store
 import ./badges { VerdictBadge }
 import ./gauge { Gauge }
@@ -58,11 +58,9 @@ pub view LiftCard(job: Job, lift: Lift) {
       on.keydown.escape={@drag = none}
     >
       <Gantry name={@shown.crane.name}/>
-      for face in @scene.faces key (face.piece, face.index) {
-        <Plate
-          face={face}
-          is_dim={store.results.need(store.selected) is not none and face.piece != store.selected}
-        />
+      for face in shapes.lit_last(@scene.faces, piece => is_lit(piece))
+          key (face.piece, face.index) {
+        <Plate face={face} is_dim={not is_lit(face.piece)}/>
       }
       if @scene.center is some(center) {
         <line class="plumb" x1={center.x} x2={center.x} y1="36" y2={center.y}/>
@@ -97,6 +95,11 @@ pub view LiftCard(job: Job, lift: Lift) {
     }
     <p class="muted">"Drag a hook to shift the load. Each also carries {lift.gear} t of gear."</p>
   </section>
+}
+
+// The whole block is lit, unless one of its pieces is selected.
+fn is_lit(piece: Id) -> Bool {
+  store.selected == store.selected_stage or store.selected == piece
 }
 
 view Gantry(name: Str) {

@@ -33,6 +33,12 @@ pub view OutlinePane() {
         if store.results.need(id_of(row.id)) is some(need) { <PieceRow need={need}/> }
       }
     </movable.Movable>
+    if store.is_untouched {
+      <p class="hint">
+        <b>"Try it. "</b>
+        "In this sample, the H40 cargo block is too heavy for hook B. Drag its collision bulkhead to the F50 bow block, and watch the loads and the dates change."
+      </p>
+    }
     <ImpactCard/>
   </section>
 }
@@ -44,7 +50,9 @@ view StageRow(job: Job) {
       <VerdictBadge verdict={hoist.check.verdict}/>
     }
     <span class="weight">{words.tonnes(job.mass.kilograms)}</span>
-    <span class="date"></span>
+    <span class="date">
+      if store.results.first_arrival(job.stage) is some(day) { {words.short_day(day)} }
+    </span>
   </span>
 }
 

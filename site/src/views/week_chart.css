@@ -1,4 +1,4 @@
-.weekly { display: grid; gap: 0.5rem; padding: 1rem; }
+.weekly { display: grid; gap: 0.5rem; padding: 1rem; border: 1px solid var(--border); }
 header { display: flex; flex-wrap: wrap; align-items: center; justify-content: space-between; gap: 0.5rem; }
 h2 { margin: 0; font-size: 1.1rem; }
 ol { display: flex; margin: 0; padding: 0; overflow-x: auto; font-size: 0.75rem; }
