@@ -1,5 +1,5 @@
 import csv
-import test_tabs { BrowserTab, css, role }
+import test_tabs { BrowserTab, css, role, wait }
 import ./driver { drag, open, rows, select }
 import ./rules/barge { date }
 import ./rules/plan { Plan }
@@ -86,4 +86,27 @@ test "the spreadsheet has a line for each order" {
     "2027-03-08|A|12.0|16000|2027-03-10|2027-04-09||Keel, Bilge",
     "2027-03-08|AH36|10.0|4000|2027-03-09|2027-04-13||Bulkhead",
   ]
+}
+
+test "a double click takes back just one order" {
+  tab = open_orders()
+  for steel in ["20.000 t of A, 15 mm", "16.000 t of A, 12 mm"] {
+    tab.click("Mark {steel} as ordered")
+    tab.click("Save")
+  }
+
+  tab.click("Filter by Status")
+  tab.click(role(:checkbox, "Ordered"))
+  tab.press("escape")
+  tab.double_click("Mark 20.000 t of A, 15 mm as not ordered")
+  expect tab.texts(css(".weekly h2")) == ["24.000 t still to order, of 40.000 t"]
+}
+
+test "an order falls overdue while the page is open" {
+  set_time_limit(2m)
+  tab = open_orders()
+  wait(48h)
+  expect not tab.is_visible("Overdue")
+  wait(24h)
+  expect tab.is_visible("Overdue")
 }

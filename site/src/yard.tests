@@ -14,6 +14,7 @@ fn deck(tab: BrowserTab) -> Text { outline(tab)[3] }
 
 test "holidays and Saturdays move the day that steel is needed" {
   tab = open_yard()
+  tab.double_click("Remove New Year")
   tab.click("Remove Seollal")
   expect deck(tab) == "Deck 20.0 t 29 Jan"
 
