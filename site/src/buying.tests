@@ -110,3 +110,20 @@ test "an order falls overdue while the page is open" {
   wait(24h)
   expect tab.is_visible("Overdue")
 }
+
+test "once an order is placed, it's pale in the chart and the next one is due" {
+  tab = open_orders()
+  tab.click("Mark 20.000 t of A, 15 mm as ordered")
+  tab.click("Save")
+  expect tab.attribute(css(".slab.placed"), "data-tip") == "A, 15 mm: 20.000 t"
+  expect tab.texts(css("#next-order dd")) == ["Tue 9 Mar 2027", "20.0 t due that week"]
+}
+
+test "the spreadsheet leaves out what a filter hides" {
+  tab = open_orders()
+  tab.click("Filter by Grade")
+  tab.click(role(:checkbox, "AH36"))
+  tab.press("escape")
+  tab.click("Download CSV")
+  expect csv.rows(tab.downloads()[0].text(), ',').map(cells => cells[1]) == ["Grade", "AH36"]
+}

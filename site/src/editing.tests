@@ -36,6 +36,8 @@ test "steel that's on order can only be changed by ordering it afresh" {
   select(tab, ["Fore block", "Deck"])
   tab.click("Edit")
   fill(tab, [("Ordered on", "2026-12-20")])
+  expect tab.texts(css(".journey li"))[0]
+    == "Sun 20 Dec 2026 Ordered 30 days of lead time, so it comes on 19 Jan"
   tab.click("Edit")
   fill(tab, [("Grade", "AH36")])
   expect tab.has_text(css(".toast"), "on order")

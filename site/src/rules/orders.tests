@@ -47,4 +47,12 @@ test "an ordered piece that's moved to an earlier stage arrives late" {
   expect orders_for(plan)[0].status(day("2027-01-08")) == :late
 }
 
+test "an order goes by its most urgent piece" {
+  var needs = schedule.needs(barge.plan())
+  needs[0].order_by += 2
+  needs[0].arrive_by += 2
+  order = total_up(needs)[2]
+  expect order.needs.size == 2 and order.status(day("2027-01-05")) == :overdue
+}
+
 expect total_up([]).is_empty()
