@@ -1,4 +1,4 @@
-import test_tabs { css, open_tab, role }
+import test_tabs { becomes_true, css, open_tab, role }
 import ./driver { drag, open_barge, outline, select }
 import ./navigation
 
@@ -145,4 +145,18 @@ test "a piece's card shows the working behind its dates, and can move it" {
   tab.type("Joined in", "Barge")
   expect tab.is_visible("Moved Keel to Barge")
   expect tab.texts(css(".journey .when"))[..2] == ["Wed 13 Jan 2027", "Fri 12 Feb 2027"]
+}
+
+test "on a phone, the link to a flagged lift scrolls to it" {
+  tab = open_tab("/")
+  tab.resize(390, 800)
+  tab.click("See H40 cargo block")
+  expect becomes_true(2s, () => tab.bounding_box(css(".lift")).y < 400.0)
+}
+
+test "if the browser can't save, the page says so and the move still shows" {
+  tab = open_barge()
+  tab.set_storage_full(true)
+  drag(tab, "Fore block", "Aft block")
+  expect tab.has_text(css("#notices"), "save") and tab.is_visible("1 of 1 flagged")
 }

@@ -14,7 +14,13 @@ pub var tab = Tab.assembly
 
 pub fn open(wanted: Tab) { @tab = wanted }
 
+// In a narrow window the tabs are below the outline, so a link to one has to scroll there too.
+pub fn jump_to(wanted: Tab) {
+  open(wanted)
+  Window.scroll_to("details")
+}
+
 pub fn show_part(id: Id) {
   store.select(id)
-  @tab = :assembly
+  jump_to(:assembly)
 }

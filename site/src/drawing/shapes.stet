@@ -75,7 +75,7 @@ pub fn faces(piece: Piece) -> List<Face> {
 
 fn wall_light(from: Point, to: Point) -> Int {
   (along, across) = ((to.x - from.x).abs(), (to.y - from.y).abs())
-  (58.0 + 22.0 * along / (along + across)).to_int_clamped(0, 100)
+  (72.0 + 14.0 * along / (along + across)).to_int_clamped(0, 100)
 }
 
 pub fn Face.moved(self, place: fn(Point) -> Point) -> Face {

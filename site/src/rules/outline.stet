@@ -23,7 +23,7 @@ pub table Grade | label: Str | usual_lead_time: Int {
 pub type Axis = x | y | z
 pub data Position { x: Coordinate, y: Coordinate, z: Coordinate }
 
-// A piece's form is only used to draw it. A plate has one side of length zero.
+// A piece's form affects no weight or date. A plate has one side of length zero.
 pub type Contour = square | bow | stern
 pub data Form { length: Length, breadth: Length, height: Length, contour: Contour = :square }
 

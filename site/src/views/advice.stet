@@ -29,6 +29,7 @@ pub view Advice(job: Job, hoist: Hoist) {
     for offload in @offloads[..min(most_offloads, @offloads.size)] {
       <button
         class="small"
+        data-tip="It's then joined in the next stage, after this lift"
         on.click={store.move(offload.part, Place { into: job.next else return })}
       >
         "Leave off {offload.name} ({words.tonnes(offload.kilograms)})"

@@ -58,7 +58,7 @@ view OrderFigure() {
     </dd>
     <dd>
       if @problems > 0 {
-        <button class="link" on.click={navigation.open(:orders)}>
+        <button class="link" on.click={navigation.jump_to(:orders)}>
           "{@problems.with_noun("order", "orders")} overdue or late"
         </button>
       } else if @next is some(first) {

@@ -4,4 +4,4 @@ text { fill: #a9bdd1; font-size: 18px; text-anchor: middle; }
 footer { display: flex; flex-wrap: wrap; align-items: center; gap: 0.25rem 1.25rem; padding: 0.3rem 1rem; background: #0a1c2f; }
 label { display: flex; align-items: center; gap: 0.5rem; font-size: 0.75rem; font-weight: 400; white-space: nowrap; }
 input { width: 6rem; }
-.hull :global(.zoom-buttons), .hull :global(.zoomable-buttons) { top: 0.5rem; bottom: auto; }
+.hull :global(.zoomable-buttons) { top: 0.5rem; bottom: auto; }

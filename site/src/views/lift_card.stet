@@ -47,6 +47,14 @@ pub view LiftCard(job: Job, lift: Lift) {
       <h2>"Lift of {job.stage.name}"</h2>
       <VerdictBadge verdict={@shown.check.verdict}/>
     </header>
+    <div class="hooks">
+      for hook in Hook.all {
+        <div>
+          <small>"{hook.label}, at {@shown.lift.position(hook)} m"</small>
+          <Gauge hoist={@shown} hook={hook}/>
+        </div>
+      }
+    </div>
     <svg
       class="blueprint"
       viewBox="0 0 {lift_scene.width} 276"
@@ -82,14 +90,6 @@ pub view LiftCard(job: Job, lift: Lift) {
         />
       }
     </svg>
-    <div class="hooks">
-      for hook in Hook.all {
-        <div>
-          <small>"{hook.label}, at {@shown.lift.position(hook)} m"</small>
-          <Gauge hoist={@shown} hook={hook}/>
-        </div>
-      }
-    </div>
     for hook in Hook.all if not is_over_steel(job.stage, @shown.lift, hook) {
       <p class="warning">"{hook.label} has none of this stage's steel under it."</p>
     }

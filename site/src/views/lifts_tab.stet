@@ -50,7 +50,7 @@ pub view LiftsTab() {
   <data_table.Table
     table={@table}
     label="Lifts"
-    class="long"
+    class="long in-pane"
     empty="No stage has a lift yet. Edit a stage to give it one."
   >
     view cell(row, field) {

@@ -1,12 +1,12 @@
 .plate {
   fill: color-mix(in oklab, var(--grade) var(--light), var(--navy));
   fill-opacity: 0.88;
-  stroke: #ffffffc0;
-  stroke-width: 0.8;
+  stroke: white;
+  stroke-width: 1;
   stroke-linejoin: round;
   transition: fill 0.2s;
 }
-.plate.dim { fill: color-mix(in oklab, #3d6183 var(--light), var(--navy)); fill-opacity: 0.42; stroke: #9fc3e680; }
+.plate.dim { fill: color-mix(in oklab, #33526f var(--light), var(--navy)); fill-opacity: 0.42; stroke: #9fc3e670; stroke-width: 0.8; }
 .plate.dim:hover { fill-opacity: 0.8; stroke: white; }
 
 .center { pointer-events: none; }

@@ -55,10 +55,10 @@ pub view OrdersTab() {
     column("thickness", "Thickness", width: 110),
     column("week", "Week", hidden: true),
     column("pieces", "For", sortable: false),
-    column("order_by", "Order by", width: 104, searchable: false),
+    column("order_by", "Order by", width: 96, searchable: false),
     column("arrive_by", "In by", width: 84, searchable: false),
     column("kilograms", "Weight", width: 108, searchable: false),
-    column("status", "Status", filter: true, width: 148),
+    column("status", "Status", filter: true, width: 138),
     data_table.actions_column("Mark as ordered"),
   ]
   live all = store.results.orders
@@ -89,7 +89,7 @@ pub view OrdersTab() {
   <data_table.GroupedTable
     table={@table}
     label="Steel orders"
-    class="long"
+    class="long in-pane"
     group_by={@grouping.name}
     empty="There's no steel to order until the outline has a piece."
   >

@@ -12,7 +12,7 @@ import ./schedule_tab { ScheduleTab }
 import ./yard_tab { YardTab }
 
 const layout = [
-  Pane { label: "Outline", size: 440, least: 340 },
+  Pane { label: "Outline", size: 424, least: 340 },
   Pane { label: "Details", least: 480 },
 ]
 
@@ -41,7 +41,7 @@ pub view Workspace() {
 }
 
 view Details() {
-  <div class="details">
+  <div class="details" id="details">
     <tabs.Tabs
       id="views"
       class="tab-row"
