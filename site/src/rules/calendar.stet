@@ -15,6 +15,7 @@ pub fn date_of(day: Day) -> time.Date { time.Date.from_day_number(day) }
 // The Monday that begins a day's week.
 pub fn week_of(day: Day) -> Day {
   claim result <= day < result + 7
+  claim result.floor_mod(7) == 4  // Day 4 was Monday 5 January 1970.
 
   day - (day + 3).floor_mod(7)
 }
@@ -22,13 +23,26 @@ pub fn week_of(day: Day) -> Day {
 pub fn Holiday.covers(self, day: Day) -> Bool { @first.day_number() <= day <= @last.day_number() }
 
 pub fn Calendar.add(edit self, holiday: Holiday) {
+  claim is_permutation(@holidays, old @holidays + [holiday])
+  claim @works_saturdays == old @works_saturdays
+
   @holidays.push(holiday)
   @holidays.sort_by(it => it.first)
 }
 
 pub fn Calendar.is_working(self, day: Day) -> Bool {
+  // Other claims call this function, so this one goes by the standard library's dates instead.
+  claim every date: time.Date {
+    if date.day_number() == day { result == is_open_on(self, date) }
+  }
+
   days_a_week = if @works_saturdays { 6 } else { 5 }
   day - week_of(day) < days_a_week and not @holidays.any(holiday => holiday.covers(day))
+}
+
+spec fn is_open_on(calendar: Calendar, date: time.Date) -> Bool {
+  (date.weekday() <= 5 or (date.weekday() == 6 and calendar.works_saturdays))
+    and (every holiday in calendar.holidays { date < holiday.first or holiday.last < date })
 }
 
 // The number of working days after one day, up to and including another.

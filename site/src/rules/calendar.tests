@@ -28,3 +28,9 @@ test "weeks and weekends agree with the standard library" (when: time.Date) {
   expect date_of(week_of(when.day_number())) == when.monday()
   expect Calendar {}.is_working(when.day_number()) == (when.weekday() <= 5)
 }
+
+test "a holiday closes the yard from its first day to its last, even on a working Saturday" {
+  leap = Holiday { name: "Refit", first: date("2028-02-26"), last: date("2028-03-01") }
+  expect counted(Calendar { works_saturdays: true, holidays: [leap] }, "2028-03-05", 4)
+    == [4, 3, 2, 25]
+}

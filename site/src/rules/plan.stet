@@ -26,6 +26,12 @@ const max_levels = 12
 pub data Refusal { reason: Text }
 
 pub fn Plan.lead_time(self, grade: Grade) -> LeadTime {
+  claim every entered, days in @lead_times {
+    if entered == grade { result == days }
+  }
+
+  claim @lead_times.has(grade) or result == grade.usual_lead_time
+
   @lead_times.get(grade) else grade.usual_lead_time
 }
 

@@ -25,3 +25,9 @@ test "a plan that would give wrong answers isn't opened" {
   expect from_json(to_json(nested(max_levels + 1))) fails Refusal { .. }
   expect from_json("a shopping list") fails Refusal { .. }
 }
+
+test "a grade has the lead time that was entered, even if that's none at all, or else its usual one" {
+  var plan = barge.plan()
+  plan.lead_times[:e] = 0
+  expect Grade.all.map(grade => plan.lead_time(grade)) == [30, 35, 42, 0, 49, 56, 70, 35, 63, 77]
+}
