@@ -77,6 +77,14 @@ pub fn check(mass: Mass, lift: Lift, crane: Crane) -> Check {
     (result.verdict == :passes) == (every hook: Hook { result.load(hook) <= crane.limit(hook) })
   }
 
+  // Each load is the gear, and the fewest tenths of a tonne that hold up that end of the block.
+  claim just_holds(result.load_a.units - lift.gear.units, mass.kilograms, moment, a, b)
+  claim just_holds(result.load_b.units - lift.gear.units, mass.kilograms, moment, b, a)
+
+  // Between them, the hooks are shown to carry the whole block, and under 0.2 t more.
+  spec shown = (result.load_a.units + result.load_b.units - 2 * lift.gear.units) * 100
+  claim mass.kilograms <= shown < mass.kilograms + 200
+
   // Wherever the hooks are, a block that outweighs the whole crane never passes.
   claim if result.verdict == :passes {
     mass.kilograms <= (crane.limit_a.units + crane.limit_b.units) * kilograms_per_tenth
@@ -114,4 +122,9 @@ spec fn holds(tenths: Int, kilograms: Int, moment: Int, hook: Int, other: Int) -
   pull = tenths * 100
   lifting = pull * hook + (kilograms - pull) * other
   if hook > other { lifting >= moment } else { lifting <= moment }
+}
+
+spec fn just_holds(tenths: Int, kilograms: Int, moment: Int, hook: Int, other: Int) -> Bool {
+  holds(tenths, kilograms, moment, hook, other)
+    and not holds(tenths - 1, kilograms, moment, hook, other)
 }

@@ -15,6 +15,11 @@ pub fn Mass.moment(self, axis: Axis) -> Int {
 
 // The center of gravity, to the nearest centimeter. An empty stage has none.
 pub fn Mass.center(self, axis: Axis) -> Meters? {
+  claim (result is none) == (@kilograms <= 0)
+  claim if result is some(center) {
+    2 * (center.units * @kilograms - @moment(axis)).abs() <= @kilograms
+  }
+
   if @kilograms <= 0 { return none }
   Meters.units(@moment(axis)).div(@kilograms, :half_even)
 }
