@@ -1,6 +1,6 @@
 // Totals the pieces' needs into orders for the mill.
 import ./calendar { Day, week_of }
-import ./outline { Grade, Stage }
+import ./outline { Grade, Stage, amount }
 import ./schedule { Need }
 import ./units { Id, PlanDate, Thickness }
 
@@ -27,11 +27,31 @@ fn heading_of(need: Need) -> Heading {
   }
 }
 
+// Whether a heading is true of a need. It shares nothing with `heading_of`, so that it checks that.
+pub spec fn describes(heading: Heading, need: Need) -> Bool {
+  heading.week.floor_mod(7) == 4  // It's a Monday.
+    and heading.week <= need.order_by < heading.week + 7
+    and heading.grade == need.piece.steel.grade
+    and heading.thickness == need.piece.steel.thickness
+    and heading.ordered_on == need.piece.ordered_on
+}
+
 fn kilograms_of(need: Need) -> Int { need.piece.steel.kilograms }
 
-pub fn Order.kilograms(self) -> Int { @needs.sum(kilograms_of) }
+// This is the weight that goes to the mill.
+pub fn Order.kilograms(self) -> Int {
+  claim result == @needs.sum(need => amount(need.piece, :weight))
 
-pub fn Order.piece_ids(self) -> List<Id> { @needs.map(need => need.piece.id) }
+  @needs.sum(kilograms_of)
+}
+
+pub fn Order.piece_ids(self) -> List<Id> {
+  claim every id: Id {
+    result.has(id) == (any need in @needs { need.piece.id == id })
+  }
+
+  @needs.map(need => need.piece.id)
+}
 
 pub fn Order.piece_names(self) -> Text { @needs.map(need => need.piece.name).join(", ") }
 
@@ -48,8 +68,17 @@ pub fn total_up(needs: [Need]) -> List<Order> {
 
   // That order has its week, grade and thickness.
   claim every order in result {
-    every need in order.needs { heading_of(need) == order.heading }
+    every need in order.needs { describes(order.heading, need) }
   }
+
+  // No order is empty, and no two have the same heading, so matching steel is never split.
+  claim every order in result { not order.needs.is_empty() }
+  claim every i, one in result {
+    every j, other in result { i == j or one.heading != other.heading }
+  }
+
+  // The chart takes its first and last weeks from the ends of the list.
+  claim every at in 1..result.size { is_in_order(result[at - 1].heading, result[at].heading) }
 
   var orders = List<Order>()
   for need in needs { add(edit orders, need) }
@@ -60,11 +89,21 @@ pub fn total_up(needs: [Need]) -> List<Order> {
   orders
 }
 
+spec fn is_in_order(first: Heading, second: Heading) -> Bool {
+  if first.week != second.week { return first.week < second.week }
+  if first.grade != second.grade { return Int(first.grade) < Int(second.grade) }
+  first.thickness <= second.thickness
+}
+
 fn add(edit orders: List<Order>, need: Need) {
   claim every other: Need {
     orders.sum(order => order.needs.count(it => it == other))
       == (old orders).sum(order => order.needs.count(it => it == other))
         + if need == other { 1 } else { 0 }
+  }
+
+  claim if every order in old orders { not order.needs.is_empty() } {
+    every order in orders { not order.needs.is_empty() }
   }
 
   heading = heading_of(need)
@@ -78,12 +117,14 @@ fn add(edit orders: List<Order>, need: Need) {
 // An order goes by its most urgent piece.
 pub fn Order.order_by(self) -> Day {
   claim every need in @needs { result <= need.order_by }
+  claim any need in @needs { result == need.order_by }
 
   @needs.map(need => need.order_by).min() else panic("an order has at least one piece")
 }
 
 pub fn Order.arrive_by(self) -> Day {
   claim every need in @needs { result <= need.arrive_by }
+  claim any need in @needs { result == need.arrive_by }
 
   @needs.map(need => need.arrive_by).min() else panic("an order has at least one piece")
 }

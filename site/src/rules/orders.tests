@@ -53,6 +53,7 @@ test "an order goes by its most urgent piece" {
   needs[0].arrive_by += 2
   order = total_up(needs)[2]
   expect order.needs.size == 2 and order.status(day("2027-01-05")) == :overdue
+  expect order.order_by() == day("2027-01-04") and order.arrive_by() == day("2027-02-03")
 }
 
 expect total_up([]).is_empty()
