@@ -130,11 +130,32 @@ pub fn Order.arrive_by(self) -> Day {
 }
 
 pub fn Order.status(self, today: Day) -> Status {
-  most_urgent = @needs.min_by(need => need.arrive_by) else panic("an order has at least one piece")
-  status_of(most_urgent, today)
+  // An order never looks better than one of its pieces does.
+  claim any need in @needs { result == status_of(need, today) }
+  claim every need in @needs {
+    if status_of(need, today).is_problem { result.is_problem }
+  }
+
+  claim every need in @needs {
+    if status_of(need, today) == :this_week { result != :upcoming }
+  }
+
+  @needs.map(need => status_of(need, today)).min_by(status => (not status.is_problem, Int(status)))
+    else panic("an order has at least one piece")
 }
 
 pub fn status_of(need: Need, today: Day) -> Status {
+  spec is_unordered = need.piece.ordered_on is none
+  spec next_monday = today + 7 - (today - 4).floor_mod(7)
+  claim (result == :late)
+    == (need.piece.ordered_on is some(date) and need.arrive_by - date.day_number() < need.lead_time)
+  claim (result == :overdue) == (is_unordered and need.order_by < today)
+  claim (result == :this_week) == (is_unordered and today <= need.order_by < next_monday)
+  claim (result == :upcoming) == (is_unordered and next_monday <= need.order_by)
+
+  // Steel that nobody has ordered is never shown as being on its way.
+  claim if is_unordered { result != :placed and result != :late }
+
   if need.expected() is some(arrival) {
     if arrival > need.arrive_by { :late } else { :placed }
   } else if need.order_by < today {

@@ -57,3 +57,11 @@ test "an order goes by its most urgent piece" {
 }
 
 expect total_up([]).is_empty()
+
+test "an order that's in time for one of its pieces, but not for another, arrives late" {
+  var plan = barge.plan()
+  place(edit plan.hull, [10, 11], date("2027-01-05"))
+  expect regroup.move(edit plan.hull, each(10, 11), Place { into: 2, before: each(3, 12) })
+  order = orders_for(plan)[2]
+  expect order.needs.size == 2 and order.status(day("2027-01-08")) == :late
+}
