@@ -1,6 +1,6 @@
 // Totals the pieces' needs into orders for the mill.
 import ./calendar { Day, week_of }
-import ./outline { Grade, Stage, amount }
+import ./outline { Grade, Piece, Stage, amount, has_same_frame, pieces_in }
 import ./schedule { Need }
 import ./units { Id, PlanDate, Thickness }
 
@@ -169,11 +169,30 @@ pub fn status_of(need: Need, today: Day) -> Status {
 
 // Records that these pieces' steel was ordered. One that's already on order keeps its first date.
 pub fn place(edit hull: Stage, pieces: [Id], date: PlanDate) {
+  claim has_same_frame(hull, old hull) and pieces_in(hull).size == pieces_in(old hull).size
+  claim every at, was in pieces_in(old hull) {
+    is_marked = pieces.has(was.id) and was.ordered_on is none
+    pieces_in(hull)[at] == if is_marked { Piece { ..was, ordered_on: date } } else { was }
+  }
+
   hull.edit_pieces(piece => {
-    if pieces.has(piece.id) and piece.ordered_on is none { piece.ordered_on = date }
+    if pieces.has(piece.id) and piece.ordered_on is none {
+      Piece { ..piece, ordered_on: date }
+    } else {
+      piece
+    }
   })
 }
 
 pub fn cancel(edit hull: Stage, pieces: [Id]) {
-  hull.edit_pieces(piece => if pieces.has(piece.id) { piece.ordered_on = none })
+  claim has_same_frame(hull, old hull) and pieces_in(hull).size == pieces_in(old hull).size
+  claim every at, was in pieces_in(old hull) {
+    pieces_in(hull)[at] == if pieces.has(was.id) { Piece { ..was, ordered_on: none } } else { was }
+  }
+
+  hull.edit_pieces(piece => if pieces.has(piece.id) {
+    Piece { ..piece, ordered_on: none }
+  } else {
+    piece
+  })
 }

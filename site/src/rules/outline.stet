@@ -74,6 +74,8 @@ pub fn Part.name(self) -> Str {
 
 // Every piece in the stage, at any depth, in the outline's order.
 pub fn Stage.pieces(self) -> List<Piece> {
+  claim result == pieces_in(self)
+
   var found = List<Piece>()
   for part in @parts {
     match part {
@@ -87,20 +89,43 @@ pub fn Stage.pieces(self) -> List<Piece> {
 
 // The stage itself and then every stage in it, in the outline's order.
 pub fn Stage.stages(self) -> List<Stage> {
+  claim result == stages_in(self)
+
   var found: List<Stage> = [self]
-  for part in @parts {
+  for at, part in @parts {
+    invariant found == [self] + @parts[..at].flat_map(done => stages_of(done))
+
     if part is :stage(inner) { found.append(inner.stages()) }
   }
 
   found
 }
 
-pub fn Stage.edit_pieces(edit self, change: fn(edit Piece)) {
-  for edit part in @parts {
+pub fn Stage.edit_pieces(edit self, change: fn(Piece) -> Piece) {
+  claim pieces_in(self) == pieces_in(old self).map(change)
+  claim has_same_frame(self, old self)
+
+  for at, edit part in @parts {
+    invariant every done in 0..at {
+      pieces_of(@parts[done]) == pieces_of((old @parts)[done]).map(change)
+    }
+
     match edit part {
-      :piece(piece) => change(edit piece)
+      :piece(piece) => piece = change(piece)
       :stage(inner) => inner.edit_pieces(change)
     }
+  }
+
+  proof changes_add_up(old @parts, @parts, change)
+}
+
+proof fn changes_add_up(was: [Part], now: [Part], change: fn(Piece) -> Piece) {
+  require was.size == now.size
+  require every at, part in was { pieces_of(now[at]) == pieces_of(part).map(change) }
+  claim now.flat_map(part => pieces_of(part)) == was.flat_map(part => pieces_of(part)).map(change)
+
+  if was.size > 0 {
+    changes_add_up(was[..was.size - 1], now[..now.size - 1], change)
   }
 }
 
@@ -108,6 +133,41 @@ pub fn Stage.edit_stage(edit self, id: Id, change: fn(edit Stage)) {
   if @id == id { return change(edit self) }
   for edit part in @parts {
     if edit part is :stage(inner) { inner.edit_stage(id, change) }
+  }
+}
+
+pub spec fn pieces_in(stage: Stage) -> [Piece] { stage.parts.flat_map(part => pieces_of(part)) }
+
+pub spec fn pieces_of(part: Part) -> [Piece] {
+  match part {
+    :piece(piece) => [piece]
+    :stage(stage) => stage.parts.flat_map(inner => pieces_of(inner))
+  }
+}
+
+pub spec fn stages_in(stage: Stage) -> [Stage] {
+  [stage] + stage.parts.flat_map(part => stages_of(part))
+}
+
+pub spec fn stages_of(part: Part) -> [Stage] {
+  match part {
+    :piece(_) => []
+    :stage(stage) => [stage] + stage.parts.flat_map(inner => stages_of(inner))
+  }
+}
+
+// Whether two stages are the same, apart from what's in them.
+pub spec fn is_like(one: Stage, other: Stage) -> Bool {
+  Stage { ..one, parts: other.parts } == other
+}
+
+// Whether two outlines have the same stages, with pieces in the same places.
+pub spec fn has_same_frame(one: Stage, other: Stage) -> Bool {
+  is_like(one, other) and one.parts.size == other.parts.size and every at in 0..one.parts.size {
+    match one.parts[at] {
+      :piece(_) => other.parts[at] is :piece(_)
+      :stage(inner) => other.parts[at] is :stage(twin) and has_same_frame(inner, twin)
+    }
   }
 }
 

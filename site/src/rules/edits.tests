@@ -1,0 +1,17 @@
+import ./barge { date }
+import ./outline { Steel }
+import ./orders
+
+test "no part of the steel can change under its order, but it can along with the order's date" {
+  var hull = barge.hull()
+  orders.place(edit hull, [10], date("2027-01-04"))
+  keel = hull.pieces()[0]
+  steel = each(
+    Steel { ..keel.steel, kilograms: 10_001 },
+    Steel { ..keel.steel, grade: :b },
+    Steel { ..keel.steel, thickness: 12.1 },
+  )
+  expect revise(edit hull, Piece { ..keel, steel }) fails Refusal { .. }
+  expect revise(edit hull, Piece { ..keel, name: "Flat keel" }) succeeds
+  expect revise(edit hull, Piece { ..keel, steel, ordered_on: date("2027-01-05") }) succeeds
+}
