@@ -193,3 +193,29 @@ pub spec fn part_total(part: Part, measure: Measure) -> Int {
 pub spec fn total(stage: Stage, measure: Measure) -> Int {
   stage.parts.sum(part => part_total(part, measure))
 }
+
+// This is anything that can be counted among an outline's parts, at any depth.
+pub type Tally = with_id(Id) | joined(part: Id, stage: Id) | stages_like(Stage)
+
+// `parent` is the stage that the part is joined in.
+pub spec fn part_tally(part: Part, parent: Id, sought: Tally) -> Int {
+  claim result >= 0
+
+  is_counted = match sought {
+    :with_id(id) => part.id() == id
+    :joined(id, stage) => part.id() == id and parent == stage
+    :stages_like(other) => part is :stage(stage) and is_like(stage, other)
+  }
+
+  Int(is_counted) + match part {
+    :piece(_) => 0
+    :stage(stage) => stage.parts.sum(inner => part_tally(inner, stage.id, sought))
+  }
+}
+
+// The stage itself isn't counted.
+pub spec fn tally(stage: Stage, sought: Tally) -> Int {
+  claim result >= 0
+
+  stage.parts.sum(part => part_tally(part, stage.id, sought))
+}
