@@ -26,6 +26,15 @@ spec fn takes_in(stage: Stage, piece: Piece, work: Int) -> Bool {
   any part in stage.parts { takes(part, piece, work - stage.days) }
 }
 
+pub spec fn is_joined_in(stage: Stage, piece: Piece, id: Id) -> Bool {
+  any part in stage.parts {
+    match part {
+      :piece(found) => found == piece and stage.id == id
+      :stage(inner) => is_joined_in(inner, piece, id)
+    }
+  }
+}
+
 pub fn needs(plan: Plan) -> List<Need> {
   // There's one need for each piece in the outline, and no others.
   claim every piece: Piece {
@@ -44,6 +53,10 @@ pub fn needs(plan: Plan) -> List<Need> {
 
   // It's ordered on the last working day that gives the mill its whole lead time.
   claim every need in result { is_ordered_in_time(plan, need) }
+
+  // It has its grade's lead time, and names the stage that it's joined in.
+  claim every need in result { need.lead_time == plan.lead_time(need.piece.steel.grade) }
+  claim every need in result { is_joined_in(plan.hull, need.piece, need.stage) }
 
   all = fittings(plan.hull, 0)
   longest = all.map(fitting => fitting.work).max() else 0
@@ -70,6 +83,7 @@ fn fittings(stage: Stage, work_after: Size) -> List<Fitting> {
   }
 
   claim every fitting in result { takes_in(stage, fitting.piece, fitting.work - work_after) }
+  claim every fitting in result { is_joined_in(stage, fitting.piece, fitting.stage) }
 
   work = work_after + stage.days
   var found = List<Fitting>()
