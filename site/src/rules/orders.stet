@@ -1,7 +1,7 @@
 // Totals the pieces' needs into orders for the mill.
 import ./calendar { Day, week_of }
-import ./outline { Grade, Piece, Stage, amount, has_same_frame, pieces_in }
-import ./schedule { Need }
+import ./outline { Grade, Measure, Piece, Stage, amount, has_same_frame, pieces_in }
+import ./schedule { Need, needed }
 import ./units { Id, PlanDate, Thickness }
 
 // Needs share an order if they agree on all of this. Steel that has been ordered is kept apart from
@@ -40,7 +40,7 @@ fn kilograms_of(need: Need) -> Int { need.piece.steel.kilograms }
 
 // This is the weight that goes to the mill.
 pub fn Order.kilograms(self) -> Int {
-  claim result == @needs.sum(need => amount(need.piece, :weight))
+  claim result == needed(@needs, :weight)
 
   @needs.sum(kilograms_of)
 }
@@ -65,6 +65,9 @@ pub fn total_up(needs: [Need]) -> List<Order> {
   }
 
   claim result.sum(order => order.needs.sum(kilograms_of)) == needs.sum(kilograms_of)
+  claim every measure: Measure {
+    result.sum(order => needed(order.needs, measure)) == needed(needs, measure)
+  }
 
   // That order has its week, grade and thickness.
   claim every order in result {
@@ -100,6 +103,11 @@ fn add(edit orders: List<Order>, need: Need) {
     orders.sum(order => order.needs.count(it => it == other))
       == (old orders).sum(order => order.needs.count(it => it == other))
         + if need == other { 1 } else { 0 }
+  }
+
+  claim every measure: Measure {
+    orders.sum(order => needed(order.needs, measure))
+      == (old orders).sum(order => needed(order.needs, measure)) + amount(need.piece, measure)
   }
 
   claim if every order in old orders { not order.needs.is_empty() } {

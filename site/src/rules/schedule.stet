@@ -1,7 +1,7 @@
 // Works back from the day that the hull is due. Each stage ends on the working day before the next
 // one starts, and a piece's steel is in the yard on the working day before its own stage starts.
 import ./calendar { Day, working_days }
-import ./outline { Part, Piece, Stage, part_total, total }
+import ./outline { Measure, Part, Piece, Stage, amount, part_total, total }
 import ./plan { Plan }
 import ./units { Id }
 
@@ -10,6 +10,10 @@ pub data Need { piece: Piece, stage: Id, arrive_by: Day, order_by: Day, lead_tim
 
 // When the steel will come, if it has been ordered.
 pub fn Need.expected(self) -> Day? { (try @piece.ordered_on).day_number() + @lead_time }
+
+pub spec fn needed(all: [Need], measure: Measure) -> Int {
+  all.sum(need => amount(need.piece, measure))
+}
 
 // `work` is the number of working days from the start of a piece's stage until the hull is done.
 data Fitting { piece: Piece, stage: Id, work: Size }
@@ -40,6 +44,8 @@ pub fn needs(plan: Plan) -> List<Need> {
   claim every piece: Piece {
     result.count(need => need.piece == piece) == total(plan.hull, :copies(piece))
   }
+
+  claim every measure: Measure { needed(result, measure) == total(plan.hull, measure) }
 
   // Its steel arrives on a working day, which leaves just the days that its stages take.
   claim every need in result { plan.calendar.is_working(need.arrive_by) }
@@ -82,6 +88,10 @@ fn fittings(stage: Stage, work_after: Size) -> List<Fitting> {
     result.count(fitting => fitting.piece == piece) == total(stage, :copies(piece))
   }
 
+  claim every measure: Measure {
+    result.sum(fitting => amount(fitting.piece, measure)) == total(stage, measure)
+  }
+
   claim every fitting in result { takes_in(stage, fitting.piece, fitting.work - work_after) }
   claim every fitting in result { is_joined_in(stage, fitting.piece, fitting.stage) }
 
@@ -91,6 +101,11 @@ fn fittings(stage: Stage, work_after: Size) -> List<Fitting> {
     invariant every piece: Piece {
       found.count(fitting => fitting.piece == piece)
         == stage.parts[..at].sum(done => part_total(done, :copies(piece)))
+    }
+
+    invariant every measure: Measure {
+      found.sum(fitting => amount(fitting.piece, measure))
+        == stage.parts[..at].sum(done => part_total(done, measure))
     }
 
     match part {

@@ -23,6 +23,18 @@ test "a lift carries all that's in its stage, however deep" {
     == Check { load_a: 0.9, load_b: 40.1, verdict: :overweight }
 }
 
+test "a lift inside another has its own crane and its own load" {
+  var plan = barge.plan()
+  plan.put_crane(Crane { id: 0, name: "Jib", limit_a: 9, limit_b: 6.9 })
+  lift = Lift { crane: 0, direction: :along, hook_a: 0, hook_b: 8, gear: 0 }
+  plan.hull.edit_stage(3, panel => panel.lift = lift)
+
+  // The panel's 16 t is centered at 3.5 m.
+  jobs = Survey(plan).jobs
+  expect jobs[2].hoist?.check == Check { load_a: 9, load_b: 7, verdict: :overweight }
+  expect jobs.map(job => job.is_flagged()) == [false, false, true, false]
+}
+
 type PartId = Int where 2 <= it <= 13
 type StageId = Int where 1 <= it <= 4
 type Offset = Int where 0 <= it <= 70
