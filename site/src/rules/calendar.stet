@@ -12,12 +12,14 @@ pub data Calendar { works_saturdays: Bool = false, holidays: List<Holiday> = [] 
 
 pub fn date_of(day: Day) -> time.Date { time.Date.from_day_number(day) }
 
+fn days_since_monday(day: Day) -> Int { (day.floor_mod(7) + 3) % 7 }
+
 // The Monday that begins a day's week.
 pub fn week_of(day: Day) -> Day {
   claim result <= day < result + 7
   claim result.floor_mod(7) == 4  // Day 4 was Monday 5 January 1970.
 
-  day - (day + 3).floor_mod(7)
+  day - days_since_monday(day)
 }
 
 pub fn Holiday.covers(self, day: Day) -> Bool { @first.day_number() <= day <= @last.day_number() }
@@ -36,8 +38,11 @@ pub fn Calendar.is_working(self, day: Day) -> Bool {
     if date.day_number() == day { result == is_open_on(self, date) }
   }
 
+  // A claim about every day would say nothing if this could panic on one of them.
+  claim never panics
+
   days_a_week = if @works_saturdays { 6 } else { 5 }
-  day - week_of(day) < days_a_week and not @holidays.any(holiday => holiday.covers(day))
+  days_since_monday(day) < days_a_week and not @holidays.any(holiday => holiday.covers(day))
 }
 
 spec fn is_open_on(calendar: Calendar, date: time.Date) -> Bool {
@@ -48,9 +53,37 @@ spec fn is_open_on(calendar: Calendar, date: time.Date) -> Bool {
 // The number of working days after one day, up to and including another.
 pub spec fn working_days(calendar: Calendar, after: Int, through: Int) -> Int {
   decreases max(through - after, 0)
+  claim result >= 0
 
   if through <= after { return 0 }
   working_days(calendar, after + 1, through) + if calendar.is_working(after + 1) { 1 } else { 0 }
+}
+
+// A day that leaves more working days than `start` does is before it, and the two counts add up.
+pub proof fn leaves_more(calendar: Calendar, day: Day, start: Day, deadline: Day) {
+  require calendar.is_working(start) and start <= deadline
+  claim if working_days(calendar, day, deadline) > working_days(calendar, start, deadline) {
+    day < start
+      and working_days(calendar, day, deadline)
+        == working_days(calendar, day, start - 1) + 1 + working_days(calendar, start, deadline)
+  }
+
+  if day < start {
+    days_add_up(calendar, day, start - 1, deadline)
+  } else if day <= deadline {
+    days_add_up(calendar, start, day, deadline)
+  }
+}
+
+proof fn days_add_up(calendar: Calendar, first: Day, middle: Day, last: Day) {
+  require first <= middle <= last
+  claim working_days(calendar, first, last)
+    == working_days(calendar, first, middle) + working_days(calendar, middle, last)
+}
+
+// Whether a day is the last one that's worked, up to and including the limit.
+pub spec fn is_last_working_day(calendar: Calendar, day: Day, limit: Int) -> Bool {
+  day <= limit and calendar.is_working(day) and working_days(calendar, day, limit) == 0
 }
 
 // The day itself if the yard works then, or else the last working day before it.
@@ -69,6 +102,7 @@ pub fn Calendar.latest_working_day(self, limit: Day) -> Day {
 pub fn Calendar.countdown(self, deadline: Day, count: Size) -> List<Day> {
   claim result.size == count
   claim every n, day in result { @is_working(day) and working_days(self, day, deadline) == n }
+  claim every day in result { day <= deadline }
 
   var days = List<Day>(), day = deadline
   while days.size < count {

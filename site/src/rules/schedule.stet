@@ -18,23 +18,15 @@ pub spec fn needed(all: [Need], measure: Measure) -> Int {
 // `work` is the number of working days from the start of a piece's stage until the hull is done.
 data Fitting { piece: Piece, stage: Id, work: Size }
 
-// Whether the piece is in this part, inside stages whose days add up to `work`.
-spec fn takes(part: Part, piece: Piece, work: Int) -> Bool {
-  match part {
-    :piece(found) => found == piece and work == 0
-    :stage(stage) => any inner in stage.parts { takes(inner, piece, work - stage.days) }
-  }
-}
+// Whether the piece is joined in the stage `id`, whose days add up to `work` with those of each
+// stage that it goes into, up to this one.
+pub spec fn takes(stage: Stage, piece: Piece, id: Id, work: Int) -> Bool {
+  claim if result { work >= stage.days }
 
-spec fn takes_in(stage: Stage, piece: Piece, work: Int) -> Bool {
-  any part in stage.parts { takes(part, piece, work - stage.days) }
-}
-
-pub spec fn is_joined_in(stage: Stage, piece: Piece, id: Id) -> Bool {
   any part in stage.parts {
     match part {
-      :piece(found) => found == piece and stage.id == id
-      :stage(inner) => is_joined_in(inner, piece, id)
+      :piece(found) => found == piece and stage.id == id and work == stage.days
+      :stage(inner) => takes(inner, piece, id, work - stage.days)
     }
   }
 }
@@ -50,19 +42,15 @@ pub fn needs(plan: Plan) -> List<Need> {
   // Its steel arrives on a working day, which leaves just the days that its stages take.
   claim every need in result { plan.calendar.is_working(need.arrive_by) }
   claim every need in result {
-    takes_in(
-      plan.hull,
-      need.piece,
-      working_days(plan.calendar, need.arrive_by, plan.due.day_number()),
-    )
+    work = working_days(plan.calendar, need.arrive_by, plan.due.day_number())
+    takes(plan.hull, need.piece, need.stage, work)
   }
 
   // It's ordered on the last working day that gives the mill its whole lead time.
   claim every need in result { is_ordered_in_time(plan, need) }
 
-  // It has its grade's lead time, and names the stage that it's joined in.
+  // It has its grade's lead time, which decides whether an order will arrive late.
   claim every need in result { need.lead_time == plan.lead_time(need.piece.steel.grade) }
-  claim every need in result { is_joined_in(plan.hull, need.piece, need.stage) }
 
   all = fittings(plan.hull, 0)
   longest = all.map(fitting => fitting.work).max() else 0
@@ -92,8 +80,9 @@ fn fittings(stage: Stage, work_after: Size) -> List<Fitting> {
     result.sum(fitting => amount(fitting.piece, measure)) == total(stage, measure)
   }
 
-  claim every fitting in result { takes_in(stage, fitting.piece, fitting.work - work_after) }
-  claim every fitting in result { is_joined_in(stage, fitting.piece, fitting.stage) }
+  claim every fitting in result {
+    takes(stage, fitting.piece, fitting.stage, fitting.work - work_after)
+  }
 
   work = work_after + stage.days
   var found = List<Fitting>()

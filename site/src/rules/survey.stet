@@ -1,11 +1,11 @@
 // All that follows from a plan, worked out once so that every part of the page shows the same.
-import ./calendar { Day }
+import ./calendar { Calendar, Day, is_last_working_day, leaves_more, working_days }
 import ./lifting { Check, Crane, Hook, Lift }
 import ./mass { Mass }
 import ./orders { Order }
 import ./outline { Axis, Measure, Stage, stages_in, stages_of, total }
 import ./plan { Plan }
-import ./schedule { Need, needed }
+import ./schedule { Need, needed, takes }
 import ./units { Id }
 
 pub data Hoist { lift: Lift, crane: Crane, check: Check }
@@ -41,6 +41,17 @@ pub fn Survey.new(plan: Plan) -> Survey {
     result.orders.sum(order => needed(order.needs, measure)) == total(plan.hull, measure)
   }
 
+  // Each stage has just the working days that it takes. The hull ends on the last one that's in
+  // time, and any other stage ends on the last one before its next stage starts.
+  claim every job in result.jobs { has_its_days(plan.calendar, job) }
+  claim is_last_working_day(plan.calendar, result.jobs[0].finish, plan.due.day_number())
+  claim are_in_sequence(plan.calendar, result.jobs)
+
+  // No stage starts without its steel, though their dates are worked out separately.
+  claim every need in result.needs {
+    any job in result.jobs { supplies(plan.calendar, need, job) }
+  }
+
   needs = schedule.needs(plan)
   jobs = jobs_in(plan, plan.hull, plan.due.day_number(), none, 0)
   Survey { jobs, orders: orders.total_up(needs), needs }
@@ -63,19 +74,66 @@ spec fn is_hoist_for(plan: Plan, load: Mass, lift: Lift, hoist: Hoist) -> Bool {
     and hoist.check == lifting.check(load, lift, hoist.crane)
 }
 
+spec fn has_its_days(yard: Calendar, job: Job) -> Bool {
+  yard.is_working(job.start)
+    and yard.is_working(job.finish)
+    and job.start <= job.finish
+    and 1 + working_days(yard, job.start, job.finish) == job.stage.days
+}
+
+spec fn is_just_before(yard: Calendar, day: Day, start: Day) -> Bool {
+  day < start and is_last_working_day(yard, day, start - 1)
+}
+
+spec fn leads_to(yard: Calendar, job: Job, next: Job) -> Bool {
+  job.next == next.stage.id
+    and next.stage.parts.has(:stage(job.stage))
+    and is_just_before(yard, job.finish, next.start)
+}
+
+spec fn are_in_sequence(yard: Calendar, jobs: [Job]) -> Bool {
+  every job in jobs {
+    job == jobs.first() or any next in jobs { leads_to(yard, job, next) }
+  }
+}
+
+spec fn supplies(yard: Calendar, need: Need, job: Job) -> Bool {
+  need.stage == job.stage.id and is_just_before(yard, need.arrive_by, job.start)
+}
+
 fn jobs_in(plan: Plan, stage: Stage, deadline: Day, next: Id?, depth: Int) -> List<Job> {
   claim result.map(job => job.stage) == stages_in(stage)
   claim every job in result { is_weighed(job) and is_checked(plan, job) }
+  claim every job in result { has_its_days(plan.calendar, job) }
+  claim result.size > 0 and result[0].stage == stage and result[0].next == next
+  claim is_last_working_day(plan.calendar, result[0].finish, deadline)
+  claim are_in_sequence(plan.calendar, result)
+  claim every need: Need {
+    work = working_days(plan.calendar, need.arrive_by, deadline)
+    if plan.calendar.is_working(need.arrive_by) and takes(stage, need.piece, need.stage, work) {
+      any job in result { supplies(plan.calendar, need, job) }
+    }
+  }
 
-  days = plan.calendar.countdown(deadline, stage.days)
-  (start, finish) = (days[stage.days - 1], days[0])
-  load = mass.roll_up(stage)
-  hoist = stage.lift.map(lift => hoist_for(plan, load, lift))
-
-  var jobs: List<Job> = [Job { stage: copy stage, next, depth, mass: load, start, finish, hoist }]
+  var jobs: List<Job> = [job_for(plan, stage, deadline, next, depth)]
+  spec own = jobs[0]
+  start = jobs[0].start
   for at, part in stage.parts {
     invariant jobs.map(job => job.stage)
       == [stage] + stage.parts[..at].flat_map(done => stages_of(done))
+
+    invariant jobs.size > 0 and jobs[0] == own
+    invariant are_in_sequence(plan.calendar, jobs)
+    invariant every need: Need {
+      work = working_days(plan.calendar, need.arrive_by, start - 1)
+      every done in 0..at {
+        if plan.calendar.is_working(need.arrive_by)
+            and stage.parts[done] is :stage(inner)
+            and takes(inner, need.piece, need.stage, work) {
+          any job in jobs { supplies(plan.calendar, need, job) }
+        }
+      }
+    }
 
     if part is :stage(inner) {
       jobs.append(jobs_in(plan, inner, start - 1, stage.id, depth + 1))
@@ -83,6 +141,27 @@ fn jobs_in(plan: Plan, stage: Stage, deadline: Day, next: Id?, depth: Int) -> Li
   }
 
   jobs
+}
+
+fn job_for(plan: Plan, stage: Stage, deadline: Day, next: Id?, depth: Int) -> Job {
+  claim is_weighed(result) and is_checked(plan, result) and has_its_days(plan.calendar, result)
+  claim is_last_working_day(plan.calendar, result.finish, deadline)
+
+  // Counting on back from its start gives the same days as counting from the deadline does.
+  claim every day: Day {
+    work = working_days(plan.calendar, day, deadline)
+    if work >= stage.days {
+      day < result.start and working_days(plan.calendar, day, result.start - 1) == work - stage.days
+    }
+  } by {
+    leaves_more(plan.calendar, day, result.start, deadline)
+  }
+
+  days = plan.calendar.countdown(deadline, stage.days)
+  (start, finish) = (days[stage.days - 1], days[0])
+  load = mass.roll_up(stage)
+  hoist = stage.lift.map(lift => hoist_for(plan, load, lift))
+  Job { stage: copy stage, next, depth, mass: load, start, finish, hoist }
 }
 
 pub fn hoist_for(plan: Plan, load: Mass, lift: Lift) -> Hoist {
