@@ -6,6 +6,8 @@ import ./units { Meters }
 pub data Mass { kilograms: Int = 0, moment_x: Int = 0, moment_y: Int = 0, moment_z: Int = 0 }
 
 pub fn Mass.moment(self, axis: Axis) -> Int {
+  claim result == [@moment_x, @moment_y, @moment_z][Int(axis)]
+
   match axis {
     :x => @moment_x
     :y => @moment_y

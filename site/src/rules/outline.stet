@@ -51,6 +51,8 @@ pub data Stage {
 pub type Part = piece(Piece) | stage(Stage)
 
 pub fn Position.centimeters(self, axis: Axis) -> Int {
+  claim result == [@x, @y, @z][Int(axis)].units
+
   match axis {
     :x => @x.units
     :y => @y.units
@@ -59,6 +61,9 @@ pub fn Position.centimeters(self, axis: Axis) -> Int {
 }
 
 pub fn Part.id(self) -> Id {
+  claim if self is :piece(piece) { result == piece.id }
+  claim if self is :stage(stage) { result == stage.id }
+
   match self {
     :piece(piece) => piece.id
     :stage(stage) => stage.id

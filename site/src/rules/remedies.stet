@@ -21,6 +21,12 @@ pub fn is_over_steel(stage: Stage, lift: Lift, hook: Hook) -> Bool {
 
 // Slides both hooks, keeping them as far apart, until they share the load as their limits do.
 pub fn slide_hooks(job: Job, hoist: Hoist) -> Lift? {
+  // What's offered passes, and differs only in where the hooks are.
+  claim if result is some(offered) {
+    lifting.check(job.mass, offered, hoist.crane).verdict == :passes
+      and offered == Lift { ..hoist.lift, hook_a: offered.hook_a, hook_b: offered.hook_b }
+  }
+
   (lift, crane) = (hoist.lift, hoist.crane)
   (room_a, room_b) = (crane.limit_a - lift.gear, crane.limit_b - lift.gear)
   if room_a <= 0 or room_b <= 0 { return none }

@@ -32,6 +32,9 @@ pub fn Survey.new(plan: Plan) -> Survey {
   // Every lift is checked, with that weight and balance, its own hooks and its own crane.
   claim every job in result.jobs { is_checked(plan, job) }
 
+  // So a stage that outweighs its crane is always flagged.
+  claim every job in result.jobs { job.is_flagged() or is_light_enough(plan, job.stage) }
+
   // The needs and the orders are the ones that those functions' claims are about.
   claim result.needs == schedule.needs(plan)
   claim result.orders == orders.total_up(result.needs)
@@ -71,7 +74,16 @@ spec fn is_hoist_for(plan: Plan, load: Mass, lift: Lift, hoist: Hoist) -> Bool {
   hoist.lift == lift
     and hoist.crane.id == lift.crane
     and plan.cranes.has(hoist.crane)
+    and lifting.check(load, lift, hoist.crane) returns _
     and hoist.check == lifting.check(load, lift, hoist.crane)
+}
+
+spec fn is_light_enough(plan: Plan, stage: Stage) -> Bool {
+  lift = stage.lift else return true
+  any crane in plan.cranes {
+    crane.id == lift.crane
+      and total(stage, :weight) <= (crane.limit_a.units + crane.limit_b.units) * 100
+  }
 }
 
 spec fn has_its_days(yard: Calendar, job: Job) -> Bool {
@@ -175,13 +187,21 @@ pub fn Hoist.is_at_fault(self, hook: Hook) -> Bool {
   @check.verdict == :tips or @check.load(hook) > @crane.limit(hook)
 }
 
-pub fn Job.is_flagged(self) -> Bool { @hoist is some(hoist) and hoist.check.verdict != :passes }
+pub fn Job.is_flagged(self) -> Bool {
+  claim result == (@hoist?.check.verdict is some(:overweight | :tips))
+
+  @hoist is some(hoist) and hoist.check.verdict != :passes
+}
 
 pub fn Survey.job(self, id: Id) -> read Job? {
+  claim result == @jobs.filter(job => job.stage.id == id).first()
+
   @jobs.get(try @jobs.find_where(job => job.stage.id == id))
 }
 
 pub fn Survey.need(self, id: Id) -> read Need? {
+  claim result == @needs.filter(need => need.piece.id == id).first()
+
   @needs.get(try @needs.find_where(need => need.piece.id == id))
 }
 
