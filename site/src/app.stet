@@ -10,6 +10,9 @@ import ./views/part_editor { PartDialog }
 import ./views/toolbar { Toolbar }
 import ./views/workspace { Workspace }
 
+// No handler saves a plan that hasn't been validated. Undo and redo only bring back earlier ones.
+claim never uses store.save except [store.change, store.step_back, store.step_forward]
+
 type Shortcut = undo | redo
 
 const commands = [

@@ -6,7 +6,7 @@ import extra/undo
 import widgets/toasts
 import ./rules/impact { Impact }
 import ./rules/lifting { Lift }
-import ./rules/plan { Plan, Refusal, from_json, to_json }
+import ./rules/plan { Plan, Refusal, from_json, is_sound, to_json }
 import ./rules/regroup { Place }
 import ./rules/sample
 import ./rules/survey { Survey }
@@ -60,6 +60,8 @@ task follow_the_date {
 fn local_date() -> time.Date { locale.local_date(Clock.now()) else time.date(Clock.now()) }
 
 fn read_saved(text: Str) -> Plan? {
+  claim if result is some(plan) { is_sound(plan) }
+
   from_json(text) catch _ { return none }
 }
 
@@ -67,6 +69,8 @@ pub fn select(id: Id) { @chosen = id }
 
 // Makes the whole change, or else none of it. Returns false, and says why, if it's refused.
 pub fn change(make: fn(edit Plan) fails Refusal) -> ignorable Bool {
+  claim before save(plan) { is_sound(plan) }
+
   var changed = copy @current
   {
     make(edit changed)

@@ -2,7 +2,7 @@
 import json { Json }
 import ./calendar { Calendar }
 import ./lifting { Crane }
-import ./outline { Grade, Stage }
+import ./outline { Grade, Stage, pieces_in, stages_in }
 import ./units { Id, PlanDate }
 
 // The mill doesn't keep the yard's holidays, so these are calendar days.
@@ -62,15 +62,35 @@ fn first_unused(ids: Set<Id>) -> Id {
   id
 }
 
-fn has_repeats(ids: [Id]) -> Bool { Set.of(ids).size < ids.size }
+fn has_repeats(ids: [Id]) -> Bool {
+  claim result == not are_distinct(ids)
+
+  Set.of(ids).size < ids.size
+}
 
 fn levels(stage: Stage) -> Int {
   below = stage.parts.map(part => if part is :stage(inner) { levels(inner) } else { 0 })
   1 + (below.max() else 0)
 }
 
+spec fn are_distinct(ids: [Id]) -> Bool { ids.all_distinct(id => id) }
+
+// Whether each id names just one part or one crane, and each lift's crane is there.
+pub spec fn is_sound(plan: Plan) -> Bool {
+  stages = stages_in(plan.hull)
+  are_distinct(stages.map(stage => stage.id) + pieces_in(plan.hull).map(piece => piece.id))
+    and are_distinct(plan.cranes.map(crane => crane.id))
+    and every stage in stages {
+      if stage.lift is some(lift) {
+        any crane in plan.cranes { crane.id == lift.crane }
+      }
+    }
+}
+
 // Checks what the types can't. Every plan that's opened or changed goes through this.
 pub fn Plan.validate(self) {
+  claim if succeeds { is_sound(self) }
+
   if has_repeats(@part_ids()) or has_repeats(@crane_ids()) {
     fail Refusal { reason: "Two things in the plan have the same id." }
   }
@@ -95,6 +115,8 @@ pub fn to_json(plan: Plan) -> Text {
 }
 
 pub fn from_json(text: Str) -> Plan {
+  claim if succeeds { is_sound(result) }
+
   plan = json.decode<Plan>(text) catch error {
     fail Refusal { reason: "That file isn't a hull plan ({error})." }
   }

@@ -31,3 +31,20 @@ test "a grade has the lead time that was entered, even if that's none at all, or
   plan.lead_times[:e] = 0
   expect Grade.all.map(grade => plan.lead_time(grade)) == [30, 35, 42, 0, 49, 56, 70, 35, 63, 77]
 }
+
+test "a crane is replaced by its id, and neither a crane nor a holiday can be listed twice" {
+  var plan = barge.plan()
+  jib = Crane { id: plan.unused_crane_id(), name: "Jib", limit_a: 5, limit_b: 6 }
+  plan.put_crane(jib)
+  plan.put_crane(Crane { ..jib, limit_b: 7 })
+  expect plan.cranes.map(crane => crane.limit_b) == [11, 7]
+  expect plan.validate() succeeds
+
+  if each(true, false) {
+    plan.cranes.push(jib)
+  } else {
+    plan.calendar.add(barge.plan().calendar.holidays[0])
+  }
+
+  expect plan.validate() fails Refusal { .. }
+}
