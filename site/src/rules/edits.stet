@@ -1,13 +1,35 @@
 // Changes to what's in the outline. Unlike regrouping, these do change the hull.
-import ./outline { Part, Piece, Stage, has_same_frame, pieces_in }
+import ./outline { Measure, Part, Piece, Stage, amount, has_same_frame, part_total, pieces_in, total }
 import ./plan { Refusal }
-import ./regroup { Place }
+import ./regroup { Place, has_stage, sits_at }
 import ./units { Id }
 
 pub fn add(edit hull: Stage, part: Part, into: Id) {
+  claim succeeds == has_stage(old hull, into, none)
+  claim if succeeds { sits_at(hull, part.id(), Place { into }) } else { hull == old hull }
+  claim every measure: Measure {
+    fails or total(hull, measure) == total(old hull, measure) + part_total(part, measure)
+  }
+
   if not regroup.insert(edit hull, part, Place { into }) {
     fail Refusal { reason: "That stage is no longer in the outline." }
   }
+}
+
+// The whole piece has to match, since by the time that a delete is confirmed, its id may have been
+// given to something else.
+pub fn delete(edit hull: Stage, piece: Piece) {
+  claim succeeds or identical(hull, old hull)
+  claim every measure: Measure {
+    fails or total(hull, measure) == total(old hull, measure) - amount(piece, measure)
+  }
+
+  var rest = copy hull
+  if regroup.remove(edit rest, piece.id) != Part.piece(piece) {
+    fail Refusal { reason: "That piece has been changed or removed since you chose to delete it." }
+  }
+
+  hull = rest
 }
 
 // Different steel can't pass for what was ordered, or it would never be bought.

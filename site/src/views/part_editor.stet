@@ -3,7 +3,6 @@ import icons { Icon }
 import widgets/dialog
 import ../rules/edits
 import ../rules/outline { Part, Piece, Stage }
-import ../rules/regroup
 import ../rules/units { Id }
 import ../store
 import ../words
@@ -44,7 +43,7 @@ action delete(piece: Piece) {
     is_destructive: true,
   ) {
     store.select(store.selected_stage)
-    store.change(plan => { _ = regroup.remove(edit plan.hull, piece.id) })
+    store.change(plan => edits.delete(edit plan.hull, piece))
   }
 }
 

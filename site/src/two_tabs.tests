@@ -1,0 +1,66 @@
+// One tab has a dialog open while another changes the plan.
+import test_tabs { css, open_tab, role }
+import ./driver { fill, open_barge, outline, select }
+
+with test_tabs
+
+test "a delete that's confirmed late doesn't take a stage that now has the piece's id" {
+  first = open_barge()
+  second = open_tab("/")
+  first.click("Add piece")
+  fill(first, [("Name", "Bracket"), ("Weight (kg)", "100"), ("Thickness (mm)", "8")])
+  first.click("Delete this piece")
+
+  select(second, ["Bracket"])
+  second.click("Delete this piece")
+  second.click("Delete")
+  second.click("Add stage")
+  fill(second, [("Name", "Bow")])
+  select(second, ["Fore block"])
+  second.type("Joined in", "Bow")
+
+  first.click("Delete")
+  expect first.has_text(css(".toast"), "changed or removed")
+  expect first.texts(css("#hull-weight dd")) == ["40.0 t", "4 pieces in 5 stages"]
+}
+
+test "a stage's open form doesn't lose a piece that another tab has moved into it" {
+  first = open_barge()
+  second = open_tab("/")
+  select(first, ["Aft block"])
+  first.click("Edit")
+  select(second, ["Fore block", "Deck"])
+  second.type("Joined in", "Aft block")
+
+  fill(first, [("Name", "Stern block")])
+  expect first.texts(css("#hull-weight dd")) == ["40.0 t", "4 pieces in 4 stages"]
+  expect outline(first)[1] == "Stern block Overweight 40.0 t 3 Feb"
+}
+
+test "a piece's open form doesn't forget an order that another tab has placed" {
+  first = open_barge()
+  second = open_tab("/")
+  select(first, ["Fore block", "Deck"])
+  first.click("Edit")
+  first.type("Weight (kg)", "25000")
+  second.click(role(:tab, "Steel orders"))
+  second.click("Mark 20.000 t of A, 15 mm as ordered")
+  second.click("Save")
+
+  first.click("Save")
+  first.click("Save")
+  expect first.has_text(css(".toast"), "on order")
+  expect second.texts(css(".weekly h2")) == ["20.000 t still to order, of 40.000 t"]
+}
+
+test "an order's form closes if another tab changes its steel" {
+  first = open_barge()
+  second = open_tab("/")
+  first.click(role(:tab, "Steel orders"))
+  first.click("Mark 20.000 t of A, 15 mm as ordered")
+  expect first.is_visible("Mark as ordered")
+  select(second, ["Fore block", "Deck"])
+  second.click("Edit")
+  fill(second, [("Grade", "AH36")])
+  expect first.count(css("dialog form")) == 0
+}
