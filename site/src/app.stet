@@ -4,6 +4,7 @@ import widgets/dialog
 import widgets/shortcuts
 import widgets/toasts
 import widgets/tooltips
+import ./rules/plan { is_sound }
 import ./store
 import ./views/figures { Figures }
 import ./views/part_editor { PartDialog }
@@ -11,7 +12,8 @@ import ./views/toolbar { Toolbar }
 import ./views/workspace { Workspace }
 
 // No handler saves a plan that hasn't been validated. Undo and redo only bring back earlier ones.
-claim never uses store.save except [store.change, store.step_back, store.step_forward]
+claim before store.accept(_, plan) { is_sound(plan) }
+claim never uses store.save except [store.accept, store.step_back, store.step_forward]
 
 type Shortcut = undo | redo
 

@@ -6,7 +6,7 @@ import extra/undo
 import widgets/toasts
 import ./rules/impact { Impact }
 import ./rules/lifting { Lift }
-import ./rules/plan { Plan, Refusal, from_json, is_sound, to_json }
+import ./rules/plan { Plan, Refusal, from_json, is_regrouping, is_sound, to_json }
 import ./rules/regroup { Place }
 import ./rules/sample
 import ./rules/survey { Survey }
@@ -69,9 +69,8 @@ pub fn select(id: Id) { @chosen = id }
 
 // Makes the whole change, or else none of it. Returns false, and says why, if it's refused.
 pub fn change(make: fn(edit Plan) fails Refusal) -> ignorable Bool {
-  claim before save(plan) { is_sound(plan) }
-
-  var changed = copy @current
+  was = @current
+  var changed = copy was
   {
     make(edit changed)
     changed.validate()
@@ -80,12 +79,14 @@ pub fn change(make: fn(edit Plan) fails Refusal) -> ignorable Bool {
     return false
   }
 
-  if changed != @current {
-    @history.record(@current)
-    save(changed)
-  }
+  if changed != was { accept(was, changed) }
 
   true
+}
+
+fn accept(was: Plan, now: Plan) {
+  @history.record(was)
+  save(now)
 }
 
 fn save(plan: Plan) {
@@ -94,6 +95,8 @@ fn save(plan: Plan) {
 }
 
 pub fn move(id: Id, place: Place) {
+  claim before accept(was, now) { is_regrouping(now, was) }
+
   before = copy @results
   was_moved = change(plan => {
     if not regroup.move(edit plan.hull, id, place) {
@@ -108,6 +111,8 @@ pub fn move(id: Id, place: Place) {
 }
 
 pub fn ungroup(stage: Id) {
+  claim before accept(was, now) { is_regrouping(now, was) }
+
   before = copy @results
   select(before.parent(stage) else return)
   if change(plan => { _ = regroup.ungroup(edit plan.hull, stage) }) {

@@ -2,7 +2,7 @@
 import json { Json }
 import ./calendar { Calendar }
 import ./lifting { Crane }
-import ./outline { Grade, Stage, pieces_in, stages_in }
+import ./outline { Grade, Measure, Stage, pieces_in, stages_in, total }
 import ./units { Id, PlanDate }
 
 // The mill doesn't keep the yard's holidays, so these are calendar days.
@@ -85,6 +85,12 @@ pub spec fn is_sound(plan: Plan) -> Bool {
         any crane in plan.cranes { crane.id == lift.crane }
       }
     }
+}
+
+// Whether two plans have the same yard, and hulls with the same pieces, weight and moments.
+pub spec fn is_regrouping(now: Plan, was: Plan) -> Bool {
+  identical(now, Plan { ..was, hull: now.hull })
+    and (every measure: Measure { total(now.hull, measure) == total(was.hull, measure) })
 }
 
 // Checks what the types can't. Every plan that's opened or changed goes through this.
