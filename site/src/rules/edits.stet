@@ -1,5 +1,7 @@
 // Changes to what's in the outline. Unlike regrouping, these do change the hull.
-import ./outline { Measure, Part, Piece, Stage, amount, has_same_frame, part_total, pieces_in, total }
+import ./outline {
+  Measure, Part, Piece, Stage, amount, has_same_frame, part_total, pieces_in, total,
+}
 import ./plan { Refusal }
 import ./regroup { Place, has_stage, sits_at }
 import ./units { Id }

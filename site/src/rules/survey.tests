@@ -35,6 +35,30 @@ test "a lift inside another has its own crane and its own load" {
   expect jobs.map(job => job.is_flagged()) == [false, false, true, false]
 }
 
+test "the largest values that can be entered give an answer, and not an overflow" {
+  lift = Lift {
+    crane: 1,
+    direction: :along,
+    hook_a: -1000,
+    hook_b: each(-999.99, 1000),
+    gear: 1000,
+  }
+
+  parts = List.filled_by(
+    2000,
+    id => outline.Part.piece(barge.plate(id, "Slab", 10_000_000, (1000, -1000, 1000))),
+  )
+  var plan = Plan { ..barge.plan(), hull: Stage { id: 5000, name: "Hull", days: 500, lift, parts } }
+  plan.lead_times[:a] = 730
+  plan.calendar.add(Holiday { name: "Closed", first: barge.date("2000-01-01"), last: plan.due })
+  plan.validate()
+
+  // Those 500 working days are the 100 weeks up to Friday 31 December 1999.
+  survey = Survey(plan)
+  expect date_of(survey.jobs[0].start) == barge.date("1998-02-02") and survey.jobs[0].is_flagged()
+  expect survey.orders.map(order => order.kilograms()) == [20_000_000_000]
+}
+
 type PartId = Int where 2 <= it <= 13
 type StageId = Int where 1 <= it <= 4
 type Offset = Int where 0 <= it <= 70
