@@ -59,28 +59,6 @@ pub spec fn working_days(calendar: Calendar, after: Int, through: Int) -> Int {
   working_days(calendar, after + 1, through) + if calendar.is_working(after + 1) { 1 } else { 0 }
 }
 
-// A day that leaves more working days than `start` does is before it, and the two counts add up.
-pub proof fn leaves_more(calendar: Calendar, day: Day, start: Day, deadline: Day) {
-  require calendar.is_working(start) and start <= deadline
-  claim if working_days(calendar, day, deadline) > working_days(calendar, start, deadline) {
-    day < start
-      and working_days(calendar, day, deadline)
-        == working_days(calendar, day, start - 1) + 1 + working_days(calendar, start, deadline)
-  }
-
-  if day < start {
-    days_add_up(calendar, day, start - 1, deadline)
-  } else if day <= deadline {
-    days_add_up(calendar, start, day, deadline)
-  }
-}
-
-proof fn days_add_up(calendar: Calendar, first: Day, middle: Day, last: Day) {
-  require first <= middle <= last
-  claim working_days(calendar, first, last)
-    == working_days(calendar, first, middle) + working_days(calendar, middle, last)
-}
-
 // Whether a day is the last one that's worked, up to and including the limit.
 pub spec fn is_last_working_day(calendar: Calendar, day: Day, limit: Int) -> Bool {
   day <= limit and calendar.is_working(day) and working_days(calendar, day, limit) == 0

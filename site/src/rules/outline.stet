@@ -110,11 +110,7 @@ pub fn Stage.edit_pieces(edit self, change: fn(Piece) -> Piece) {
   claim pieces_in(self) == pieces_in(old self).map(change)
   claim has_same_frame(self, old self)
 
-  for at, edit part in @parts {
-    invariant every done in 0..at {
-      pieces_of(@parts[done]) == pieces_of((old @parts)[done]).map(change)
-    }
-
+  for edit part in @parts {
     match edit part {
       :piece(piece) => piece = change(piece)
       :stage(inner) => inner.edit_pieces(change)

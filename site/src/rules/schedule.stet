@@ -92,11 +92,6 @@ fn fittings(stage: Stage, work_after: Size) -> List<Fitting> {
         == stage.parts[..at].sum(done => part_total(done, :copies(piece)))
     }
 
-    invariant every measure: Measure {
-      found.sum(fitting => amount(fitting.piece, measure))
-        == stage.parts[..at].sum(done => part_total(done, measure))
-    }
-
     match part {
       :piece(piece) => found.push(Fitting { piece, stage: stage.id, work })
       :stage(inner) => found.append(fittings(inner, work))

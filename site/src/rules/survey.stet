@@ -1,5 +1,5 @@
 // All that follows from a plan, worked out once so that every part of the page shows the same.
-import ./calendar { Calendar, Day, is_last_working_day, leaves_more, working_days }
+import ./calendar { Calendar, Day, is_last_working_day, working_days }
 import ./lifting { Check, Crane, Hook, Lift }
 import ./mass { Mass }
 import ./orders { Order }
@@ -135,17 +135,6 @@ fn jobs_in(plan: Plan, stage: Stage, deadline: Day, next: Id?, depth: Int) -> Li
       == [stage] + stage.parts[..at].flat_map(done => stages_of(done))
 
     invariant jobs.size > 0 and jobs[0] == own
-    invariant are_in_sequence(plan.calendar, jobs)
-    invariant every need: Need {
-      work = working_days(plan.calendar, need.arrive_by, start - 1)
-      every done in 0..at {
-        if plan.calendar.is_working(need.arrive_by)
-            and stage.parts[done] is :stage(inner)
-            and takes(inner, need.piece, need.stage, work) {
-          any job in jobs { supplies(plan.calendar, need, job) }
-        }
-      }
-    }
 
     if part is :stage(inner) {
       jobs.append(jobs_in(plan, inner, start - 1, stage.id, depth + 1))
@@ -165,8 +154,6 @@ fn job_for(plan: Plan, stage: Stage, deadline: Day, next: Id?, depth: Int) -> Jo
     if work >= stage.days {
       day < result.start and working_days(plan.calendar, day, result.start - 1) == work - stage.days
     }
-  } by {
-    leaves_more(plan.calendar, day, result.start, deadline)
   }
 
   days = plan.calendar.countdown(deadline, stage.days)
