@@ -21,21 +21,30 @@ Ctrl+Z undoes a change, and Ctrl+Shift+Z redoes it. The buttons at the top save 
 
 ## The rules, and what's proved
 
-The proofs are about the functions in site/src/rules, for calls that return.
+The proofs are about calls that return. Most are about site/src/rules, up to the `Survey` that the page draws from. That nothing overflows is checked at run time, and tested with the largest values that can be entered.
 
 **Regrouping never changes the finished hull's weight or center of gravity.**
-- Proved: moving a part or ungrouping a stage loses, repeats and alters no piece. The hull's weight and its three moments stay exactly the same, and the roll-up gives those totals. A move that's refused changes nothing.
-- Only tested: that a part lands where it was dropped, and the division that turns the moments into a center of gravity.
+- Proved: moving a part or ungrouping a stage loses, repeats and alters no piece, so the hull's weight and its three moments stay exactly the same. That goes for the plan that the page then saves, too. Each stage in the survey has the weight and moments of all that's in it, and a center of gravity is right to the nearest centimeter.
+- Proved: a move is made exactly when the part is there, and its new stage is there and outside it. The part lands where it was put, every other part stays in its stage, and every stage keeps its days and its lift. A move that's refused changes nothing. Ungrouping removes just the one stage.
+- Only tested: that a drop asks for the right place, that the other parts keep their order, and where an ungrouped stage's parts go.
 
 **A lift passes only if both hooks are within their entered limits.**
-- Proved: a lift passes exactly when its center of gravity is between the hooks, and each hook's share and gear are within its limit. Rounding never changes the verdict, and a block that outweighs both limits together never passes.
-- Only tested: that each check is given the right stage and crane, the figure shown for each load, and the remedies that are offered.
+- Proved: the survey checks every lift, with its own stage's whole weight and balance, its own hooks and its own crane, and flags each one that doesn't pass.
+- Proved: a lift passes exactly when its center of gravity is between the hooks, and each hook's share and gear are within its limit. Each load is that share, rounded up to 0.1 t, plus the gear. Rounding never changes the verdict, and a stage that outweighs both limits together is always flagged. Hooks that are slid as the page suggests do pass.
+- Only tested: which axis a lift's direction stands for, which hook is marked as at fault, the parts that are offered to be left off, and that a remedy is found at all.
 
 **Each piece's steel is ordered exactly once, allowing for lead time and yard holidays.**
-- Proved: the schedule has each piece once, and totaling puts each on exactly one order, so no weight is added or lost. Its steel is due on a working day that leaves just the working days that its stages take. Its order date is the last working day that allows the whole lead time.
-- Only tested: which days are working days, which lead time a grade has and which week a day is in, since the claims share those helpers with the code. So are the stages' own dates, that matching pieces share one line, and marking orders as placed, overdue or late.
+- Proved: the survey's orders hold each of the hull's pieces once, and nothing else. Pieces share an order exactly when their week, grade, thickness and "Ordered on" match. No order is empty, each weighs what its pieces do and has their earliest dates, and they're sorted by week, grade and thickness.
+- Proved: each stage has just its working days, and ends on the last one before its next stage starts, or for the hull, by the due date. A piece's steel is due on the last working day before its stage starts. Its order date is the last working day that allows its grade's whole lead time, which is the one that was entered, or else the usual one. Working days are those that the weekdays and the entered holidays give, and weeks begin on Monday.
+- Proved: marking an order as placed, or taking that back, changes just its pieces' "Ordered on", and marking never changes a date that's already there. Editing a piece changes no other, and can't change its steel while keeping its order date. A piece is overdue or late exactly when its dates say so, and its order is then flagged too.
+- Only tested: the usual lead times, and that each button is given its own order. The starting holidays haven't been checked against an official calendar.
 
-All that the page draws, and its forms, undo, saving and files, are only tested. The page tests compare it with a small barge that was worked out by hand, in site/src/rules/barge.tests.
+**These rely on each id naming one thing.**
+- Checked at run time: a plan's ids are distinct, its lifts' cranes are there, and it's at most 12 levels deep. A change that fails this is refused, even if it's a move.
+- Proved: the first two are true of every plan that's read from a file or from storage, or that an edit saves. Adding or deleting a part changes the hull's totals by just that part.
+- Only tested: the limit on depth, that a fair plan is accepted, and that editing a stage keeps its parts.
+
+All that the page draws is only tested, including its subtotals, its chart, its CSV and its report of a move. So are its forms, undo, saving and files. The page tests compare it with a small barge that was worked out by hand, in site/src/rules/barge.tests. The proofs about what the page saves rely on Stet's experimental model of a page.
 
 ## Where the brief was silent
 
@@ -44,7 +53,8 @@ These are the page's own decisions, which the owner may want to change.
 - A stage ends on the working day before the next one starts, and its own steel arrives on the working day before it begins. Stages don't wait for each other's crane or floor space, and a lift takes no time.
 - The yard works Monday to Friday, and on Saturdays if that's switched on. Lead times are by grade, in calendar days.
 - An order belongs to the week, from Monday, in which it has to be placed. It's for the pieces' own weight, with nothing added for scrap.
-- Steel that's marked as ordered stays so when its piece is moved, and is flagged if it will now come late, by its grade's present lead time. Its weight, grade or thickness can only be changed along with its order date.
+- Steel that's marked as ordered stays so when its piece is moved, and is flagged if it will now come late, by its grade's present lead time. Its weight, grade or thickness can only be changed along with its order date, and any other date, even an earlier one, is taken to mean that the new steel was ordered then.
+- A delete is refused if the piece is changed, as by another tab, while the page is asking whether to delete it.
 - A lift is a still beam on two upright hooks, whose line is taken to pass over the center of gravity. Loads are rounded up to 0.1 t. Nothing is allowed for wind, swing or sling angles, so put any margin in the limits. It's no substitute for a rigger's lift plan.
 - A hook that's beyond the stage's steel gets a warning in the Assembly tab, which doesn't change the verdict.
 - A new plan has Korea's main holidays for 2027 and a summer shutdown, which should be checked against the yard's own calendar. The page warns if the work still to come runs into a year that has none.
