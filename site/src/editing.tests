@@ -46,6 +46,17 @@ test "steel that's on order can only be changed by ordering it afresh" {
     == "Wed 23 Dec 2026 Last day to order 35 days of lead time"
 }
 
+test "correcting an order's date doesn't let other steel pass for what was ordered" {
+  tab = open_barge()
+  select(tab, ["Fore block", "Deck"])
+  tab.click("Edit")
+  fill(tab, [("Ordered on", "2026-12-20")])
+  tab.click("Edit")
+  fill(tab, [("Grade", "EH36"), ("Ordered on", "2026-10-01")])
+  expect tab.texts(css(".part dd"))[0] == "20,000 kg of grade A, 15 mm"
+  expect tab.has_text(css(".toast"), "on order")
+}
+
 test "a stage's days and lift can be changed, and the lift taken away" {
   tab = open_barge()
   select(tab, ["Aft block"])
