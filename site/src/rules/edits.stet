@@ -47,7 +47,7 @@ pub fn revise(edit hull: Stage, revised: Piece) {
     pieces_in(hull) == before.map(piece => if piece.id == revised.id { revised } else { piece })
   }
 
-  // No piece keeps its order while its steel changes, so long as only one piece has this id.
+  // No piece stays on order while its steel changes, so long as only one piece has this id.
   claim if every piece in before { piece.id != revised.id or piece == found } {
     every at, piece in before { not swaps_ordered_steel(piece, pieces_in(hull)[at]) }
   }
@@ -66,5 +66,5 @@ pub fn revise(edit hull: Stage, revised: Piece) {
 }
 
 spec fn swaps_ordered_steel(was: Piece, now: Piece) -> Bool {
-  now.ordered_on is some(date) and was.ordered_on == date and now.steel != was.steel
+  was.ordered_on is not none and now.ordered_on is not none and now.steel != was.steel
 }
