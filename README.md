@@ -36,7 +36,7 @@ The proofs are about calls that return. Most are about site/src/rules, up to the
 **Each piece's steel is ordered exactly once, allowing for lead time and yard holidays.**
 - Proved: the survey's orders hold each of the hull's pieces once, and nothing else. Pieces share an order exactly when their week, grade, thickness and "Ordered on" match. No order is empty, each weighs what its pieces do and has their earliest dates, and they're sorted by week, grade and thickness.
 - Proved: each stage has just its working days, and ends on the last one before its next stage starts, or for the hull, by the due date. A piece's steel is due on the last working day before its stage starts. Its order date is the last working day that allows its grade's whole lead time, which is the one that was entered, or else the usual one. Working days are those that the weekdays and the entered holidays give, and weeks begin on Monday.
-- Proved: marking an order as placed, or taking that back, changes just its pieces' "Ordered on", and marking never changes a date that's already there. Editing a piece changes no other, and can't change its steel while keeping its order date. A piece is overdue or late exactly when its dates say so, and its order is then flagged too.
+- Proved: marking an order as placed, or taking that back, changes just its pieces' "Ordered on", and marking never changes a date that's already there. Editing a piece changes no other, and can't change its steel while it stays on order. A piece is overdue or late exactly when its dates say so, and its order is then flagged too.
 - Only tested: the usual lead times, and that each button is given its own order. The starting holidays haven't been checked against an official calendar.
 
 **These rely on each id naming one thing.**
@@ -53,7 +53,7 @@ These are the page's own decisions, which the owner may want to change.
 - A stage ends on the working day before the next one starts, and its own steel arrives on the working day before it begins. Stages don't wait for each other's crane or floor space, and a lift takes no time.
 - The yard works Monday to Friday, and on Saturdays if that's switched on. Lead times are by grade, in calendar days.
 - An order belongs to the week, from Monday, in which it has to be placed. It's for the pieces' own weight, with nothing added for scrap.
-- Steel that's marked as ordered stays so when its piece is moved, and is flagged if it will now come late, by its grade's present lead time. Its weight, grade or thickness can only be changed along with its order date, and any other date, even an earlier one, is taken to mean that the new steel was ordered then.
+- Steel that's marked as ordered stays so when its piece is moved, and is flagged if it will now come late, by its grade's present lead time. Its weight, grade or thickness can only be changed by clearing "Ordered on", which puts the new steel on the list to order.
 - A delete is refused if the piece is changed, as by another tab, while the page is asking whether to delete it.
 - A lift is a still beam on two upright hooks, whose line is taken to pass over the center of gravity. Loads are rounded up to 0.1 t. Nothing is allowed for wind, swing or sling angles, so put any margin in the limits. It's no substitute for a rigger's lift plan.
 - A hook that's beyond the stage's steel gets a warning in the Assembly tab, which doesn't change the verdict.

@@ -54,9 +54,7 @@ pub fn revise(edit hull: Stage, revised: Piece) {
 
   was = hull.pieces().first_where(piece => piece.id == revised.id)
     else fail Refusal { reason: "That piece is no longer in the outline." }
-  if was.ordered_on is not none
-      and revised.ordered_on == was.ordered_on
-      and revised.steel != was.steel {
+  if was.ordered_on is not none and revised.ordered_on is not none and revised.steel != was.steel {
     fail Refusal {
       reason: "This piece's steel is on order. To change the steel, clear “Ordered on” too.",
     }

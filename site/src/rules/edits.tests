@@ -2,7 +2,7 @@ import ./barge { date }
 import ./outline { Steel }
 import ./orders
 
-test "no part of the steel can change under its order, but it can along with the order's date" {
+test "no part of the steel can change under its order, but it can once that's taken back" {
   var hull = barge.hull()
   orders.place(edit hull, [10], date("2027-01-04"))
   keel = hull.pieces()[0]
@@ -13,5 +13,9 @@ test "no part of the steel can change under its order, but it can along with the
   )
   expect revise(edit hull, Piece { ..keel, steel }) fails Refusal { .. }
   expect revise(edit hull, Piece { ..keel, name: "Flat keel" }) succeeds
-  expect revise(edit hull, Piece { ..keel, steel, ordered_on: date("2027-01-05") }) succeeds
+
+  redated = Piece { ..keel, ordered_on: date(each("2027-01-03", "2027-01-05")) }
+  expect revise(edit hull, Piece { ..redated, steel }) fails Refusal { .. }
+  expect revise(edit hull, redated) succeeds
+  expect revise(edit hull, Piece { ..keel, steel, ordered_on: none }) succeeds
 }
