@@ -1,6 +1,9 @@
 import test_tabs { BrowserTab, css, role }
 import ./driver { open_barge, outline }
 import ./navigation { Tab }
+import ./rules/barge { date }
+import ./rules/orders
+import ./rules/plan { to_json }
 
 with test_tabs
 
@@ -30,6 +33,19 @@ test "a file that isn't a plan leaves the plan alone" {
   tab = open_barge()
   open_file(tab, "[1, 2]")
   expect tab.has_text(css(".toast"), "That file isn't a hull plan") and tab.is_disabled("Undo")
+}
+
+fn with_deck_ordered(on: Str) -> Text {
+  var plan = barge.plan()
+  orders.place(edit plan.hull, [13], date(on))
+  to_json(plan)
+}
+
+test "a file with a misspelled name is refused, and not opened without its lift or its order" {
+  tab = open_barge()
+  (name, typo) = each(("lift", "Lift"), ("ordered_on", "orderedOn"))
+  open_file(tab, with_deck_ordered("2026-12-20").replace(name, typo))
+  expect tab.count(role(:button, "Replace")) == 0 and tab.has_text(css(".toast"), typo)
 }
 
 test "every tab has something to say about an empty hull, and the old plan is an undo away" {
