@@ -123,7 +123,8 @@ pub fn to_json(plan: Plan) -> Text {
 pub fn from_json(text: Str) -> Plan {
   claim if succeeds { is_sound(result) }
 
-  plan = json.decode<Plan>(text) catch error {
+  // A name that was skipped could be a lift to check, or an order that has been placed.
+  plan = json.decode_strict<Plan>(text) catch error {
     fail Refusal { reason: "That file isn't a hull plan ({error})." }
   }
 
