@@ -48,6 +48,16 @@ test "a file with a misspelled name is refused, and not opened without its lift 
   expect tab.count(role(:button, "Replace")) == 0 and tab.has_text(css(".toast"), typo)
 }
 
+test "a file can't say that steel has been ordered on a day that's still to come" {
+  tab = open_barge()
+  open_file(tab, with_deck_ordered("2027-03-03"))
+  expect tab.count(role(:button, "Replace")) == 0 and tab.has_text(css(".toast"), "Deck")
+
+  // It may already be tomorrow where the file was saved.
+  open_file(tab, with_deck_ordered("2027-03-02"))
+  expect tab.count(role(:button, "Replace")) == 1
+}
+
 test "every tab has something to say about an empty hull, and the old plan is an undo away" {
   tab = open_barge()
   start_empty(tab)
