@@ -1,6 +1,6 @@
 // All that a person enters: one hull, and the yard that builds it.
 import json { Json }
-import ./calendar { Calendar }
+import ./calendar { Calendar, Day }
 import ./lifting { Crane }
 import ./outline { Grade, Measure, Stage, pieces_in, stages_in, total }
 import ./units { Id, PlanDate }
@@ -130,4 +130,15 @@ pub fn from_json(text: Str) -> Plan {
 
   plan.validate()
   plan
+}
+
+pub fn from_file(text: Str, today: Day) -> Plan {
+  // No steel counts as ordered before it can have been, though it may be tomorrow in another zone.
+  claim if succeeds {
+    every piece in pieces_in(result.hull) {
+      if piece.ordered_on is some(date) { date.day_number() <= today + 1 }
+    }
+  }
+
+  from_json(text)
 }

@@ -5,7 +5,7 @@ import uploads
 import widgets/dialog
 import widgets/menus
 import widgets/toasts
-import ../rules/plan { Plan, from_json, to_json }
+import ../rules/plan { Plan, from_file, to_json }
 import ../rules/sample
 import ../store
 
@@ -32,7 +32,7 @@ action open_file(file: File) {
 
   // A file that isn't text is no more a plan than an empty one is.
   text = (await Files.read_text(file)) else ""
-  opened = from_json(text) catch refusal {
+  opened = from_file(text, store.today) catch refusal {
     toasts.show(refusal.reason, kind: :error)
     return
   }
