@@ -140,5 +140,12 @@ pub fn from_file(text: Str, today: Day) -> Plan {
     }
   }
 
-  from_json(text)
+  plan = from_json(text)
+  for piece in plan.hull.pieces() {
+    if piece.ordered_on is some(date) and date.day_number() > today + 1 {
+      fail Refusal { reason: "That file has “{piece.name}” as ordered on {date}, a future date." }
+    }
+  }
+
+  plan
 }
