@@ -74,6 +74,13 @@ test "a move reports the hooks' loads and the steel's dates, before and after" {
   ]
 }
 
+test "ungrouping a stage reports that its lift has gone" {
+  tab = open_barge()
+  select(tab, ["Aft block"])
+  tab.click("Ungroup")
+  expect tab.texts(css(".impact li"))[0] == "Lift of Aft block No longer checked"
+}
+
 test "a move can be undone and redone, and its report goes with it" {
   tab = open_barge()
   select(tab, ["Fore block", "Aft block"])
