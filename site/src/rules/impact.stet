@@ -9,6 +9,13 @@ pub data DateChange { before: Need, after: Need }
 pub data Impact { lifts: List<LiftChange> = [], dates: List<DateChange> = [] }
 
 pub fn Impact.between(before: Survey, after: Survey) -> Impact {
+  // Every lift either has the loads and the verdict that it had, or is reported.
+  claim every job in before.jobs {
+    if job.hoist is some(hoist) and after.job(job.stage.id)?.hoist?.check != hoist.check {
+      any change in result.lifts { change.stage == job.stage.id }
+    }
+  }
+
   var impact = Impact {}
   for job in after.jobs {
     was = before.job(job.stage.id)?.hoist?.check else continue
