@@ -4,7 +4,8 @@ import ./schedule { Need }
 import ./survey { Survey }
 import ./units { Id }
 
-pub data LiftChange { key stage: Id, name: Text, before: Check, after: Check }
+// `after` is none if the stage was ungrouped, which takes its lift away.
+pub data LiftChange { key stage: Id, name: Text, before: Check, after: Check? }
 pub data DateChange { before: Need, after: Need }
 pub data Impact { lifts: List<LiftChange> = [], dates: List<DateChange> = [] }
 
@@ -17,10 +18,10 @@ pub fn Impact.between(before: Survey, after: Survey) -> Impact {
   }
 
   var impact = Impact {}
-  for job in after.jobs {
-    was = before.job(job.stage.id)?.hoist?.check else continue
-    now = job.hoist?.check else continue
-    if was != now {
+  for job in before.jobs {
+    was = job.hoist?.check else continue
+    now = after.job(job.stage.id)?.hoist?.check
+    if now != was {
       impact.lifts.push(LiftChange {
         stage: job.stage.id,
         name: job.stage.name,

@@ -34,9 +34,13 @@ pub view ImpactCard() {
 
 view LiftLine(change: LiftChange) {
   <li>
-    <div><b>"Lift of {change.name}"</b><VerdictBadge verdict={change.after.verdict}/></div>
-    for hook in Hook.all {
-      <small>"{hook.label} {change.before.load(hook)} → {change.after.load(hook)} t"</small>
+    if change.after is some(after) {
+      <div><b>"Lift of {change.name}"</b><VerdictBadge verdict={after.verdict}/></div>
+      for hook in Hook.all {
+        <small>"{hook.label} {change.before.load(hook)} → {after.load(hook)} t"</small>
+      }
+    } else {
+      <div><b>"Lift of {change.name}"</b><span class="badge warning">"No longer checked"</span></div>
     }
   </li>
 }
