@@ -1,6 +1,9 @@
-// One tab has a dialog open while another changes the plan.
-import test_tabs { css, open_tab, role }
+// One tab has a dialog open, or is asleep, while another changes the plan.
+import test_tabs { BrowserTab, css, open_tab, role }
 import ./driver { fill, open_barge, outline, select }
+import ./rules/barge { date }
+import ./rules/orders
+import ./rules/plan { to_json }
 
 with test_tabs
 
@@ -63,4 +66,41 @@ test "an order's form closes if another tab changes its steel" {
   second.click("Edit")
   fill(second, [("Grade", "AH36")])
   expect first.count(css("dialog form")) == 0
+}
+
+// Another tab orders the deck's steel, while this one is frozen and hears nothing. Returns what it
+// saved.
+fn order_unheard(tab: BrowserTab) -> Text {
+  var plan = barge.plan()
+  orders.place(edit plan.hull, [13], date("2026-12-20"))
+  tab.store(:local, "plan", to_json(plan), is_heard: false)
+  to_json(plan)
+}
+
+test "a tab that has missed another's order doesn't save over it" {
+  set_time_limit(120s)
+  tab = open_barge()
+  tab.click(role(:tab, "Yard"))
+  tab.click("Remove Seollal")
+  tab.click("The yard works on Saturdays")
+  tab.click("Undo")
+  theirs = order_unheard(tab)
+
+  tab.click(each("Remove New Year", "Undo", "Redo"))
+  expect tab.stored(:local, "plan") == theirs
+  expect tab.has_text(css(".toast"), "another tab") and tab.is_disabled("Undo")
+
+  tab.click("The yard works on Saturdays")
+  expect tab.is_checked("The yard works on Saturdays")
+  tab.click(role(:tab, "Steel orders"))
+  expect tab.texts(css(".weekly h2")) == ["20.000 t still to order, of 40.000 t"]
+}
+
+test "a tab that wakes up doesn't ask for steel that another has ordered" {
+  tab = open_barge()
+  tab.click(role(:tab, "Steel orders"))
+  tab.hide()
+  _ = order_unheard(tab)
+  tab.show()
+  expect tab.texts(css(".weekly h2")) == ["20.000 t still to order, of 40.000 t"]
 }
