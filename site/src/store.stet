@@ -69,6 +69,8 @@ pub fn select(id: Id) { @chosen = id }
 
 // Makes the whole change, or else none of it. Returns false, and says why, if it's refused.
 pub fn change(make: fn(edit Plan) fails Refusal) -> ignorable Bool {
+  claim before save(_) { last check_up_to_date returned true }
+
   was = @current
   var changed = copy was
   {
@@ -82,6 +84,16 @@ pub fn change(make: fn(edit Plan) fails Refusal) -> ignorable Bool {
   if changed != was { accept(was, changed) }
 
   true
+}
+
+// A tab that was frozen has missed what the others saved. A change that was chosen from the old
+// plan may not suit the new one, so this shows that, and says to try again.
+fn check_up_to_date() -> Bool {
+  shown = copy @current
+  @saved.read_again()
+  if @current == shown { return true }
+  toasts.show("The plan has changed in another tab. Look at it, and try again.", kind: :error)
+  false
 }
 
 fn accept(was: Plan, now: Plan) {
@@ -127,11 +139,15 @@ pub fn set_lift(stage: Id, lift: Lift) {
 pub fn forget_move() { @last_move = none }
 
 pub fn step_back() {
+  claim before save(_) { last check_up_to_date returned true }
+
   var plan = copy @current
   if @history.undo(edit plan) { save(plan) }
 }
 
 pub fn step_forward() {
+  claim before save(_) { last check_up_to_date returned true }
+
   var plan = copy @current
   if @history.redo(edit plan) { save(plan) }
 }

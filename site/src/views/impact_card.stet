@@ -40,7 +40,9 @@ view LiftLine(change: LiftChange) {
         <small>"{hook.label} {change.before.load(hook)} → {after.load(hook)} t"</small>
       }
     } else {
-      <div><b>"Lift of {change.name}"</b><span class="badge warning">"No longer checked"</span></div>
+      <div>
+        <b>"Lift of {change.name}"</b><span class="badge warning">"No longer checked"</span>
+      </div>
     }
   </li>
 }
