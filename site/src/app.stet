@@ -15,8 +15,8 @@ import ./views/workspace { Workspace }
 claim before store.accept(_, plan) { is_sound(plan) }
 claim never uses store.save except [store.accept, store.step_back, store.step_forward]
 
-// These three each claim that they never save over a plan that this tab hasn't shown.
-claim never uses store.save except [store.change, store.step_back, store.step_forward]
+// Nothing is saved over a plan that this tab hasn't shown.
+claim before store.save(_) { store.check_up_to_date returned true }
 
 type Shortcut = undo | redo
 

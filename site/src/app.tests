@@ -166,4 +166,13 @@ test "if the browser can't save, the page says so and the move still shows" {
   tab.set_storage_full(true)
   drag(tab, "Fore block", "Aft block")
   expect tab.has_text(css("#notices"), "save") and tab.is_visible("1 of 1 flagged")
+
+  // The older plan that's still in storage mustn't be taken for another tab's work.
+  tab.hide()
+  tab.show()
+  tab.set_storage_full(false)
+  tab.click(role(:tab, "Yard"))
+  tab.click("The yard works on Saturdays")
+  tab.reload()
+  expect tab.is_visible("1 of 1 flagged")
 }

@@ -1,4 +1,4 @@
-// The page's state. The plan is saved in the browser, and every change to it goes through `change`.
+// The page's state. The plan is saved in the browser, and every change to it goes through `apply`.
 import locale
 import storage
 import time
@@ -57,6 +57,14 @@ task follow_the_date {
   }
 }
 
+// A browser may freeze a tab that's out of sight, which then misses what the others save.
+task catch_up_on_waking {
+  loop {
+    await Window.wait_for(["visibilitychange", "pageshow"])
+    @saved.read_again()
+  }
+}
+
 fn local_date() -> time.Date { locale.local_date(Clock.now()) else time.date(Clock.now()) }
 
 fn read_saved(text: Str) -> Plan? {
@@ -69,8 +77,16 @@ pub fn select(id: Id) { @chosen = id }
 
 // Makes the whole change, or else none of it. Returns false, and says why, if it's refused.
 pub fn change(make: fn(edit Plan) fails Refusal) -> ignorable Bool {
-  claim before save(_) { last check_up_to_date returned true }
+  check_up_to_date() and apply(make)
+}
 
+fn apply_regrouping(make: fn(edit Plan) fails Refusal) -> Bool {
+  claim before accept(was, now) { is_regrouping(now, was) }
+
+  apply(make)
+}
+
+fn apply(make: fn(edit Plan) fails Refusal) -> Bool {
   was = @current
   var changed = copy was
   {
@@ -86,8 +102,7 @@ pub fn change(make: fn(edit Plan) fails Refusal) -> ignorable Bool {
   true
 }
 
-// A tab that was frozen has missed what the others saved. A change that was chosen from the old
-// plan may not suit the new one, so this shows that, and says to try again.
+// A change that was chosen from an old plan may not suit the newest, so it has to be chosen again.
 fn check_up_to_date() -> Bool {
   shown = copy @current
   @saved.read_again()
@@ -107,10 +122,11 @@ fn save(plan: Plan) {
 }
 
 pub fn move(id: Id, place: Place) {
-  claim before accept(was, now) { is_regrouping(now, was) }
+  claim never uses save except [apply_regrouping]
 
+  if not check_up_to_date() { return }
   before = copy @results
-  was_moved = change(plan => {
+  was_moved = apply_regrouping(plan => {
     if not regroup.move(edit plan.hull, id, place) {
       fail Refusal { reason: "It can't be moved there." }
     }
@@ -123,11 +139,12 @@ pub fn move(id: Id, place: Place) {
 }
 
 pub fn ungroup(stage: Id) {
-  claim before accept(was, now) { is_regrouping(now, was) }
+  claim never uses save except [apply_regrouping]
 
+  if not check_up_to_date() { return }
   before = copy @results
   select(before.parent(stage) else return)
-  if change(plan => { _ = regroup.ungroup(edit plan.hull, stage) }) {
+  if apply_regrouping(plan => { _ = regroup.ungroup(edit plan.hull, stage) }) {
     @last_move = ("Ungrouped {before.name(stage)}", Impact.between(before, @results))
   }
 }
@@ -139,15 +156,13 @@ pub fn set_lift(stage: Id, lift: Lift) {
 pub fn forget_move() { @last_move = none }
 
 pub fn step_back() {
-  claim before save(_) { last check_up_to_date returned true }
-
+  if not check_up_to_date() { return }
   var plan = copy @current
   if @history.undo(edit plan) { save(plan) }
 }
 
 pub fn step_forward() {
-  claim before save(_) { last check_up_to_date returned true }
-
+  if not check_up_to_date() { return }
   var plan = copy @current
   if @history.redo(edit plan) { save(plan) }
 }

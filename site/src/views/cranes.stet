@@ -69,8 +69,9 @@ view CraneForm(id: Id, crane: Crane?, on.close) {
   fn save(change: calls.Edit<CraneEntry?>) {
     entry = form_state.typed(change) else return
     CraneEntry { name, limit_a, limit_b } = entry
-    store.change(plan => plan.put_crane(Crane { id, name: name.trim(), limit_a, limit_b }))
-    on.close()
+    if store.change(plan => plan.put_crane(Crane { id, name: name.trim(), limit_a, limit_b })) {
+      on.close()
+    }
   }
 
   <form edits={edit @draft} key={id} autocomplete="off" on.submit={save(form)}>

@@ -26,8 +26,9 @@ fn place(order: Order, date: PlanDate) {
 }
 
 fn take_back(order: Order) {
-  store.change(plan => orders.cancel(edit plan.hull, order.piece_ids()))
-  toasts.show("{describe(order)} is back among the steel to order.")
+  if store.change(plan => orders.cancel(edit plan.hull, order.piece_ids())) {
+    toasts.show("{describe(order)} is back among the steel to order.")
+  }
 }
 
 pub view OrderButton(order: Order) {
