@@ -104,3 +104,36 @@ test "a tab that wakes up doesn't ask for steel that another has ordered" {
   tab.show()
   expect tab.texts(css(".weekly h2")) == ["20.000 t still to order, of 40.000 t"]
 }
+
+test "two tabs that each add a crane get one each" {
+  first = open_barge()
+  second = open_tab("/")
+  for tab in [first, second] {
+    tab.click(role(:tab, "Yard"))
+    tab.click("Add crane")
+  }
+
+  fill(second, [("Name", "Jib"), ("Hook A's limit (t)", "5"), ("Hook B's limit (t)", "6")])
+  fill(first, [("Name", "Goliath"), ("Hook A's limit (t)", "500"), ("Hook B's limit (t)", "600")])
+  expect second.texts(css(".cranes li"))[1..] == [
+    "Jib Hook A up to 5.0 t, hook B up to 6.0 t",
+    "Goliath Hook A up to 500.0 t, hook B up to 600.0 t",
+  ]
+}
+
+test "a piece for a stage that has gone isn't put in the next one that's added" {
+  first = open_barge()
+  second = open_tab("/")
+  second.click("Add stage")
+  fill(second, [("Name", "Mast")])
+  select(first, ["Mast"])
+  first.click("Add piece")
+
+  second.click("Ungroup")
+  second.click("Add stage")
+  fill(second, [("Name", "Rudder")])
+
+  fill(first, [("Name", "Masthead"), ("Weight (kg)", "100"), ("Thickness (mm)", "8")])
+  expect outline(first).last() == "Rudder 0.0 t"
+  expect first.has_text(css(".toast"), "no longer in the outline")
+}
