@@ -1,5 +1,6 @@
-import test_tabs { BrowserTab, css, open_tab }
+import test_tabs { BrowserTab, css, open_tab, role }
 import ./driver { fill, open_barge, outline, select }
+import ./rules/plan { from_json }
 
 with test_tabs
 
@@ -133,4 +134,33 @@ test "a stage can be given its first lift" {
     ("Gear on each hook (t)", "0"),
   ])
   expect tab.texts(css(".gauge")) == ["11.0 t of 12.0 t", "9.0 t of 11.0 t"]
+}
+
+fn saved_ids(tab: BrowserTab) -> List<Text> {
+  plan = from_json(tab.stored(:local, "plan") else panic("the plan is saved"))
+  parts = plan.hull.stages().map(stage => stage.id) + plan.hull.pieces().map(piece => piece.id)
+  parts.map(id => "part {id}") + plan.cranes.map(crane => "crane {crane.id}")
+}
+
+// Another tab may still have a form open for whatever had an id before.
+test "nothing that's added gets an id that something else has had" {
+  set_time_limit(120s)
+  forms: List<(Text, Text, List<Text>)> = [
+    ("Assembly", "Add piece", ["Name", "Weight (kg)", "Thickness (mm)"]),
+    ("Assembly", "Add stage", ["Name"]),
+    ("Yard", "Add crane", ["Name", "Hook A's limit (t)", "Hook B's limit (t)"]),
+  ]
+  tab = open_barge()
+  var used = Set.of(saved_ids(tab))
+  for (place, button, labels) in forms + forms {
+    tab.click(role(:tab, place))
+    tab.click(button)
+    for label in labels { tab.type(label, "8") }
+    tab.click("Save")
+
+    fresh = saved_ids(tab).filter(id => not used.has(id))
+    expect fresh.size == 1
+    used.add(fresh[0])
+    tab.click("Undo")
+  }
 }
