@@ -73,6 +73,10 @@ fn read_saved(text: Str) -> Plan? {
   from_json(text) catch _ { return none }
 }
 
+// Another tab may have a form open for something that has gone, or that isn't saved yet. So ids are
+// drawn at random, and not used again. Half their range is left for stepping past those in use.
+pub fn new_id() -> Id { @current.unused_id(Random.below(500_000_000)) }
+
 pub fn select(id: Id) { @chosen = id }
 
 // Makes the whole change, or else none of it. Returns false, and says why, if it's refused.

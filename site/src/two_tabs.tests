@@ -7,7 +7,7 @@ import ./rules/plan { to_json }
 
 with test_tabs
 
-test "a delete that's confirmed late doesn't take a stage that now has the piece's id" {
+test "a delete that's confirmed late doesn't take a stage that has been added since" {
   first = open_barge()
   second = open_tab("/")
   first.click("Add piece")

@@ -19,3 +19,9 @@ test "no part of the steel can change under its order, but it can once that's ta
   expect revise(edit hull, redated) succeeds
   expect revise(edit hull, Piece { ..keel, steel, ordered_on: none }) succeeds
 }
+
+test "a delete doesn't take a stage that has the piece's id, as one from another file may" {
+  var hull = barge.hull()
+  expect delete(edit hull, barge.plate(4, "Bracket", 100, (0, 0, 0))) fails Refusal { .. }
+  expect hull == barge.hull()
+}

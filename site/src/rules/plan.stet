@@ -52,12 +52,10 @@ fn Plan.part_ids(self) -> List<Id> {
   @hull.stages().map(stage => stage.id) + @hull.pieces().map(piece => piece.id)
 }
 
-pub fn Plan.unused_part_id(self) -> Id { first_unused(Set.of(@part_ids())) }
-
-pub fn Plan.unused_crane_id(self) -> Id { first_unused(Set.of(@crane_ids())) }
-
-fn first_unused(ids: Set<Id>) -> Id {
-  var id: Id = 0
+// The first id from `least` up that no part or crane has.
+pub fn Plan.unused_id(self, least: Id) -> Id {
+  ids = Set.of(@part_ids() + @crane_ids())
+  var id = least
   while ids.has(id) { id += 1 }
   id
 }

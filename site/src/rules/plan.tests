@@ -34,7 +34,7 @@ test "a grade has the lead time that was entered, even if that's none at all, or
 
 test "a crane is replaced by its id, and neither a crane nor a holiday can be listed twice" {
   var plan = barge.plan()
-  jib = Crane { id: plan.unused_crane_id(), name: "Jib", limit_a: 5, limit_b: 6 }
+  jib = Crane { id: plan.unused_id(1), name: "Jib", limit_a: 5, limit_b: 6 }
   plan.put_crane(jib)
   plan.put_crane(Crane { ..jib, limit_b: 7 })
   expect plan.cranes.map(crane => crane.limit_b) == [11, 7]

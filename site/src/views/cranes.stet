@@ -14,7 +14,7 @@ pub view Cranes() {
   <section class="card stack cranes">
     <div class="row">
       <h2>"Cranes"</h2>
-      <button class="small end" on.click={@open_crane = store.current.unused_crane_id()}>
+      <button class="small end" on.click={@open_crane = store.new_id()}>
         <Icon name={icons.plus}/>"Add crane"
       </button>
     </div>

@@ -31,7 +31,7 @@ pub view PieceForm(piece: Piece?, on.save: Piece, on.cancel) {
   fn submit(change: calls.Edit<PieceEntry?>) {
     entry = form_state.typed(change) else return
     PieceEntry { name, steel, position, form: size, ordered_on } = entry
-    id = piece?.id else store.current.unused_part_id()
+    id = piece?.id else store.new_id()
     on.save(Piece { id, name: name.trim(), steel, position, form: size, ordered_on })
   }
 

@@ -16,7 +16,7 @@ pub view StageForm(stage: Stage?, on.save: Stage, on.cancel) {
 
   fn submit(change: calls.Edit<StageEntry?>) {
     entry = form_state.typed(change) else return
-    id = stage?.id else store.current.unused_part_id()
+    id = stage?.id else store.new_id()
     parts = stage?.parts else []
     on.save(Stage { id, name: entry.name.trim(), days: entry.days, lift: entry.lift, parts })
   }
