@@ -63,6 +63,9 @@ dialog:has(.fields) { width: 36rem; max-width: calc(100vw - 2rem); }
 
 @media (width < 860px) {
   .app { height: auto; }
+  .app .workspace { display: block; height: auto; overflow: visible; }
+  .app .workspace > .pane { min-width: 0; overflow: visible; }
+  .app .workspace > [role="separator"] { display: none; }
 }
 
 @media (width < 480px) {

@@ -16,28 +16,13 @@ const layout = [
   Pane { label: "Details", least: 480 },
 ]
 
-var is_wide = has_room()
-
-task follow_the_window {
-  loop {
-    await Window.wait_for(["resize"])
-    @is_wide = has_room()
-  }
-}
-
-fn has_room() -> Bool { Window.size().0 >= 860 }
-
+// The styles do the stacking, since different markup would lose what's being typed at a resize.
 pub view Workspace() {
-  if @is_wide {
-    <Panes panes={layout}>
-      view pane(index) {
-        if index == 0 { <OutlinePane/> } else { <Details/> }
-      }
-    </Panes>
-  } else {
-    <OutlinePane/>
-    <Details/>
-  }
+  <Panes panes={layout} class="workspace">
+    view pane(index) {
+      if index == 0 { <OutlinePane/> } else { <Details/> }
+    }
+  </Panes>
 }
 
 view Details() {
