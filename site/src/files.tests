@@ -1,4 +1,4 @@
-import test_tabs { BrowserTab, css, role }
+import test_tabs { BrowserTab, css, open_blank_tab, role }
 import ./driver { open_barge, outline }
 import ./navigation { Tab }
 import ./rules/barge { date }
@@ -69,6 +69,20 @@ test "every tab has something to say about an empty hull, and the old plan is an
 
   tab.click("Undo")
   expect outline(tab)[0] == "Barge 40.0 t 27 Jan"
+}
+
+// A test can't kill its browser. Stet copies only the :unsent area to disk at each save.
+test "a change is kept where it outlasts a crash, even if the plan was saved by an earlier version" {
+  tab = open_blank_tab()
+  tab.store(:local, "plan", with_deck_ordered("2026-12-20"))
+  tab.visit("/")
+  expect tab.count(css(".hint")) == 0
+  tab.click(role(:tab, "Steel orders"))
+  tab.click("Mark 20.000 t of A, 15 mm as not ordered")
+  expect tab.stored(:unsent, "plan") == to_json(barge.plan())
+
+  tab.reload()
+  expect tab.is_visible("3 orders overdue or late")
 }
 
 test "a saved plan that can't be read isn't passed off as the sample" {
