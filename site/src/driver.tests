@@ -7,7 +7,7 @@ pub fn open(plan: Plan) -> BrowserTab {
   tab = open_blank_tab()
   tab.resize(1400, 1000)
   tab.visit("/")
-  tab.store(:local, "plan", to_json(plan))
+  tab.store(:unsent, "plan", to_json(plan))
   tab.reload()
   tab
 }

@@ -137,7 +137,7 @@ test "a stage can be given its first lift" {
 }
 
 fn saved_ids(tab: BrowserTab) -> List<Text> {
-  plan = from_json(tab.stored(:local, "plan") else panic("the plan is saved"))
+  plan = from_json(tab.stored(:unsent, "plan") else panic("the plan is saved"))
   parts = plan.hull.stages().map(stage => stage.id) + plan.hull.pieces().map(piece => piece.id)
   parts.map(id => "part {id}") + plan.cranes.map(crane => "crane {crane.id}")
 }

@@ -1,4 +1,4 @@
-import test_tabs { BrowserTab, css, open_blank_tab, role }
+import test_tabs { BrowserTab, TabStorageArea, css, open_blank_tab, open_tab, role }
 import ./driver { open_barge, outline }
 import ./navigation { Tab }
 import ./rules/barge { date }
@@ -86,8 +86,9 @@ test "a change is kept where it outlasts a crash, even if the plan was saved by 
 }
 
 test "a saved plan that can't be read isn't passed off as the sample" {
-  tab = open_barge()
-  tab.store(:local, "plan", "damaged")
+  area: TabStorageArea = each(:unsent, :local)
+  tab = open_tab("/")
+  tab.store(area, "plan", "damaged")
   tab.reload()
-  expect tab.has_text(css(".alert"), "couldn't be read") and tab.stored(:local, "plan") == "damaged"
+  expect tab.has_text(css(".alert"), "couldn't be read") and tab.stored(area, "plan") == "damaged"
 }

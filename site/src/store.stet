@@ -17,11 +17,16 @@ pub live today = Int(@date_today.day_number())
 
 var first_plan = sample.tanker(local_date())
 
+// Earlier versions kept the plan in :local, where a crash can undo a save. That stands in until the
+// next change.
+live earlier = storage.slot("plan", @first_plan, from_text: read_saved, to_text: to_json)
+
 live saved = storage.slot(
   "plan",
-  @first_plan,
+  @earlier.value,
   from_text: read_saved,
   to_text: to_json,
+  area: :unsent,
   on.outside_change: forget_history(),
 )
 
@@ -33,8 +38,8 @@ pub live can_redo = @history.can_redo()
 pub var last_move: (Text, Impact)? = none
 
 pub live current = @saved.value
-pub live is_untouched = @saved.found is none
-pub live is_unreadable = @saved.is_unreadable
+pub live is_untouched = @saved.found is none and @earlier.found is none
+pub live is_unreadable = @saved.is_unreadable or (@saved.found is none and @earlier.is_unreadable)
 pub live results = Survey(@current)
 
 // The page opens at the first lift that fails. The hull stands in when there's no other selection.

@@ -73,7 +73,7 @@ test "an order's form closes if another tab changes its steel" {
 fn order_unheard(tab: BrowserTab) -> Text {
   var plan = barge.plan()
   orders.place(edit plan.hull, [13], date("2026-12-20"))
-  tab.store(:local, "plan", to_json(plan), is_heard: false)
+  tab.store(:unsent, "plan", to_json(plan), is_heard: false)
   to_json(plan)
 }
 
@@ -87,7 +87,7 @@ test "a tab that has missed another's order doesn't save over it" {
   theirs = order_unheard(tab)
 
   tab.click(each("Remove New Year", "Undo", "Redo"))
-  expect tab.stored(:local, "plan") == theirs
+  expect tab.stored(:unsent, "plan") == theirs
   expect tab.has_text(css(".toast"), "another tab") and tab.is_disabled("Undo")
 
   tab.click("The yard works on Saturdays")

@@ -40,7 +40,7 @@ view Details() {
     <tabs.Panel id="views" class="tab-body">
       if store.is_unreadable {
         <p class="alert danger">
-          "The plan in this browser couldn't be read, so this is the sample."
+          "The plan in this browser couldn't be read, so another is standing in for it."
         </p>
       }
       <MissingHolidays/>
