@@ -92,3 +92,13 @@ test "a saved plan that can't be read isn't passed off as the sample" {
   tab.reload()
   expect tab.has_text(css(".alert"), "couldn't be read") and tab.stored(area, "plan") == "damaged"
 }
+
+test "a saved plan that can't be read can be taken away as a file, to be mended" {
+  area: TabStorageArea = each(:unsent, :local)
+  damaged = to_json(barge.plan()).replace("6000", "-6000")
+  tab = open_tab("/")
+  tab.store(area, "plan", damaged)
+  tab.reload()
+  tab.click("Save it to a file")
+  expect tab.downloads()[0].text() == damaged
+}
