@@ -82,6 +82,8 @@ fn read_saved(text: Str) -> Plan? {
 // drawn at random, and not used again. Half their range is left for stepping past those in use.
 pub fn new_id() -> Id { @current.unused_id(Random.below(500_000_000)) }
 
+pub fn saved_text() -> Text? { Storage.get(:unsent, "plan") else Storage.get(:local, "plan") }
+
 pub fn select(id: Id) { @chosen = id }
 
 // Makes the whole change, or else none of it. Returns false, and says why, if it's refused.

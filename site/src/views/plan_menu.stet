@@ -62,3 +62,16 @@ pub view PlanMenu() {
     </menus.MenuItem>
   </menus.Menu>
 }
+
+pub view UnreadablePlan() {
+  fn rescue() {
+    if store.saved_text() is some(text) { Files.download(File([text], "unreadable-plan.json")) }
+  }
+
+  if store.is_unreadable {
+    <p class="alert danger">
+      "The plan in this browser couldn't be read, so another is standing in, and your next change will replace it. "
+      <button class="small" on.click={rescue()}>"Save it to a file"</button>
+    </p>
+  }
+}

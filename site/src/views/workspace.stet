@@ -2,12 +2,12 @@
 import extra/panes { Pane, Panes }
 import widgets/tabs
 import ../navigation { Tab }
-import ../store
 import ./assembly_tab { AssemblyTab }
 import ./holiday_list { MissingHolidays }
 import ./lifts_tab { LiftsTab }
 import ./orders_tab { OrdersTab }
 import ./outline_pane { OutlinePane }
+import ./plan_menu { UnreadablePlan }
 import ./schedule_tab { ScheduleTab }
 import ./yard_tab { YardTab }
 
@@ -38,11 +38,7 @@ view Details() {
       view label(tab) { {tab.label} }
     </tabs.Tabs>
     <tabs.Panel id="views" class="tab-body">
-      if store.is_unreadable {
-        <p class="alert danger">
-          "The plan in this browser couldn't be read, so another is standing in for it."
-        </p>
-      }
+      <UnreadablePlan/>
       <MissingHolidays/>
       match navigation.tab {
         :assembly => <AssemblyTab/>
