@@ -11,3 +11,8 @@ test "whatever the day, the sample has one lift to put right and no steel that's
     == ["H40 cargo block"]
   expect not found.orders.any(order => order.status(day(today)).is_problem)
 }
+
+// The sample is made at every visit, even if there's a saved plan.
+test "a clock that has been reset doesn't stop the page from opening" {
+  expect tanker(date("2000-01-01")).validate() succeeds
+}
