@@ -16,3 +16,8 @@ test "whatever the day, the sample has one lift to put right and no steel that's
 test "a clock that has been reset doesn't stop the page from opening" {
   expect tanker(date("2000-01-01")).validate() succeeds
 }
+
+test "both starting plans are valid on any date" (today: time.Date) {
+  expect tanker(today).validate() succeeds
+  expect empty(today).validate() succeeds
+}
