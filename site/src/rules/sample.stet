@@ -31,9 +31,16 @@ pub fn tanker(today: time.Date) -> Plan {
 }
 
 pub fn empty(today: time.Date) -> Plan {
+  // A clock may be far out, and a plan's dates have to be from 2000 to 2099.
+  start = if 2001 <= today.year <= 2098 {
+    today
+  } else {
+    time.Date { year: 2027, month: 1, day: 1 }
+  }
+
   Plan {
     hull: Stage { id: 0, name: "New hull", days: 20 },
-    due: date_of(week_of(today.day_number()) + 16 * 7 + 4),
+    due: date_of(week_of(start.day_number()) + 16 * 7 + 4),
     calendar: Calendar { holidays: holidays.korean() },
     cranes: [
       Crane { id: goliath, name: "Goliath crane", limit_a: 90, limit_b: 90 },
