@@ -14,6 +14,7 @@ import ./views/workspace { Workspace }
 // No handler saves a plan that hasn't been validated. Undo and redo only bring back earlier ones.
 claim before store.accept(_, plan) { is_sound(plan) }
 claim never uses store.save except [store.accept, store.step_back, store.step_forward]
+claim never uses Storage.set except [store.save]
 
 // Nothing is saved over a plan that this tab hasn't shown.
 claim before store.save(_) { store.check_up_to_date returned true }

@@ -82,7 +82,10 @@ fn read_saved(text: Str) -> Plan? {
 // drawn at random, and not used again. Half their range is left for stepping past those in use.
 pub fn new_id() -> Id { @current.unused_id(Random.below(500_000_000)) }
 
-pub fn saved_text() -> Text? { Storage.get(:unsent, "plan") else Storage.get(:local, "plan") }
+// This is there even if it can't be read as a plan.
+pub fn saved_text() -> Text? {
+  Storage.get(:unsent, "plan") else Storage.get(:local, "plan")
+}
 
 pub fn select(id: Id) { @chosen = id }
 
@@ -91,6 +94,7 @@ pub fn change(make: fn(edit Plan) fails Refusal) -> ignorable Bool {
   check_up_to_date() and apply(make)
 }
 
+// Callers check for another tab's work first, since this claim can't be proved across that check.
 fn apply_regrouping(make: fn(edit Plan) fails Refusal) -> Bool {
   claim before accept(was, now) { is_regrouping(now, was) }
 
@@ -123,6 +127,8 @@ fn check_up_to_date() -> Bool {
 }
 
 fn accept(was: Plan, now: Plan) {
+  claim before save(plan) { identical(plan, now) }
+
   @history.record(was)
   save(now)
 }

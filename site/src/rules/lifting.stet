@@ -62,7 +62,7 @@ pub fn Check.load(self, hook: Hook) -> Tonnes {
 }
 
 pub fn check(mass: Mass, lift: Lift, crane: Crane) -> Check {
-  spec moment = mass.moment(lift.direction.axis)
+  spec moment = if lift.direction == :along { mass.moment_x } else { mass.moment_y }
   spec a = lift.hook_a.units
   spec b = lift.hook_b.units
   spec is_between = mass.kilograms * min(a, b) <= moment <= mass.kilograms * max(a, b)

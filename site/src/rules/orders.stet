@@ -18,6 +18,8 @@ pub table Status | label: Str     | is_problem: Bool {
   placed         | "Ordered"      | false
 }
 
+claim every status: Status { status.is_problem == (status is :overdue | :late) }
+
 fn heading_of(need: Need) -> Heading {
   Heading {
     week: week_of(need.order_by),

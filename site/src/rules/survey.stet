@@ -171,6 +171,14 @@ pub fn hoist_for(plan: Plan, load: Mass, lift: Lift) -> Hoist {
 }
 
 pub fn Hoist.is_at_fault(self, hook: Hook) -> Bool {
+  claim if hook == :a {
+    result == (@check.verdict == :tips or @check.load_a > @crane.limit_a)
+  }
+
+  claim if hook == :b {
+    result == (@check.verdict == :tips or @check.load_b > @crane.limit_b)
+  }
+
   @check.verdict == :tips or @check.load(hook) > @crane.limit(hook)
 }
 
