@@ -29,22 +29,38 @@ The proofs are about calls that return. Most are about site/src/rules, up to the
 - Only tested: that a drop asks for the right place, that the other parts keep their order, and where an ungrouped stage's parts go.
 
 **A lift passes only if both hooks are within their entered limits.**
-- Proved: the survey checks every lift, with its own stage's whole weight and balance, its own hooks and its own crane, and flags each one that doesn't pass.
+- Proved: the survey checks every lift, with its own stage's whole weight and balance, its own hooks and its own crane, and flags each one that doesn't pass. It's balanced along the line of its hooks. A hook is at fault exactly when it's over its limit, or the block tips.
 - Proved: a lift passes exactly when its center of gravity is between the hooks, and each hook's share and gear are within its limit. Each load is that share, rounded up to 0.1 t, plus the gear. Rounding never changes the verdict, and a stage that outweighs both limits together is always flagged. Hooks that are slid as the page suggests do pass.
-- Only tested: which axis a lift's direction stands for, which hook is marked as at fault, the parts that are offered to be left off, and that a remedy is found at all.
+- Proved: the report that's worked out for a regrouping names every lift whose loads or verdict have changed, or that has gone.
+- Only tested: that report's figures, the parts that are offered to be left off, and that a remedy is found at all.
 
 **Each piece's steel is ordered exactly once, allowing for lead time and yard holidays.**
 - Proved: the survey's orders hold each of the hull's pieces once, and nothing else. Pieces share an order exactly when their week, grade, thickness and "Ordered on" match. No order is empty, each weighs what its pieces do and has their earliest dates, and they're sorted by week, grade and thickness.
 - Proved: each stage has just its working days, and ends on the last one before its next stage starts, or for the hull, by the due date. A piece's steel is due on the last working day before its stage starts. Its order date is the last working day that allows its grade's whole lead time, which is the one that was entered, or else the usual one. Working days are those that the weekdays and the entered holidays give, and weeks begin on Monday.
-- Proved: marking an order as placed, or taking that back, changes just its pieces' "Ordered on", and marking never changes a date that's already there. Editing a piece changes no other, and can't change its steel while it stays on order. A piece is overdue or late exactly when its dates say so, and its order is then flagged too.
-- Only tested: the usual lead times, and that each button is given its own order. The starting holidays haven't been checked against an official calendar.
+- Proved: marking an order as placed, or taking that back, changes just its pieces' "Ordered on", and marking never changes a date that's already there. Editing a piece changes no other, and can't change its steel while it stays on order. A piece is overdue or late exactly when its dates say so, and its order is then flagged too. No file is opened that has an order dated after tomorrow.
+- Only tested: the usual lead times, that each button is given its own order, and that an order isn't marked with a future date.
 
 **These rely on each id naming one thing.**
 - Checked at run time: a plan's ids are distinct, its lifts' cranes are there, and it's at most 12 levels deep. A change that fails this is refused, even if it's a move.
 - Proved: the first two are true of every plan that's read from a file or from storage, or that an edit saves. Adding or deleting a part changes the hull's totals by just that part.
-- Only tested: the limit on depth, that a fair plan is accepted, and that editing a stage keeps its parts.
+- Only tested: the limit on depth, that a fair plan is accepted, that one with an unknown field isn't, and that editing a stage keeps its parts. New ids are drawn at random, so it's only very unlikely that one is used again.
+
+**The plan isn't lost.**
+- Proved: no change, undo or redo is saved until the check for another tab's work has passed.
+- Only tested: that this check finds such work, and that a plan which can't be read is offered as a file. That a change outlasts a killed browser was tried by hand.
+- Not covered: if two tabs save within a few milliseconds, one change may be lost. A reload loses a form that hasn't been saved.
 
 All that the page draws is only tested, including its subtotals, its chart, its CSV and its report of a move. So are its forms, undo, saving and files. The page tests compare it with a small barge that was worked out by hand, in site/src/rules/barge.tests. The proofs about what the page saves rely on Stet's experimental model of a page.
+
+## Questions for the owner
+
+Each of these can do harm while every claim stays true, so settle them before a yard relies on the page.
+
+1. **Should a lift fail if a hook is beyond the stage's steel?** It passes, with a warning in the Assembly tab alone, and "Leave off" can offer a change that ends that way. Failing it would be safer, but would refuse a spreader beam, and make the verdict rest on sizes that are only entered for the pictures.
+2. **Should an order keep the lead time that it was placed with?** It goes by its grade's present one, so shortening that turns "Arrives late" into "Ordered", though the mill may have promised nothing new.
+3. **Should the CSV leave out steel that's already on order?** It has every row that the filters show, and only "Ordered on" tells them apart. Sent to a mill as it is, it could order steel twice.
+4. **Should a taken-back order leave a record?** Deleting an ordered piece, or clearing its date to change its steel, forgets the order, so the buyer has to remember to cancel it at the mill.
+5. **Which are the yard's holidays?** A new plan has Korea's main ones for 2027 and a summer shutdown, which haven't been checked against an official calendar. Constitution Day, 17 July, isn't there, nor a day in lieu of it or of Labor Day. The page warns if work still to come is in a year in which no holiday begins, but one holiday is enough to end that warning.
 
 ## Where the brief was silent
 
@@ -54,10 +70,9 @@ These are the page's own decisions, which the owner may want to change.
 - The yard works Monday to Friday, and on Saturdays if that's switched on. Lead times are by grade, in calendar days.
 - An order belongs to the week, from Monday, in which it has to be placed. It's for the pieces' own weight, with nothing added for scrap.
 - Steel that's marked as ordered stays so when its piece is moved, and is flagged if it will now come late, by its grade's present lead time. Its weight, grade or thickness can only be changed by clearing "Ordered on", which puts the new steel on the list to order.
-- A delete is refused if the piece is changed, as by another tab, while the page is asking whether to delete it.
+- A delete is refused if the piece is changed, as by another tab, while the page is asking whether to delete it. Any change is refused once if the tab turns out to have missed another's. A form stays open if another tab replaces the whole plan, and then goes by the same id in the new one.
 - A lift is a still beam on two upright hooks, whose line is taken to pass over the center of gravity. Loads are rounded up to 0.1 t. Nothing is allowed for wind, swing or sling angles, so put any margin in the limits. It's no substitute for a rigger's lift plan.
-- A hook that's beyond the stage's steel gets a warning in the Assembly tab, which doesn't change the verdict.
-- A new plan has Korea's main holidays for 2027 and a summer shutdown, which should be checked against the yard's own calendar. The page warns if the work still to come runs into a year that has none.
+- A file is refused if it has a field that the page doesn't know, or an order that's dated after tomorrow. The extra day is for time zones.
 - Stages go at most 12 levels deep. Undo goes back 200 steps, and is cleared by a reload or by a change in another tab.
 
 ## The code
