@@ -1,18 +1,9 @@
 import csv
-import test_tabs { BrowserTab, css, role, wait }
-import ./driver { drag, open, rows, select }
-import ./rules/barge { date }
-import ./rules/plan { Plan }
+import test_tabs { css, role, wait }
+import ./driver { drag, open, open_orders, rows, select }
+import ./rules/barge
 
 with test_tabs
-
-// The hull takes 19 to 23 April, the aft block 14 to 16, its panel 12 and 13, and the fore block 5
-// to 16.
-fn open_orders() -> BrowserTab {
-  tab = open(Plan { ..barge.plan(), due: date("2027-04-23") })
-  tab.click(role(:tab, "Steel orders"))
-  tab
-}
 
 test "orders are totaled by week, grade and thickness" {
   tab = open_orders()

@@ -1,5 +1,5 @@
 // Steps and readings that the page tests share. In a test, today is Monday 1 March 2027.
-import test_tabs { BrowserTab, css, open_blank_tab }
+import test_tabs { BrowserTab, css, open_blank_tab, role }
 import ./rules/barge
 import ./rules/plan { Plan, to_json }
 
@@ -13,6 +13,18 @@ pub fn open(plan: Plan) -> BrowserTab {
 }
 
 pub fn open_barge() -> BrowserTab { open(barge.plan()) }
+
+pub fn open_orders(plan: Plan = barge.due_in_april()) -> BrowserTab {
+  tab = open(plan)
+  tab.click(role(:tab, "Steel orders"))
+  tab
+}
+
+// Marks an order as placed today.
+pub fn mark(tab: BrowserTab, steel: Str) {
+  tab.click("Mark {steel} as ordered")
+  tab.click("Save")
+}
 
 // Selects each of these rows in turn, which also opens it.
 pub fn select(tab: BrowserTab, names: [Str]) {

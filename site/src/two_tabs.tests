@@ -96,6 +96,18 @@ test "a tab that has missed another's order doesn't save over it" {
   expect tab.texts(css(".weekly h2")) == ["20.000 t still to order, of 40.000 t"]
 }
 
+test "a tab that has missed another's order doesn't put that steel in a file for the mill" {
+  tab = open_barge()
+  tab.click(role(:tab, "Steel orders"))
+  _ = order_unheard(tab)
+  tab.click("Download CSV")
+  expect tab.downloads().is_empty() and tab.has_text(css(".toast"), "another tab")
+
+  tab.click("Download CSV")
+  expect tab.downloads()[0].text().contains("Keel")
+    and not tab.downloads()[0].text().contains("Deck")
+}
+
 test "a tab that wakes up doesn't ask for steel that another has ordered" {
   tab = open_barge()
   tab.click(role(:tab, "Steel orders"))

@@ -65,3 +65,7 @@ pub fn plan() -> Plan {
   made.lead_times[:ah36] = 35
   made
 }
+
+// The hull takes 19 to 23 April, the aft block 14 to 16, its panel 12 and 13, and the fore block 5
+// to 16.
+pub fn due_in_april() -> Plan { Plan { ..plan(), due: date("2027-04-23") } }
