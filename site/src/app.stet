@@ -4,6 +4,7 @@ import widgets/dialog
 import widgets/shortcuts
 import widgets/toasts
 import widgets/tooltips
+import ./order_sheet
 import ./rules/plan { is_sound }
 import ./store
 import ./views/figures { Figures }
@@ -18,6 +19,9 @@ claim never uses Storage.set except [store.save]
 
 // Nothing is saved over a plan that this tab hasn't shown.
 claim before store.save(_) { store.check_up_to_date returned true }
+
+// Nor is a list of orders written from a plan that another tab has since marked.
+claim before order_sheet.to_csv(_) { store.check_up_to_date returned true }
 
 type Shortcut = undo | redo
 

@@ -4,6 +4,10 @@ import ./rules/calendar { date_of }
 import ./rules/orders { Order }
 
 pub fn to_csv(orders: [Order]) -> Text {
+  // Steel that's on order never shares a file with steel that isn't.
+  proved require orders.all(order => order.is_placed())
+    or not orders.any(order => order.is_placed())
+
   var sheet = csv.Writer.for_people(',')
   sheet.write_row([
     "Week of", "Grade", "Thickness (mm)", "Weight (kg)", "Order by", "In the yard by", "Ordered on",

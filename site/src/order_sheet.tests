@@ -1,5 +1,8 @@
 import test_tabs { BrowserTab, role }
 import ./driver { mark, open_orders }
+import ./rules/barge { date }
+import ./rules/orders
+import ./rules/units { Id }
 
 with test_tabs
 
@@ -28,4 +31,28 @@ test "a placed order is in its own file, and not in the one for the mill" {
   tab.press("escape")
   expect download_rows(tab, "Download CSV") == [bulkhead]
   expect tab.is_disabled("Download placed orders")
+}
+
+// The pieces in the file that a button gives. It's disabled just when there would be none.
+fn pieces_from(tab: BrowserTab, button: Str) -> List<Text> {
+  if tab.is_disabled(button) { return [] }
+  rows = download_rows(tab, button)
+  expect not rows.is_empty()
+  rows
+    .flat_map(row => (row.cut_last('|').1 else "").split_text(", ").map(name => "{name}"))
+    .sorted()
+}
+
+test "whichever pieces are on order, each is in just the file that it belongs in" {
+  set_time_limit(120s)
+  ordered: List<Id> = each([], [10], [11, 12], [10, 11, 13], [10, 11, 12, 13])
+  var plan = barge.due_in_april()
+
+  // On this date, some of them arrive late.
+  orders.place(edit plan.hull, ordered, date("2027-03-09"))
+  tab = open_orders(plan)
+  for (button, is_placed) in [("Download CSV", false), ("Download placed orders", true)] {
+    pieces = plan.hull.pieces().filter(piece => ordered.has(piece.id) == is_placed)
+    expect pieces_from(tab, button) == pieces.map(piece => piece.name).sorted()
+  }
 }
