@@ -14,7 +14,7 @@ A first visit shows an invented tanker with one overweight lift. **Drag a piece 
 - **Assembly** draws the hull and the selected lift, whose hooks can be dragged. It offers ways to make a failing lift pass, and has the buttons that edit a piece or a stage.
 - **Lifts** lists each hook's load against its limit.
 - **Schedule** charts the stages, lead times and holidays.
-- **Steel orders** totals the steel by week, grade and thickness. Mark an order as placed there, or download the list as CSV.
+- **Steel orders** totals the steel by week, grade and thickness. Mark an order as placed there, or download the orders as CSV.
 - **Yard** has the due date, cranes, lead times and holidays.
 
 Ctrl+Z undoes a change, and Ctrl+Shift+Z redoes it. The buttons at the top save the plan to a file, open one, or start an empty hull.
@@ -52,13 +52,16 @@ The proofs are about calls that return. Most are about site/src/rules, up to the
 
 All that the page draws is only tested, including its subtotals, its chart, its CSV and its report of a move. So are its forms, undo, saving and files. The page tests compare it with a small barge that was worked out by hand, in site/src/rules/barge.tests. The proofs about what the page saves rely on Stet's experimental model of a page.
 
+## The owner's rules
+
+- **"Download CSV" holds only steel that's still to order.** "Download placed orders" gives the rest, with the same columns. Both obey the filters, and are disabled when they'd have no rows.
+
 ## Questions for the owner
 
 Each of these can do harm while every claim stays true, so settle them before a yard relies on the page.
 
 1. **Should a lift fail if a hook is beyond the stage's steel?** It passes, with a warning in the Assembly tab alone, and "Leave off" can offer a change that ends that way. Failing it would be safer, but would refuse a spreader beam, and make the verdict rest on sizes that are only entered for the pictures.
 2. **Should an order keep the lead time that it was placed with?** It goes by its grade's present one, so shortening that turns "Arrives late" into "Ordered", though the mill may have promised nothing new.
-3. **Should the CSV leave out steel that's already on order?** It has every row that the filters show, and only "Ordered on" tells them apart. Sent to a mill as it is, it could order steel twice.
 4. **Should a taken-back order leave a record?** Deleting an ordered piece, or clearing its date to change its steel, forgets the order, so the buyer has to remember to cancel it at the mill.
 5. **Which are the yard's holidays?** A new plan has Korea's main ones for 2027 and a summer shutdown, which haven't been checked against an official calendar. Constitution Day, 17 July, isn't there, nor a day in lieu of it or of Labor Day. The page warns if work still to come is in a year in which no holiday begins, but one holiday is enough to end that warning.
 

@@ -1,9 +1,27 @@
-// The orders as a spreadsheet.
+// The orders as spreadsheets.
+import browser
 import csv
 import ./rules/calendar { date_of }
 import ./rules/orders { Order }
 
-pub fn to_csv(orders: [Order]) -> Text {
+// The first is the one that goes to the mill.
+pub table Sheet | button: Str              | file_name: Str {
+  to_order      | "Download CSV"           | "steel-orders.csv"
+  placed        | "Download placed orders" | "placed-orders.csv"
+}
+
+pub fn Sheet.holds(self, order: Order) -> Bool { order.is_placed() == (self == :placed) }
+
+pub fn Sheet.download(self, orders: [Order]) {
+  // Each order is in just one of the two, and one that has been placed isn't in the mill's.
+  claim before to_csv(listed) {
+    listed == orders.filter(order => (order.heading.ordered_on is none) == (self == :to_order))
+  }
+
+  Files.download(File([to_csv(orders.filter(order => @holds(order)))], @file_name))
+}
+
+fn to_csv(orders: [Order]) -> Text {
   // Steel that's on order never shares a file with steel that isn't.
   proved require orders.all(order => order.is_placed())
     or not orders.any(order => order.is_placed())

@@ -118,7 +118,7 @@ fn apply(make: fn(edit Plan) fails Refusal) -> Bool {
 }
 
 // A change that was chosen from an old plan may not suit the newest, so it has to be chosen again.
-fn check_up_to_date() -> Bool {
+pub fn check_up_to_date() -> Bool {
   shown = copy @current
   @saved.read_again()
   if @current == shown { return true }

@@ -1,9 +1,8 @@
 // The steel to buy, totaled by week, grade and thickness.
-import browser
 import fields
 import icons { Icon }
 import extra/data_table { column }
-import ../order_sheet
+import ../order_sheet { Sheet }
 import ../rules/orders { Order }
 import ../store
 import ../words
@@ -67,10 +66,7 @@ pub view OrdersTab() {
 
   // This leaves out what the filters hide, so a buyer can send just one grade or this week's
   // orders.
-  fn download() {
-    shown = @table.matching_rows().map(row => @all[row.index])
-    Files.download(File([order_sheet.to_csv(shown)], "steel-orders.csv"))
-  }
+  live shown = @table.matching_rows().map(row => @all[row.index])
 
   <WeekChart/>
   <PlaceOrderDialog/>
@@ -84,7 +80,16 @@ pub view OrdersTab() {
     </div>
     <data_table.Filter table={@table} field="grade"/>
     <data_table.Filter table={@table} field="status"/>
-    <button class="end" on.click={download()}><Icon name={icons.download}/>"Download CSV"</button>
+    <div class="row end">
+      for sheet in Sheet.all {
+        <button
+          disabled={not @shown.any(order => sheet.holds(order))}
+          on.click={if store.check_up_to_date() { sheet.download(@shown) }}
+        >
+          <Icon name={icons.download}/>{sheet.button}
+        </button>
+      }
+    </div>
   </div>
   <data_table.GroupedTable
     table={@table}
