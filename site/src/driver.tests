@@ -45,3 +45,14 @@ pub fn fill(tab: BrowserTab, entries: [(Str, Str)]) {
   for (label, text) in entries { tab.type(label, text) }
   tab.click("Save")
 }
+
+pub fn open_file(tab: BrowserTab, text: Str) {
+  tab.add_file("plan.json", "application/json", text.bytes)
+  tab.type(css("input[type=file]"), "plan.json")
+}
+
+pub fn start_empty(tab: BrowserTab) {
+  tab.click("Plan")
+  tab.click("Start an empty hull")
+  tab.click("Replace")
+}

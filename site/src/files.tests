@@ -1,22 +1,11 @@
-import test_tabs { BrowserTab, TabStorageArea, css, open_blank_tab, open_tab, role }
-import ./driver { open_barge, outline }
+import test_tabs { TabStorageArea, css, open_blank_tab, open_tab, role }
+import ./driver { open_barge, open_file, outline, start_empty }
 import ./navigation { Tab }
 import ./rules/barge { date }
 import ./rules/orders
 import ./rules/plan { to_json }
 
 with test_tabs
-
-fn open_file(tab: BrowserTab, text: Str) {
-  tab.add_file("plan.json", "application/json", text.bytes)
-  tab.type(css("input[type=file]"), "plan.json")
-}
-
-fn start_empty(tab: BrowserTab) {
-  tab.click("Plan")
-  tab.click("Start an empty hull")
-  tab.click("Replace")
-}
 
 test "a plan that's saved to a file can be opened again" {
   tab = open_barge()
