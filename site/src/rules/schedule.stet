@@ -1,8 +1,8 @@
 // Works back from the day that the hull is due. Each stage ends on the working day before the next
 // one starts, and a piece's steel is in the yard on the working day before its own stage starts.
 import ./calendar { Day, working_days }
-import ./outline { Measure, Part, Piece, Stage, amount, part_total, total }
-import ./plan { Plan }
+import ./outline { Grade, Measure, Part, Piece, Stage, amount, part_total, total }
+import ./plan { LeadTime, Plan, is_sound }
 import ./units { Id }
 
 // What one piece asks of the buyer. `stage` is the one that it's joined in.
@@ -56,6 +56,15 @@ pub fn needs(plan: Plan) -> List<Need> {
   longest = all.map(fitting => fitting.work).max() else 0
   countdown = plan.calendar.countdown(plan.due.day_number(), longest + 1)
   all.map(fitting => need_for(plan, fitting, countdown[fitting.work]))
+}
+
+// Changing the grades' lead times changes nothing about steel that's already on order.
+pub proof fn placed_steel_stays(plan: Plan, lead_times: Map<Grade, LeadTime>) {
+  require is_sound(plan)
+  claim if needs(plan) returns before and needs(Plan { ..plan, lead_times }) returns after {
+    after.size == before.size
+      and every at, need in before { need.piece.ordered_on is none or after[at] == need }
+  }
 }
 
 spec fn is_ordered_in_time(plan: Plan, need: Need) -> Bool {
