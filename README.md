@@ -55,13 +55,13 @@ All that the page draws is only tested, including its subtotals, its chart, its 
 ## The owner's rules
 
 - **"Download CSV" holds only steel that's still to order.** "Download placed orders" gives the rest, with the same columns. Both obey the filters, and are disabled when they'd have no rows.
+- **A piece keeps the lead time that its grade had when it was marked as ordered,** by the button or in its form. Its arrival, order date, week and status go by that. Correcting "Ordered on" keeps it, and clearing that date drops it. In an older plan or file, ordered pieces keep the lead time that it has for their grade.
 
 ## Questions for the owner
 
 Each of these can do harm while every claim stays true, so settle them before a yard relies on the page.
 
 1. **Should a lift fail if a hook is beyond the stage's steel?** It passes, with a warning in the Assembly tab alone, and "Leave off" can offer a change that ends that way. Failing it would be safer, but would refuse a spreader beam, and make the verdict rest on sizes that are only entered for the pictures.
-2. **Should an order keep the lead time that it was placed with?** It goes by its grade's present one, so shortening that turns "Arrives late" into "Ordered", though the mill may have promised nothing new.
 4. **Should a taken-back order leave a record?** Deleting an ordered piece, or clearing its date to change its steel, forgets the order, so the buyer has to remember to cancel it at the mill.
 5. **Which are the yard's holidays?** A new plan has Korea's main ones for 2027 and a summer shutdown, which haven't been checked against an official calendar. Constitution Day, 17 July, isn't there, nor a day in lieu of it or of Labor Day. The page warns if work still to come is in a year in which no holiday begins, but one holiday is enough to end that warning.
 
@@ -72,7 +72,7 @@ These are the page's own decisions, which the owner may want to change.
 - A stage ends on the working day before the next one starts, and its own steel arrives on the working day before it begins. Stages don't wait for each other's crane or floor space, and a lift takes no time.
 - The yard works Monday to Friday, and on Saturdays if that's switched on. Lead times are by grade, in calendar days.
 - An order belongs to the week, from Monday, in which it has to be placed. It's for the pieces' own weight, with nothing added for scrap.
-- Steel that's marked as ordered stays so when its piece is moved, and is flagged if it will now come late, by its grade's present lead time. Its weight, grade or thickness can only be changed by clearing "Ordered on", which puts the new steel on the list to order.
+- Steel that's marked as ordered stays so when its piece is moved, and is flagged if it will now come late. Its weight, grade or thickness can only be changed by clearing "Ordered on", which puts the new steel on the list to order.
 - A delete is refused if the piece is changed, as by another tab, while the page is asking whether to delete it. Any change is refused once if the tab turns out to have missed another's. A form stays open if another tab replaces the whole plan, and then goes by the same id in the new one.
 - A lift is a still beam on two upright hooks, whose line is taken to pass over the center of gravity. Loads are rounded up to 0.1 t. Nothing is allowed for wind, swing or sling angles, so put any margin in the limits. It's no substitute for a rigger's lift plan.
 - A file is refused if it has a field that the page doesn't know, or an order that's dated after tomorrow. The extra day is for time zones.

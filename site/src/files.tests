@@ -26,7 +26,7 @@ test "a file that isn't a plan leaves the plan alone" {
 
 fn with_deck_ordered(on: Str) -> Text {
   var plan = barge.plan()
-  orders.place(edit plan.hull, [13], date(on))
+  orders.place(edit plan, [13], date(on))
   to_json(plan)
 }
 

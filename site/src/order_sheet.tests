@@ -49,7 +49,7 @@ test "whichever pieces are on order, each is in just the file that it belongs in
   var plan = barge.due_in_april()
 
   // On this date, some of them arrive late.
-  orders.place(edit plan.hull, ordered, date("2027-03-09"))
+  orders.place(edit plan, ordered, date("2027-03-09"))
   tab = open_orders(plan)
   for (button, is_placed) in [("Download CSV", false), ("Download placed orders", true)] {
     pieces = plan.hull.pieces().filter(piece => ordered.has(piece.id) == is_placed)

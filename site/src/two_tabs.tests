@@ -72,7 +72,7 @@ test "an order's form closes if another tab changes its steel" {
 // saved.
 fn order_unheard(tab: BrowserTab) -> Text {
   var plan = barge.plan()
-  orders.place(edit plan.hull, [13], date("2026-12-20"))
+  orders.place(edit plan, [13], date("2026-12-20"))
   tab.store(:unsent, "plan", to_json(plan), is_heard: false)
   to_json(plan)
 }

@@ -2,7 +2,7 @@
 import ./outline {
   Measure, Part, Piece, Stage, amount, has_same_frame, part_total, pieces_in, total,
 }
-import ./plan { Refusal }
+import ./plan { Plan, Refusal }
 import ./regroup { Place, has_stage, sits_at }
 import ./units { Id }
 
@@ -34,33 +34,37 @@ pub fn delete(edit hull: Stage, piece: Piece) {
   hull = rest
 }
 
-// Different steel can't pass for what was ordered, or it would never be bought.
-pub fn revise(edit hull: Stage, revised: Piece) {
-  spec before = pieces_in(old hull)
-  spec found = before.first_where(piece => piece.id == revised.id)
-  claim succeeds == (found is some(piece) and not swaps_ordered_steel(piece, revised))
-  claim succeeds or identical(hull, old hull)
+// Different steel can't pass for what was ordered, or it would never be bought. A piece's form has
+// no lead time, so the one in `entered` isn't used.
+pub fn revise(edit plan: Plan, entered: Piece) {
+  spec before = pieces_in(old plan.hull)
+  spec found = before.first_where(piece => piece.id == entered.id)
+  claim succeeds == (found is some(piece) and not swaps_ordered_steel(piece, entered))
+  claim succeeds or identical(plan, old plan)
 
-  // Just that piece changes, and it stays where it is.
-  claim if succeeds { has_same_frame(hull, old hull) }
+  // Just that piece changes, and it stays where it is. Correcting its date keeps its lead time.
+  spec saved = (old plan).with_lead_time(Piece { ..entered, kept_lead_time: found?.kept_lead_time })
+  claim identical(plan, Plan { ..old plan, hull: plan.hull })
+  claim if succeeds { has_same_frame(plan.hull, old plan.hull) }
   claim if succeeds {
-    pieces_in(hull) == before.map(piece => if piece.id == revised.id { revised } else { piece })
+    pieces_in(plan.hull) == before.map(piece => if piece.id == entered.id { saved } else { piece })
   }
 
   // No piece stays on order while its steel changes, so long as only one piece has this id.
-  claim if every piece in before { piece.id != revised.id or piece == found } {
-    every at, piece in before { not swaps_ordered_steel(piece, pieces_in(hull)[at]) }
+  claim if every piece in before { piece.id != entered.id or piece == found } {
+    every at, piece in before { not swaps_ordered_steel(piece, pieces_in(plan.hull)[at]) }
   }
 
-  was = hull.pieces().first_where(piece => piece.id == revised.id)
+  was = plan.hull.pieces().first_where(piece => piece.id == entered.id)
     else fail Refusal { reason: "That piece is no longer in the outline." }
-  if was.ordered_on is not none and revised.ordered_on is not none and revised.steel != was.steel {
+  if was.ordered_on is not none and entered.ordered_on is not none and entered.steel != was.steel {
     fail Refusal {
       reason: "This piece's steel is on order. To change the steel, clear “Ordered on” too.",
     }
   }
 
-  hull.edit_pieces(piece => if piece.id == revised.id { revised } else { piece })
+  revised = plan.with_lead_time(Piece { ..entered, kept_lead_time: was.kept_lead_time })
+  plan.hull.edit_pieces(piece => if piece.id == revised.id { revised } else { piece })
 }
 
 spec fn swaps_ordered_steel(was: Piece, now: Piece) -> Bool {

@@ -1,12 +1,20 @@
 // Totals the pieces' needs into orders for the mill.
 import ./calendar { Day, week_of }
 import ./outline { Grade, Measure, Piece, Stage, amount, has_same_frame, pieces_in }
+import ./plan { Plan }
 import ./schedule { Need, needed }
-import ./units { Id, PlanDate, Thickness }
+import ./units { Id, LeadTime, PlanDate, Thickness }
 
 // Needs share an order if they agree on all of this. Steel that has been ordered is kept apart from
 // steel that hasn't, so that regrouping can't put it on a second order.
-pub data Heading { week: Day, grade: Grade, thickness: Thickness, ordered_on: PlanDate? }
+pub data Heading {
+  week: Day,
+  grade: Grade,
+  thickness: Thickness,
+  ordered_on: PlanDate?,
+  kept_lead_time: LeadTime?,
+}
+
 pub data Order { heading: Heading, needs: List<Need> }
 
 // An order is `late` if it was placed, but too late for its steel to arrive in time.
@@ -26,6 +34,7 @@ fn heading_of(need: Need) -> Heading {
     grade: need.piece.steel.grade,
     thickness: need.piece.steel.thickness,
     ordered_on: need.piece.ordered_on,
+    kept_lead_time: need.piece.kept_lead_time,
   }
 }
 
@@ -36,6 +45,7 @@ pub spec fn describes(heading: Heading, need: Need) -> Bool {
     and heading.grade == need.piece.steel.grade
     and heading.thickness == need.piece.steel.thickness
     and heading.ordered_on == need.piece.ordered_on
+    and heading.kept_lead_time == need.piece.kept_lead_time
 }
 
 fn kilograms_of(need: Need) -> Int { need.piece.steel.kilograms }
@@ -177,31 +187,48 @@ pub fn status_of(need: Need, today: Day) -> Status {
   }
 }
 
-// Records that these pieces' steel was ordered. One that's already on order keeps its first date.
-pub fn place(edit hull: Stage, pieces: [Id], date: PlanDate) {
-  claim has_same_frame(hull, old hull) and pieces_in(hull).size == pieces_in(old hull).size
-  claim every at, was in pieces_in(old hull) {
-    is_marked = pieces.has(was.id) and was.ordered_on is none
-    pieces_in(hull)[at] == if is_marked { Piece { ..was, ordered_on: date } } else { was }
+// Records that these pieces' steel was ordered, with the lead time that its grade has now. One
+// that's already on order keeps its first date and lead time.
+pub fn place(edit plan: Plan, pieces: [Id], date: PlanDate) {
+  claim identical(plan, Plan { ..old plan, hull: plan.hull })
+  claim has_same_frame(plan.hull, old plan.hull)
+  claim pieces_in(plan.hull).size == pieces_in(old plan.hull).size
+  claim every at, was in pieces_in(old plan.hull) {
+    marked = Piece {
+      ..was,
+      ordered_on: date,
+      kept_lead_time: (old plan).lead_time(was.steel.grade),
+    }
+
+    pieces_in(plan.hull)[at]
+      == if pieces.has(was.id) and was.ordered_on is none { marked } else { was }
   }
 
+  var hull = copy plan.hull
   hull.edit_pieces(piece => {
     if pieces.has(piece.id) and piece.ordered_on is none {
-      Piece { ..piece, ordered_on: date }
+      Piece { ..piece, ordered_on: date, kept_lead_time: plan.lead_time(piece.steel.grade) }
     } else {
       piece
     }
   })
+
+  plan.hull = hull
 }
 
 pub fn cancel(edit hull: Stage, pieces: [Id]) {
   claim has_same_frame(hull, old hull) and pieces_in(hull).size == pieces_in(old hull).size
   claim every at, was in pieces_in(old hull) {
-    pieces_in(hull)[at] == if pieces.has(was.id) { Piece { ..was, ordered_on: none } } else { was }
+    pieces_in(hull)[at]
+      == if pieces.has(was.id) {
+        Piece { ..was, ordered_on: none, kept_lead_time: none }
+      } else {
+        was
+      }
   }
 
   hull.edit_pieces(piece => if pieces.has(piece.id) {
-    Piece { ..piece, ordered_on: none }
+    Piece { ..piece, ordered_on: none, kept_lead_time: none }
   } else {
     piece
   })

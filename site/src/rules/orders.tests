@@ -32,8 +32,8 @@ test "an order is due in its week, and overdue from the day after its date" {
 
 test "steel that's on order isn't ordered again, until that order is canceled" {
   var plan = barge.plan()
-  place(edit plan.hull, [10], date("2027-01-04"))
-  place(edit plan.hull, [10, 11], date("2027-01-05"))
+  place(edit plan, [10], date("2027-01-04"))
+  place(edit plan, [10, 11], date("2027-01-05"))
   expect orders_for(plan)[2..].map(order => order.status(day("2027-01-08"))) == [:placed, :late]
 
   cancel(edit plan.hull, [10, 11])
@@ -42,7 +42,7 @@ test "steel that's on order isn't ordered again, until that order is canceled" {
 
 test "an ordered piece that's moved to an earlier stage arrives late" {
   var plan = barge.plan()
-  place(edit plan.hull, [12], date("2026-12-31"))
+  place(edit plan, [12], date("2026-12-31"))
   expect regroup.move(edit plan.hull, 12, Place { into: 4 })
   expect orders_for(plan)[0].status(day("2027-01-08")) == :late
 }
@@ -60,7 +60,7 @@ expect total_up([]).is_empty()
 
 test "an order that's in time for one of its pieces, but not for another, arrives late" {
   var plan = barge.plan()
-  place(edit plan.hull, [10, 11], date("2027-01-05"))
+  place(edit plan, [10, 11], date("2027-01-05"))
   expect regroup.move(edit plan.hull, each(10, 11), Place { into: 2, before: each(3, 12) })
   order = orders_for(plan)[2]
   expect order.needs.size == 2 and order.status(day("2027-01-08")) == :late

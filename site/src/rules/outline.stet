@@ -2,7 +2,9 @@
 // It's a real tree, so a piece can't be in two stages or in none, and no stage can be inside
 // itself.
 import ./lifting { Lift }
-import ./units { Coordinate, Id, Kilograms, Length, Name, PlanDate, Thickness, WorkingDays }
+import ./units {
+  Coordinate, Id, Kilograms, LeadTime, Length, Name, PlanDate, Thickness, WorkingDays,
+}
 
 // These are the classification societies' grades of hull steel.
 pub table Grade | label: Str | usual_lead_time: Int {
@@ -29,7 +31,8 @@ pub data Form { length: Length, breadth: Length, height: Length, contour: Contou
 
 pub data Steel { kilograms: Kilograms, grade: Grade, thickness: Thickness }
 
-// `position` is the piece's own center of gravity, in the finished hull.
+// `position` is the piece's own center of gravity, in the finished hull. While its steel is on
+// order, `kept_lead_time` is the one that it was ordered with.
 pub data Piece {
   key id: Id,
   name: Name,
@@ -37,6 +40,7 @@ pub data Piece {
   position: Position,
   form: Form,
   ordered_on: PlanDate? = none,
+  kept_lead_time: LeadTime? = none,
 }
 
 // `lift` is how a crane carries the stage away once it's finished, if one does.

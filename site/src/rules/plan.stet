@@ -2,11 +2,8 @@
 import json { Json }
 import ./calendar { Calendar, Day }
 import ./lifting { Crane }
-import ./outline { Grade, Measure, Stage, pieces_in, stages_in, total }
-import ./units { Id, PlanDate }
-
-// The mill doesn't keep the yard's holidays, so these are calendar days.
-pub type LeadTime = Int where 0 <= it <= 730, "Enter from 0 to 730 days."
+import ./outline { Grade, Measure, Piece, Stage, pieces_in, stages_in, total }
+import ./units { Id, LeadTime, PlanDate }
 
 // `due` is the last day for work on the hull.
 pub data Plan {
@@ -33,6 +30,23 @@ pub fn Plan.lead_time(self, grade: Grade) -> LeadTime {
   claim @lead_times.has(grade) or result == grade.usual_lead_time
 
   @lead_times.get(grade) else grade.usual_lead_time
+}
+
+pub fn Plan.lead_time_for(self, piece: Piece) -> LeadTime {
+  piece.kept_lead_time else @lead_time(piece.steel.grade)
+}
+
+// A piece that has just been given "Ordered on" takes its grade's lead time, and keeps that until
+// the date is cleared.
+pub fn Plan.with_lead_time(self, piece: Piece) -> Piece {
+  claim result == Piece { ..piece, kept_lead_time: result.kept_lead_time }
+  claim result.kept_lead_time == match (piece.ordered_on, piece.kept_lead_time) {
+    (none, _) => none
+    (_, none) => some(@lead_time(piece.steel.grade))
+    (_, kept) => kept
+  }
+
+  Piece { ..piece, kept_lead_time: piece.ordered_on.map(_ => @lead_time_for(piece)) }
 }
 
 pub fn Plan.crane(self, id: Id) -> Crane? { @cranes.first_where(crane => crane.id == id) }
@@ -73,11 +87,15 @@ fn levels(stage: Stage) -> Int {
 
 spec fn are_distinct(ids: [Id]) -> Bool { ids.all_distinct(id => id) }
 
-// Whether each id names just one part or one crane, and each lift's crane is there.
+// Whether each id names just one part or one crane, each lift's crane is there, and just the pieces
+// that are on order have a lead time of their own.
 pub spec fn is_sound(plan: Plan) -> Bool {
   stages = stages_in(plan.hull)
   are_distinct(stages.map(stage => stage.id) + pieces_in(plan.hull).map(piece => piece.id))
     and are_distinct(plan.cranes.map(crane => crane.id))
+    and (every piece in pieces_in(plan.hull) {
+      (piece.kept_lead_time is none) == (piece.ordered_on is none)
+    })
     and every stage in stages {
       if stage.lift is some(lift) {
         any crane in plan.cranes { crane.id == lift.crane }
@@ -107,6 +125,10 @@ pub fn Plan.validate(self) {
     fail Refusal { reason: "Stages can be at most {max_levels} levels deep." }
   }
 
+  if @hull.pieces().any(piece => (piece.kept_lead_time is none) != (piece.ordered_on is none)) {
+    fail Refusal { reason: "An order's date and its lead time have to go together." }
+  }
+
   for stage in @hull.stages() {
     if stage.lift is some(lift) and @crane(lift.crane) is none {
       fail Refusal { reason: "That would leave “{stage.name}” without the crane that lifts it." }
@@ -122,10 +144,13 @@ pub fn from_json(text: Str) -> Plan {
   claim if succeeds { is_sound(result) }
 
   // A name that was skipped could be a lift to check, or an order that has been placed.
-  plan = json.decode_strict<Plan>(text) catch error {
+  decoded = json.decode_strict<Plan>(text) catch error {
     fail Refusal { reason: "That file isn't a hull plan ({error})." }
   }
 
+  // An older plan has no lead times on its orders.
+  var plan = copy decoded
+  plan.hull.edit_pieces(piece => decoded.with_lead_time(piece))
   plan.validate()
   plan
 }

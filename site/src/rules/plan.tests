@@ -48,3 +48,10 @@ test "a crane is replaced by its id, and neither a crane nor a holiday can be li
 
   expect plan.validate() fails Refusal { .. }
 }
+
+test "an order with no lead time isn't saved, and nor is a lead time with no order" {
+  var plan = barge.plan()
+  (ordered_on, kept_lead_time) = each<(PlanDate?, LeadTime?)>((plan.due, none), (none, 30))
+  plan.hull.edit_pieces(piece => Piece { ..piece, ordered_on, kept_lead_time })
+  expect plan.validate() fails Refusal { .. }
+}

@@ -23,7 +23,7 @@ pub fn tanker(today: time.Date) -> Plan {
   var plan = Plan { ..empty(today), hull: hull() }
   for need in schedule.needs(plan) {
     if need.order_by < today.day_number() {
-      orders.place(edit plan.hull, [need.piece.id], date_of(week_of(need.order_by)))
+      orders.place(edit plan, [need.piece.id], date_of(week_of(need.order_by)))
     }
   }
 

@@ -1,9 +1,9 @@
 // Works back from the day that the hull is due. Each stage ends on the working day before the next
 // one starts, and a piece's steel is in the yard on the working day before its own stage starts.
 import ./calendar { Day, working_days }
-import ./outline { Grade, Measure, Part, Piece, Stage, amount, part_total, total }
-import ./plan { LeadTime, Plan, is_sound }
-import ./units { Id }
+import ./outline { Grade, Measure, Part, Piece, Stage, amount, part_total, pieces_in, total }
+import ./plan { Plan, is_sound }
+import ./units { Id, LeadTime }
 
 // What one piece asks of the buyer. `stage` is the one that it's joined in.
 pub data Need { piece: Piece, stage: Id, arrive_by: Day, order_by: Day, lead_time: Int }
@@ -49,8 +49,10 @@ pub fn needs(plan: Plan) -> List<Need> {
   // It's ordered on the last working day that gives the mill its whole lead time.
   claim every need in result { is_ordered_in_time(plan, need) }
 
-  // It has its grade's lead time, which decides whether an order will arrive late.
-  claim every need in result { need.lead_time == plan.lead_time(need.piece.steel.grade) }
+  // That's the one it was ordered with, or else its grade's. It decides whether an order is late.
+  claim every need in result {
+    need.lead_time == (need.piece.kept_lead_time else plan.lead_time(need.piece.steel.grade))
+  }
 
   all = fittings(plan.hull, 0)
   longest = all.map(fitting => fitting.work).max() else 0
@@ -68,14 +70,14 @@ pub proof fn placed_steel_stays(plan: Plan, lead_times: Map<Grade, LeadTime>) {
 }
 
 spec fn is_ordered_in_time(plan: Plan, need: Need) -> Bool {
-  last_chance = need.arrive_by - plan.lead_time(need.piece.steel.grade)
+  last_chance = need.arrive_by - need.lead_time
   need.order_by <= last_chance
     and plan.calendar.is_working(need.order_by)
     and (every later in need.order_by + 1..=last_chance { not plan.calendar.is_working(later) })
 }
 
 fn need_for(plan: Plan, fitting: Fitting, arrive_by: Day) -> Need {
-  lead_time = plan.lead_time(fitting.piece.steel.grade)
+  lead_time = plan.lead_time_for(fitting.piece)
   order_by = plan.calendar.latest_working_day(arrive_by - lead_time)
   Need { piece: fitting.piece, stage: fitting.stage, arrive_by, order_by, lead_time }
 }
@@ -89,6 +91,7 @@ fn fittings(stage: Stage, work_after: Size) -> List<Fitting> {
     result.sum(fitting => amount(fitting.piece, measure)) == total(stage, measure)
   }
 
+  claim every fitting in result { pieces_in(stage).has(fitting.piece) }
   claim every fitting in result {
     takes(stage, fitting.piece, fitting.stage, fitting.work - work_after)
   }

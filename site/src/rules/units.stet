@@ -16,3 +16,6 @@ pub type Tonnes = Decimal(1)
 pub type Kilograms = Int where 1 <= it <= 10_000_000, "Enter from 1 to 10,000,000 kg."
 pub type WorkingDays = Int where 1 <= it <= 500, "Enter from 1 to 500 working days."
 pub type PlanDate = time.Date where 2000 <= it.year <= 2099, "Enter a date from 2000 to 2099."
+
+// The mill doesn't keep the yard's holidays, so these are calendar days.
+pub type LeadTime = Int where 0 <= it <= 730, "Enter from 0 to 730 days."

@@ -24,7 +24,7 @@ fn add(part: Part, into: Id) {
 }
 
 fn save_piece(piece: Piece) {
-  if store.change(plan => edits.revise(edit plan.hull, piece)) { close() }
+  if store.change(plan => edits.revise(edit plan, piece)) { close() }
 }
 
 fn save_stage(stage: Stage) {
@@ -97,7 +97,7 @@ pub view PartDialog() {
         :new_piece(into) => <PieceForm
           key={into}
           piece={none}
-          on.save={add(:piece(value), into)}
+          on.save={add(:piece(store.current.with_lead_time(value)), into)}
           on.cancel={close()}
         />
         :new_stage(into) => <StageForm

@@ -21,7 +21,7 @@ fn describe(order: Order) -> Text {
 }
 
 fn place(order: Order, date: PlanDate) {
-  store.change(plan => orders.place(edit plan.hull, order.piece_ids(), date))
+  store.change(plan => orders.place(edit plan, order.piece_ids(), date))
   @placing = none
 }
 
