@@ -55,7 +55,7 @@ All that the page draws is only tested, including its subtotals, its chart, its 
 ## The owner's rules
 
 - **"Download CSV" holds only steel that's still to order.** "Download placed orders" gives the rest, with the same columns. Both obey the filters, and are disabled when they'd have no rows.
-- **A piece keeps the lead time that its grade had when it was marked as ordered,** by the button or in its form. Its arrival, order date, week and status go by that. Correcting "Ordered on" keeps it, and clearing that date drops it. In an older plan or file, ordered pieces keep the lead time that it has for their grade.
+- **A piece keeps the lead time that its grade had when it was marked as ordered,** by the button or in its form. Its arrival, order date, week and status go by that. Correcting "Ordered on" keeps it, and clearing that date drops it. A placed order shows its lead time, where it can be corrected for all its pieces at once, from 0 to 730 days. In an older plan or file, ordered pieces keep the lead time that it has for their grade.
 
 ## Questions for the owner
 

@@ -50,7 +50,7 @@ test "steel that's on order stays so when it's moved, and is flagged if it will 
   // It comes on 31 March, and its panel now starts on the 29th.
   drag(tab, "Aft block", "Fore block")
   expect rows(tab).filter(row => row.contains("Keel"))
-    == ["A 12 mm Keel, Bilge 24 Feb 26 Mar 16.000 t Arrives late"]
+    == ["A 12 mm Keel, Bilge 24 Feb 26 Mar 16.000 t Arrives late Lead time 30 days"]
   expect tab.texts(css(".impact li"))
     .has("Steel for Keel Arrives late In by 9 Apr → 26 Mar On order, comes 31 Mar")
 

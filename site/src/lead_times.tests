@@ -23,7 +23,7 @@ const after_45: List<Text> = [
   "2027 week 7, from 15 Feb 1 20.000 t",
   "A 15 mm Deck 16 Feb 2 Apr 20.000 t Overdue",
   "2027 week 10, from 8 Mar 2 20.000 t",
-  "A 12 mm Keel, Bilge 10 Mar 9 Apr 16.000 t Ordered",
+  "A 12 mm Keel, Bilge 10 Mar 9 Apr 16.000 t Ordered Lead time 30 days",
   "AH36 10 mm Bulkhead 9 Mar 13 Apr 4.000 t To order",
 ]
 
@@ -66,12 +66,31 @@ test "so does an order in an older file" {
   expect rows(tab) == after_45
 }
 
-test "a shorter lead time doesn't hide that an order arrives late" {
+test "a shorter lead time doesn't hide that an order arrives late, unless it's the order's own" {
+  set_time_limit(120s)
   tab = open_orders()
   mark(tab, "16.000 t of A, 12 mm")
   drag(tab, "Aft block", "Fore block")
   set_lead_time_for_a(tab, "20")
-  expect rows_for(tab, "Keel") == ["A 12 mm Keel, Bilge 24 Feb 26 Mar 16.000 t Arrives late"]
+  expect rows_for(tab, "Keel")
+    == ["A 12 mm Keel, Bilge 24 Feb 26 Mar 16.000 t Arrives late Lead time 30 days"]
+  expect rows_for(tab, "Deck") == ["A 15 mm Deck 12 Mar 2 Apr 20.000 t To order"]
+
+  tab.click("Lead time 30 days, for 16.000 t of A, 12 mm")
+  expect tab.value("Lead time (calendar days)") == "30"
+  fill(tab, [("Lead time (calendar days)", "26")])
+  expect rows_for(tab, "Keel")
+    == ["A 12 mm Keel, Bilge 26 Feb 26 Mar 16.000 t Arrives late Lead time 26 days"]
+
+  tab.click("Lead time 26 days, for 16.000 t of A, 12 mm")
+  for days in ["731", "-1"] {
+    fill(tab, [("Lead time (calendar days)", days)])
+    expect tab.texts(css(".field-error")) == ["Enter from 0 to 730 days."]
+  }
+
+  fill(tab, [("Lead time (calendar days)", "25")])
+  expect rows_for(tab, "Keel")
+    == ["A 12 mm Keel, Bilge 1 Mar 26 Mar 16.000 t Ordered Lead time 25 days"]
   expect rows_for(tab, "Deck") == ["A 15 mm Deck 12 Mar 2 Apr 20.000 t To order"]
 }
 
@@ -86,8 +105,8 @@ test "pieces that were ordered with different lead times don't share an order" {
   mark(tab, "6.000 t of A, 12 mm")
   expect rows(tab)[2..5] == [
     "2027 week 10, from 8 Mar 3 20.000 t",
-    "A 12 mm Keel 10 Mar 9 Apr 10.000 t Ordered",
-    "A 12 mm Bilge 9 Mar 9 Apr 6.000 t Ordered",
+    "A 12 mm Keel 10 Mar 9 Apr 10.000 t Ordered Lead time 30 days",
+    "A 12 mm Bilge 9 Mar 9 Apr 6.000 t Ordered Lead time 31 days",
   ]
 }
 

@@ -12,7 +12,7 @@ test "turning a tablet doesn't change the date of an order that's being marked" 
   tab.resize(820, 1180)
   tab.click("Save")
   tab.resize(1400, 1000)
-  expect rows(tab).has("A 15 mm Deck 28 Dec 27 Jan 20.000 t Ordered")
+  expect rows(tab).has("A 15 mm Deck 28 Dec 27 Jan 20.000 t Ordered Lead time 30 days")
 }
 
 test "every form keeps what's typed in it, and the focus, at any size of window" {

@@ -20,6 +20,8 @@ pub fn thickness(millimeters: Thickness) -> Text {
   if millimeters.units % 10 == 0 { "{millimeters.units / 10} mm" } else { "{millimeters} mm" }
 }
 
+pub fn days(count: Int) -> Text { count.with_noun("day", "days") }
+
 pub fn working_days(count: Int) -> Text { count.with_noun("working day", "working days") }
 
 pub fn month(day: Day) -> Text { time.month_names[date_of(day).month - 1].first_bytes(3) }

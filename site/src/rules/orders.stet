@@ -216,6 +216,23 @@ pub fn place(edit plan: Plan, pieces: [Id], date: PlanDate) {
   plan.hull = hull
 }
 
+// Steel that isn't on order goes on following its grade.
+pub fn correct_lead_time(edit hull: Stage, pieces: [Id], days: LeadTime) {
+  claim has_same_frame(hull, old hull) and pieces_in(hull).size == pieces_in(old hull).size
+  claim every at, was in pieces_in(old hull) {
+    is_corrected = pieces.has(was.id) and was.ordered_on is not none
+    pieces_in(hull)[at] == if is_corrected { Piece { ..was, kept_lead_time: days } } else { was }
+  }
+
+  hull.edit_pieces(piece => {
+    if pieces.has(piece.id) and piece.ordered_on is not none {
+      Piece { ..piece, kept_lead_time: days }
+    } else {
+      piece
+    }
+  })
+}
+
 pub fn cancel(edit hull: Stage, pieces: [Id]) {
   claim has_same_frame(hull, old hull) and pieces_in(hull).size == pieces_in(old hull).size
   claim every at, was in pieces_in(old hull) {

@@ -65,3 +65,11 @@ test "an order that's in time for one of its pieces, but not for another, arrive
   order = orders_for(plan)[2]
   expect order.needs.size == 2 and order.status(day("2027-01-08")) == :late
 }
+
+test "a corrected lead time is for just those pieces, and only if they're on order" {
+  var plan = barge.plan()
+  place(edit plan, [10, 11], date("2027-01-04"))
+  days: LeadTime = each(0, 730)
+  correct_lead_time(edit plan.hull, [10, 13], days)
+  expect schedule.needs(plan).map(need => need.lead_time) == [days, 30, 35, 30]
+}

@@ -7,7 +7,7 @@ import ../rules/orders { Order }
 import ../store
 import ../words
 import ./badges { StatusBadge }
-import ./place_order { OrderButton, PlaceOrderDialog }
+import ./place_order { LeadTimeButton, OrderButton, OrderDialog }
 import ./week_chart { WeekChart }
 
 // These are the values that the columns sort and filter by. `index` is the order's place in the
@@ -69,7 +69,7 @@ pub view OrdersTab() {
   live shown = @table.matching_rows().map(row => @all[row.index])
 
   <WeekChart/>
-  <PlaceOrderDialog/>
+  <OrderDialog/>
   <div class="row">
     <div class="segmented" role="group" aria-label="Totals">
       for choice in Grouping.all {
@@ -108,7 +108,10 @@ pub view OrdersTab() {
         "order_by" => "{words.short_day(row.order_by)}"
         "arrive_by" => "{words.short_day(row.arrive_by)}"
         "kilograms" => "{words.exact_tonnes(row.kilograms)}"
-        "status" => <StatusBadge status={order.status(store.today)}/>
+        "status" => <div>
+          <StatusBadge status={order.status(store.today)}/>
+          <LeadTimeButton order={order}/>
+        </div>
         "actions" => <OrderButton order={order}/>
         else => "{@table.cell_text(row, field)}"
       }

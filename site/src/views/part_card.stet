@@ -79,7 +79,7 @@ view JoinedIn(part: Id, stage: Id) {
 
 // Shows the working behind a piece's dates.
 view Journey(need: Need) {
-  live lead = "{need.lead_time.with_noun("day", "days")} of lead time"
+  live lead = "{words.days(need.lead_time)} of lead time"
 
   <ol class="journey">
     if need.piece.ordered_on is some(date) and need.expected() is some(arrival) {

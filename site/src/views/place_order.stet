@@ -1,19 +1,20 @@
-// Records that an order has gone to the mill, or takes that back.
+// Records that an order has gone to the mill, corrects its lead time, or takes it back.
 import icons { Icon }
 import widgets/toasts
 import ../rules/orders { Order }
-import ../rules/units { PlanDate }
+import ../rules/units { LeadTime, PlanDate }
 import ../store
 import ../words
 import ./form_dialog { Buttons, FormDialog }
 
-var placing: Order? = none
+// The order whose form is open, which is for its lead time if it has been placed.
+var subject: Order? = none
 
 // What the form describes would be out of date if another tab changed the plan.
 task close_when_stale {
   restart on store.current
 
-  @placing = none
+  @subject = none
 }
 
 fn describe(order: Order) -> Text {
@@ -22,7 +23,12 @@ fn describe(order: Order) -> Text {
 
 fn place(order: Order, date: PlanDate) {
   store.change(plan => orders.place(edit plan, order.piece_ids(), date))
-  @placing = none
+  @subject = none
+}
+
+fn correct(order: Order, days: LeadTime) {
+  store.change(plan => orders.correct_lead_time(edit plan.hull, order.piece_ids(), days))
+  @subject = none
 }
 
 fn take_back(order: Order) {
@@ -46,31 +52,61 @@ pub view OrderButton(order: Order) {
       class="icon small"
       aria-label="Mark {describe(order)} as ordered"
       data-tip="Mark as ordered"
-      on.click={@placing = order}
+      on.click={@subject = order}
     >
       <Icon name={icons.check}/>
     </button>
   }
 }
 
-pub view PlaceOrderDialog() {
-  if @placing is some(order) {
-    <FormDialog title="Mark as ordered" on.close={@placing = none}>
-      <form on.submit={place(order, form)}>
-        <p>"{describe(order)}, for {order.piece_names()}."</p>
-        <label>
-          "Ordered on"
-          <input
-            name="date"
-            type="date"
-            value="{store.date_today}"
-            max="{store.date_today}"
-            required
-          />
-        </label>
-        <small class="muted">"The last day to order is {words.long_day(order.order_by())}."</small>
-        <Buttons on.cancel={@placing = none}/>
-      </form>
+pub view LeadTimeButton(order: Order) {
+  if order.heading.kept_lead_time is some(days) {
+    <button
+      class="link note"
+      aria-label="Lead time {words.days(days)}, for {describe(order)}"
+      data-tip="Correct this order's lead time"
+      on.click={@subject = order}
+    >
+      "Lead time {words.days(days)}"
+    </button>
+  }
+}
+
+pub view OrderDialog() {
+  if @subject is some(order) {
+    <FormDialog
+      title={if order.is_placed() { "Correct the lead time" } else { "Mark as ordered" }}
+      on.close={@subject = none}
+    >
+      <p>"{describe(order)}, for {order.piece_names()}."</p>
+      if order.heading.kept_lead_time is some(days) {
+        <LeadTimeForm order={order} days={days}/>
+      } else {
+        <DateForm order={order}/>
+      }
     </FormDialog>
   }
+}
+
+view DateForm(order: Order) {
+  <form on.submit={place(order, form)}>
+    <label>
+      "Ordered on"
+      <input name="date" type="date" value="{store.date_today}" max="{store.date_today}" required/>
+    </label>
+    <small class="muted">"The last day to order is {words.long_day(order.order_by())}."</small>
+    <Buttons on.cancel={@subject = none}/>
+  </form>
+}
+
+view LeadTimeForm(order: Order, days: LeadTime) {
+  <form autocomplete="off" on.submit={correct(order, form)}>
+    <label>
+      "Lead time (calendar days)" <input name="days" inputmode="numeric" value="{days}"/>
+    </label>
+    <small class="muted">
+      "This is what the mill promised for this order. It changes no other."
+    </small>
+    <Buttons on.cancel={@subject = none}/>
+  </form>
 }
