@@ -1,0 +1,106 @@
+// Steel that's taken off an order is listed until the buyer has canceled it at the mill.
+import test_tabs { BrowserTab, css, open_tab, role }
+import ./driver { fill, mark, open_file, open_orders, rows, select, start_empty }
+
+with test_tabs
+
+const keel = "Keel A, 12 mm, 10.000 t, ordered on Mon 1 Mar 2027 Done"
+const keel_and_bilge = "Keel, Bilge A, 12 mm, 16.000 t, ordered on Mon 1 Mar 2027 Done"
+const deck = "Deck A, 15 mm, 20.000 t, ordered on Mon 1 Mar 2027 Done"
+
+fn lines(tab: BrowserTab) -> List<Text> { tab.texts(css(".to-cancel li")) }
+
+fn heading(tab: BrowserTab) -> Text { tab.texts(css(".weekly h2"))[0] }
+
+fn delete(tab: BrowserTab, path: [Str]) {
+  select(tab, path)
+  tab.click(role(:tab, "Assembly"))
+  tab.click("Delete this piece")
+  tab.click("Delete")
+  tab.click(role(:tab, "Steel orders"))
+}
+
+test "an ordered piece that's deleted is listed to cancel, until that's done" {
+  set_time_limit(120s)
+  tab = open_orders()
+  mark(tab, "16.000 t of A, 12 mm")
+  expect not tab.is_visible("To cancel at the mill")
+  delete(tab, ["Aft block", "Bottom panel", "Keel"])
+  expect lines(tab) == [keel] and tab.is_visible("To cancel at the mill")
+  expect tab.texts(css("#cancel-count dd"))[0] == "1 line waiting"
+  expect rows(tab).has("A 12 mm Bilge 10 Mar 9 Apr 6.000 t Ordered Lead time 30 days")
+  expect heading(tab) == "24.000 t still to order, of 30.000 t"
+
+  tab.click("Undo")
+  expect lines(tab).is_empty()
+  expect rows(tab).has("A 12 mm Keel, Bilge 10 Mar 9 Apr 16.000 t Ordered Lead time 30 days")
+  tab.click("Redo")
+  tab.reload()
+  tab.click("See what to cancel")
+  expect lines(tab) == [keel]
+
+  tab.click("Done")
+  expect tab.count(css(".to-cancel, #cancel-count")) == 0
+  tab.click("Undo")
+  expect lines(tab) == [keel]
+  delete(tab, ["Aft block", "Bulkhead"])
+  expect lines(tab) == [keel] and heading(tab) == "20.000 t still to order, of 26.000 t"
+}
+
+test "the lines are as the steel was ordered, oldest first, and stay if it's ordered again" {
+  set_time_limit(120s)
+  tab = open_orders()
+  mark(tab, "20.000 t of A, 15 mm")
+  mark(tab, "16.000 t of A, 12 mm")
+  select(tab, ["Fore block", "Deck"])
+  tab.click(role(:tab, "Assembly"))
+  tab.click("Edit")
+  fill(tab, [
+    ("Name", "Main deck"), ("Weight (kg)", "25000"), ("Grade", "AH36"), ("Ordered on", ""),
+  ])
+  tab.click(role(:tab, "Steel orders"))
+  tab.click("Mark 16.000 t of A, 12 mm as not ordered")
+  expect lines(tab) == [deck, keel_and_bilge]
+  expect tab.texts(css("#cancel-count dd"))[0] == "2 lines waiting"
+  expect heading(tab) == "45.000 t still to order, of 45.000 t"
+  expect rows(tab).has("AH36 15 mm Main deck 26 Feb 2 Apr 25.000 t Overdue")
+  expect tab.texts(css("#hull-weight dd"))[0] == "45.0 t"
+    and tab.is_disabled("Download placed orders")
+
+  mark(tab, "16.000 t of A, 12 mm")
+  expect lines(tab) == [deck, keel_and_bilge]
+}
+
+test "Done takes just its own line, even at a double click, or if another is the same" {
+  set_time_limit(120s)
+  tab = open_orders()
+  for steel in ["20.000 t of A, 15 mm", "16.000 t of A, 12 mm", "20.000 t of A, 15 mm"] {
+    mark(tab, steel)
+    tab.click("Mark {steel} as not ordered")
+  }
+
+  tab.click(css(".to-cancel li:last-child button"))
+  expect lines(tab) == [deck, keel_and_bilge]
+  tab.double_click(css(".to-cancel li:first-child button"))
+  expect lines(tab) == [keel_and_bilge]
+}
+
+test "the list goes with its plan, to a file and to another tab" {
+  set_time_limit(120s)
+  tab = open_orders()
+  mark(tab, "16.000 t of A, 12 mm")
+  mark(tab, "20.000 t of A, 15 mm")
+  tab.click("Mark 20.000 t of A, 15 mm as not ordered")
+  tab.click("Plan")
+  tab.click("Save to a file")
+  start_empty(tab)
+  expect lines(tab).is_empty()
+
+  open_file(tab, tab.downloads()[0].text())
+  tab.click("Replace")
+  other = open_tab("/")
+  other.click("See what to cancel")
+  expect lines(other) == [deck]
+  other.click("Done")
+  expect lines(tab).is_empty()
+}
