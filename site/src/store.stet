@@ -4,6 +4,7 @@ import storage
 import time
 import extra/undo
 import widgets/toasts
+import ./rules/cancellations { keeps_track }
 import ./rules/impact { Impact }
 import ./rules/lifting { Lift }
 import ./rules/plan { Plan, Refusal, from_json, is_regrouping, is_sound, to_json }
@@ -91,10 +92,17 @@ pub fn select(id: Id) { @chosen = id }
 
 // Makes the whole change, or else none of it. Returns false, and says why, if it's refused.
 pub fn change(make: fn(edit Plan) fails Refusal) -> ignorable Bool {
-  check_up_to_date() and apply(make)
+  check_up_to_date() and apply_edit(make)
 }
 
-// Callers check for another tab's work first, since this claim can't be proved across that check.
+// Callers of these two check for another tab's work first, since their claims can't be proved
+// across that check.
+fn apply_edit(make: fn(edit Plan) fails Refusal) -> Bool {
+  claim before accept(was, now) { keeps_track(now, was) }
+
+  apply(make)
+}
+
 fn apply_regrouping(make: fn(edit Plan) fails Refusal) -> Bool {
   claim before accept(was, now) { is_regrouping(now, was) }
 

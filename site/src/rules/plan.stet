@@ -1,6 +1,7 @@
 // All that a person enters: one hull, and the yard that builds it.
 import json { Json }
 import ./calendar { Calendar, Day }
+import ./cancellations { Cancellation }
 import ./lifting { Crane }
 import ./outline { Grade, Measure, Piece, Stage, pieces_in, stages_in, total }
 import ./units { Id, LeadTime, PlanDate }
@@ -12,6 +13,7 @@ pub data Plan {
   calendar: Calendar = Calendar {},
   cranes: List<Crane> = [],
   lead_times: Map<Grade, LeadTime> = Map(),
+  to_cancel: List<Cancellation> = [],
 }
 
 pub Plan is Json
