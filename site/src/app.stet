@@ -17,8 +17,14 @@ claim before store.accept(_, plan) { is_sound(plan) }
 claim never uses store.save except [store.accept, store.step_back, store.step_forward]
 claim never uses Storage.set except [store.save]
 
-// So no edit forgets ordered steel: it stays on order, or goes on the list to cancel.
-claim never uses store.accept except [store.apply_edit, store.apply_regrouping]
+// Within a plan, ordered steel stays on order or on the list to cancel, until the buyer clicks
+// "Done".
+claim never uses store.accept except [
+  store.apply_edit,
+  store.apply_regrouping,
+  store.replace_plan,
+  store.mark_canceled,
+]
 
 // Nothing is saved over a plan that this tab hasn't shown.
 claim before store.save(_) { store.check_up_to_date returned true }

@@ -104,3 +104,13 @@ test "the list goes with its plan, to a file and to another tab" {
   other.click("Done")
   expect lines(tab).is_empty()
 }
+
+test "the figures at the top still fit with the count among them" {
+  tab = open_orders()
+  mark(tab, "20.000 t of A, 15 mm")
+  tab.click("Mark 20.000 t of A, 15 mm as not ordered")
+  for width in [1280, 860, 390] {
+    tab.resize(width, 900)
+    expect tab.is_visible("1 line waiting") and not tab.overflows_horizontally(css("html"))
+  }
+}

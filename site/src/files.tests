@@ -2,8 +2,9 @@ import test_tabs { TabStorageArea, css, open_blank_tab, open_tab, role }
 import ./driver { open_barge, open_file, outline, start_empty }
 import ./navigation { Tab }
 import ./rules/barge { date }
+import ./rules/cancellations { Batch, Cancellation }
 import ./rules/orders
-import ./rules/plan { to_json }
+import ./rules/plan { Plan, to_json }
 
 with test_tabs
 
@@ -68,7 +69,9 @@ test "a change is kept where it outlasts a crash, even if the plan was saved by 
   expect tab.count(css(".hint")) == 0
   tab.click(role(:tab, "Steel orders"))
   tab.click("Mark 20.000 t of A, 15 mm as not ordered")
-  expect tab.stored(:unsent, "plan") == to_json(barge.plan())
+  batch = Batch { grade: :a, thickness: 15, ordered_on: date("2026-12-20") }
+  line = Cancellation { batch, names: ["Deck"], kilograms: 20_000 }
+  expect tab.stored(:unsent, "plan") == to_json(Plan { ..barge.plan(), to_cancel: [line] })
 
   tab.reload()
   expect tab.is_visible("3 orders overdue or late")

@@ -91,6 +91,7 @@ test "a shorter lead time doesn't hide that an order arrives late, unless it's t
   fill(tab, [("Lead time (calendar days)", "25")])
   expect rows_for(tab, "Keel")
     == ["A 12 mm Keel, Bilge 1 Mar 26 Mar 16.000 t Ordered Lead time 25 days"]
+  expect not tab.is_visible("To cancel at the mill")
   expect rows_for(tab, "Deck") == ["A 15 mm Deck 12 Mar 2 Apr 20.000 t To order"]
 }
 

@@ -90,7 +90,8 @@ pub fn saved_text() -> Text? {
 
 pub fn select(id: Id) { @chosen = id }
 
-// Makes the whole change, or else none of it. Returns false, and says why, if it's refused.
+// Makes the whole change, or else none of it. Returns false, and says why, if it's refused. Any
+// steel that it takes off an order is added to the list to cancel.
 pub fn change(make: fn(edit Plan) fails Refusal) -> ignorable Bool {
   check_up_to_date() and apply_edit(make)
 }
@@ -100,7 +101,11 @@ pub fn change(make: fn(edit Plan) fails Refusal) -> ignorable Bool {
 fn apply_edit(make: fn(edit Plan) fails Refusal) -> Bool {
   claim before accept(was, now) { keeps_track(now, was) }
 
-  apply(make)
+  apply(plan => {
+    was = copy plan
+    make(edit plan)
+    plan.to_cancel = was.to_cancel + cancellations.between(was.hull, plan.hull)
+  })
 }
 
 fn apply_regrouping(make: fn(edit Plan) fails Refusal) -> Bool {
@@ -171,6 +176,18 @@ pub fn ungroup(stage: Id) {
   select(before.parent(stage) else return)
   if apply_regrouping(plan => { _ = regroup.ungroup(edit plan.hull, stage) }) {
     @last_move = ("Ungrouped {before.name(stage)}", Impact.between(before, @results))
+  }
+}
+
+// The old plan's orders go with it, and aren't listed to cancel.
+pub fn replace_plan(other: Plan) {
+  if check_up_to_date() { _ = apply(plan => plan = copy other) }
+}
+
+// Removes a line from the list to cancel.
+pub fn mark_canceled(line: Int) {
+  if check_up_to_date() {
+    _ = apply(plan => { _ = plan.to_cancel.remove(line) })
   }
 }
 

@@ -9,6 +9,37 @@ pub data Batch { grade: Grade, thickness: Thickness, ordered_on: PlanDate }
 // A line of the list to cancel. It may weigh more than any one piece can.
 pub data Cancellation { batch: Batch, names: List<Name>, kilograms: Int } where kilograms > 0
 
+// A line for each batch of steel that was on order in one hull, and isn't in the other.
+pub fn between(was: Stage, now: Stage) -> List<Cancellation> {
+  claim every batch: Batch { listed(result, batch) == dropped(pieces_in(was), now, batch) }
+
+  ordered = now.pieces().filter(piece => piece.ordered_on is not none)
+  kept = Set.of(ordered.map(piece => (piece.id, piece.steel)))
+  var lines = List<Cancellation>()
+  for at, piece in was.pieces() {
+    invariant every batch: Batch {
+      listed(lines, batch) == dropped(pieces_in(was)[..at], now, batch)
+    }
+
+    if piece.ordered_on is some(ordered_on) and not kept.has((piece.id, piece.steel)) {
+      steel = piece.steel
+      add(edit lines, Batch { grade: steel.grade, thickness: steel.thickness, ordered_on }, piece)
+    }
+  }
+
+  lines
+}
+
+fn add(edit lines: List<Cancellation>, batch: Batch, piece: Piece) {
+  kilograms: Int = piece.steel.kilograms
+  if lines.find_where(line => line.batch == batch) is some(at) {
+    lines[at].names.push(piece.name)
+    lines[at].kilograms += kilograms
+  } else {
+    lines.push(Cancellation { batch, names: [piece.name], kilograms })
+  }
+}
+
 spec fn is_in(piece: Piece, batch: Batch) -> Bool {
   piece.ordered_on == batch.ordered_on
     and piece.steel.grade == batch.grade

@@ -1,5 +1,6 @@
 .figures { display: flex; flex: 1; margin: 0; }
-.figures > div { padding: 0 1.5rem; border-left: 1px solid #ffffff24; white-space: nowrap; }
+.figures > div { padding: 0 var(--inset, 1.5rem); border-left: 1px solid #ffffff24; white-space: nowrap; }
+.figures:has(#cancel-count) { --inset: 0.75rem; }
 dt, dd { margin: 0; font-size: 0.75rem; font-weight: 400; color: #a9bdd1; }
 dt + dd { font-size: 1.2rem; font-weight: 650; line-height: 1.25; color: white; }
 .alarm dt + dd { color: #ff9d94; }

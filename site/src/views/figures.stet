@@ -21,6 +21,7 @@ pub view Figures() {
     </div>
     <LiftFigure/>
     <OrderFigure/>
+    <CancelFigure/>
   </dl>
 }
 
@@ -67,4 +68,18 @@ view OrderFigure() {
       }
     </dd>
   </div>
+}
+
+view CancelFigure() {
+  live count = store.current.to_cancel.size
+
+  if @count > 0 {
+    <div id="cancel-count" class="alarm">
+      <dt>"Steel to cancel"</dt>
+      <dd>"{@count.with_noun("line", "lines")} waiting"</dd>
+      <dd>
+        <button class="link" on.click={navigation.jump_to(:orders)}>"See what to cancel"</button>
+      </dd>
+    </div>
+  }
 }

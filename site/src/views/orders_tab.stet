@@ -7,6 +7,7 @@ import ../rules/orders { Order }
 import ../store
 import ../words
 import ./badges { StatusBadge }
+import ./cancel_list { CancelList }
 import ./place_order { LeadTimeButton, OrderButton, OrderDialog }
 import ./week_chart { WeekChart }
 
@@ -68,6 +69,7 @@ pub view OrdersTab() {
   // orders.
   live shown = @table.matching_rows().map(row => @all[row.index])
 
+  <CancelList/>
   <WeekChart/>
   <OrderDialog/>
   <div class="row">

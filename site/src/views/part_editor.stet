@@ -35,7 +35,12 @@ action delete(piece: Piece) {
   skip if running
 
   detail = "The hull will be {words.tonnes(piece.steel.kilograms)} lighter."
-    + if piece.ordered_on is none { "" } else { " Its steel is already on order." }
+    + if piece.ordered_on is none {
+      ""
+    } else {
+      " Its steel is already on order, and will be listed to cancel."
+    }
+
   if await dialog.confirm(
     "Delete {piece.name}?",
     detail: detail,

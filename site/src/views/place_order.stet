@@ -33,7 +33,7 @@ fn correct(order: Order, days: LeadTime) {
 
 fn take_back(order: Order) {
   if store.change(plan => orders.cancel(edit plan.hull, order.piece_ids())) {
-    toasts.show("{describe(order)} is back among the steel to order.")
+    toasts.show("{describe(order)} is back among the steel to order, and listed to cancel.")
   }
 }
 

@@ -22,7 +22,7 @@ action replace_with(other: Plan) {
     detail: "Undo can bring it back until you leave or reload this page.",
     accept: "Replace",
   ) {
-    store.change(plan => plan = copy other)
+    store.replace_plan(other)
     store.select(other.hull.id)
   }
 }
