@@ -58,7 +58,7 @@ pub view OrdersTab() {
     column("order_by", "Order by", width: 96, searchable: false),
     column("arrive_by", "In by", width: 84, searchable: false),
     column("kilograms", "Weight", width: 108, searchable: false),
-    column("status", "Status", filter: true, width: 138),
+    column("status", "Status", filter: true, width: 156),
     data_table.actions_column("Mark as ordered"),
   ]
   live all = store.results.orders
