@@ -78,24 +78,44 @@ fn open_with_limits(a: Limit, b: Limit) -> BrowserTab {
   open(plan)
 }
 
-test "each way that's offered to put a lift right does so" {
+test "each way that's offered to put a lift right does so, and leaves steel under both hooks" {
   set_time_limit(120s)
-  ways: List<Text> = [
-    "Slide the hooks to 0.55 m and 10.55 m",
-    "Leave off Bulkhead (4.0 t)",
-    "Leave off Bottom panel (16.0 t)",
-  ]
-  tab = open_with_limits(12.1, 9.1)
-  expect tab.texts(css(".advice b")) == ["Hook B is 1.0 t over."]
-  expect tab.texts(css(".advice button")) == ways
+  (tab, fault, way) = if each(true, false) {
+    (open_with_limits(12.1, 9.1), "Hook B is 1.0 t over.", "Slide the hooks to 0.55 m and 10.55 m")
+  } else {
+    (open_with_deck_aft(), "Hook B is 29.1 t over.", "Leave off Deck (20.0 t)")
+  }
 
-  tab.click(ways[each(0..3)])
-  expect tab.count(css(".advice, .outline .flagged")) == 0
+  expect tab.texts(css(".advice b")) == [fault] and tab.texts(css(".advice button")) == [way]
+  tab.click(way)
+  expect tab.count(css(".advice, .outline .flagged, .lift .warning")) == 0
+}
+
+fn open_with_deck_aft() -> BrowserTab {
+  tab = open_barge()
+  select(tab, ["Fore block"])
+  drag(tab, "Deck", "Aft block")
+  select(tab, ["Aft block"])
+  tab
 }
 
 test "hooks aren't slid off the end of the block, and a hopeless lift says so" {
-  expect open_with_limits(5, 30).texts(css(".advice button")) == ["Leave off Bottom panel (16.0 t)"]
-  expect open_with_limits(1, 1).has_text(css(".advice"), "No single change")
+  (a, b) = each<(Limit, Limit)>((5, 30), (1, 1))
+  tab = open_with_limits(a, b)
+  expect tab.count(css(".advice button")) == 0 and tab.has_text(css(".advice"), "No single change")
+}
+
+const bare_hook_b = "Hook B has none of this stage's steel under it."
+
+test "a lift that passes with a hook beyond its steel is warned of in the report and the list" {
+  tab = open_with_limits(12.1, 9.1)
+  tab.click(role(:tab, "Lifts"))
+  drag(tab, "Bulkhead", "Barge")
+  expect tab.texts(css(".impact li"))[0]
+    == "Lift of Aft block Passes Hook A 10.9 → 10.9 t Hook B 10.1 → 6.1 t {bare_hook_b}"
+  expect rows(tab) == [
+    "Aft block Gantry Fri 12 Feb 2027 16.0 t 10.9 t of 12.1 t 6.1 t of 9.1 t Passes {bare_hook_b}",
+  ]
 }
 
 test "a hook with no steel under it is pointed out" {
@@ -104,7 +124,7 @@ test "a hook with no steel under it is pointed out" {
   expect tab.count(css(".lift .warning")) == 0
   tab.type("Joined in", "Barge")
   select(tab, ["Aft block"])
-  expect tab.texts(css(".lift .warning")) == ["Hook B has none of this stage's steel under it."]
+  expect tab.texts(css(".lift .warning")) == [bare_hook_b]
 }
 
 test "the list of lifts and the figure at the top follow a drag" {
