@@ -81,6 +81,13 @@ pub fn Part.name(self) -> Str {
   }
 }
 
+pub fn Part.pieces(self) -> List<Piece> {
+  match self {
+    :piece(piece) => [piece]
+    :stage(stage) => stage.pieces()
+  }
+}
+
 // Every piece in the stage, at any depth, in the outline's order.
 pub fn Stage.pieces(self) -> List<Piece> {
   claim result == pieces_in(self)

@@ -1,5 +1,6 @@
 import ./barge
 import ./lifting { Crane }
+import ./outline { Form }
 import ./plan { Plan }
 import ./regroup { Place }
 import ./survey { Survey }
@@ -9,6 +10,9 @@ test "a part is offered just if really leaving it off lets the lift pass" {
   var plan = barge.plan()
   (a, b) = (each(5, 108, 109, 200), each(44, 45, 60, 61, 100))
   plan.put_crane(Crane { ..plan.cranes[0], limit_a: Tonnes.units(a), limit_b: Tonnes.units(b) })
+
+  // With pieces this long, either part alone has steel under both hooks.
+  plan.hull.edit_pieces(piece => Piece { ..piece, form: Form { ..piece.form, length: 20 } })
   job = Survey(plan).jobs[1]
   offered = offloads(job, job.hoist else panic("the aft block is lifted"))
   for part in job.stage.parts {

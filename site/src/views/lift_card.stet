@@ -2,11 +2,12 @@
 import ../drawing/lift_scene { Scene }
 import ../drawing/shapes { center_of }
 import ../rules/lifting { Hook, Lift }
-import ../rules/remedies { is_over_steel }
+import ../rules/remedies
 import ../rules/survey { Hoist, Job, hoist_for }
 import ../rules/units { Id, Meters }
 import ../store
 import ./badges { VerdictBadge }
+import ./bare_hooks { BareHooks }
 import ./gauge { Gauge }
 import ./marks { CenterMark, Plate }
 
@@ -90,9 +91,7 @@ pub view LiftCard(job: Job, lift: Lift) {
         />
       }
     </svg>
-    for hook in Hook.all if not is_over_steel(job.stage, @shown.lift, hook) {
-      <p class="warning">"{hook.label} has none of this stage's steel under it."</p>
-    }
+    <BareHooks hooks={remedies.bare_hooks(job.stage, @shown.lift)}/>
     <p class="muted">"Drag a hook to shift the load. Each also carries {lift.gear} t of gear."</p>
   </section>
 }
