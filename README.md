@@ -57,12 +57,12 @@ All that the page draws is only tested, including its subtotals, its chart, its 
 - **"Download CSV" holds only steel that's still to order.** "Download placed orders" gives the rest, with the same columns. Both obey the filters, and are disabled when they'd have no rows.
 - **A piece keeps the lead time that its grade had when it was marked as ordered,** by the button or in its form. Its arrival, order date, week and status go by that. Correcting "Ordered on" keeps it, and clearing that date drops it. A placed order shows its lead time, where it can be corrected for all its pieces at once, from 0 to 730 days. In an older plan or file, ordered pieces keep the lead time that it has for their grade.
 - **Steel that's taken off an order is listed under "To cancel at the mill".** Deleting an ordered piece, clearing its date, or "Mark as not ordered" adds one line, oldest first, with the steel as it was before that change. A line stays until its "Done", even if the piece is ordered again. The list is saved with the plan, and undo covers it. It counts in no weight, total or CSV, and the figures at the top say how many lines are waiting.
+- **No change is offered that takes all the steel from under a hook that had some.** The verdict still goes by balance and limits alone, since yards use spreader beams. A hook that's beyond its stage's steel gets a warning in the Assembly tab, in the Lifts tab and in a move's report.
 
 ## Questions for the owner
 
 Each of these can do harm while every claim stays true, so settle them before a yard relies on the page.
 
-1. **Should a lift fail if a hook is beyond the stage's steel?** It passes, with a warning in the Assembly tab alone, and "Leave off" can offer a change that ends that way. Failing it would be safer, but would refuse a spreader beam, and make the verdict rest on sizes that are only entered for the pictures.
 5. **Which are the yard's holidays?** A new plan has Korea's main ones for 2027 and a summer shutdown, which haven't been checked against an official calendar. Constitution Day, 17 July, isn't there, nor a day in lieu of it or of Labor Day. The page warns if work still to come is in a year in which no holiday begins, but one holiday is enough to end that warning.
 
 ## Where the brief was silent

@@ -1,11 +1,19 @@
 // What a regrouping did to the lifts and to the steel's dates.
-import ./lifting { Check }
+import ./lifting { Check, Hook }
+import ./remedies { bare_hooks }
 import ./schedule { Need }
 import ./survey { Survey }
 import ./units { Id }
 
 // `after` is none if the stage was ungrouped, which takes its lift away.
-pub data LiftChange { key stage: Id, name: Text, before: Check, after: Check? }
+pub data LiftChange {
+  key stage: Id,
+  name: Text,
+  before: Check,
+  after: Check?,
+  bare_hooks: List<Hook>,
+}
+
 pub data DateChange { before: Need, after: Need }
 pub data Impact { lifts: List<LiftChange> = [], dates: List<DateChange> = [] }
 
@@ -21,12 +29,16 @@ pub fn Impact.between(before: Survey, after: Survey) -> Impact {
   for job in before.jobs {
     was = job.hoist?.check else continue
     now = after.job(job.stage.id)?.hoist?.check
-    if now != was {
+    bare = after.job(job.stage.id).map(it => bare_hooks(it.stage)) else []
+
+    // A piece may be the last one under a hook, and still too light to change its load.
+    if now != was or bare != bare_hooks(job.stage) {
       impact.lifts.push(LiftChange {
         stage: job.stage.id,
         name: job.stage.name,
         before: was,
         after: now,
+        bare_hooks: bare,
       })
     }
   }

@@ -46,7 +46,8 @@ fn is_over_steel(stage: Stage, lift: Lift, hook: Hook) -> Bool {
 }
 
 // These get a warning, but don't fail the lift, since a yard may use a spreader beam.
-pub fn bare_hooks(stage: Stage, lift: Lift) -> List<Hook> {
+pub fn bare_hooks(stage: Stage) -> List<Hook> {
+  lift = stage.lift else return []
   Hook.all.filter(hook => not is_over_steel(stage, lift, hook))
 }
 

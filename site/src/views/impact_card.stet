@@ -6,6 +6,7 @@ import ../rules/orders { status_of }
 import ../store
 import ../words
 import ./badges { StatusBadge, VerdictBadge }
+import ./bare_hooks { BareHooks }
 
 pub view ImpactCard() {
   <div role="status">
@@ -39,6 +40,7 @@ view LiftLine(change: LiftChange) {
       for hook in Hook.all {
         <small>"{hook.label} {change.before.load(hook)} → {after.load(hook)} t"</small>
       }
+      <BareHooks hooks={change.bare_hooks}/>
     } else {
       <div>
         <b>"Lift of {change.name}"</b><span class="badge warning">"No longer checked"</span>

@@ -2,11 +2,13 @@
 import fields
 import extra/data_table { column }
 import ../navigation
+import ../rules/remedies
 import ../rules/survey { Job }
 import ../rules/units { Id, Tonnes }
 import ../store
 import ../words
 import ./badges { VerdictBadge }
+import ./bare_hooks { BareHooks }
 import ./gauge { Gauge }
 
 // These are the values that the columns sort by.
@@ -54,7 +56,8 @@ pub view LiftsTab() {
     empty="No stage has a lift yet. Edit a stage to give it one."
   >
     view cell(row, field) {
-      hoist = store.results.job(row.id)?.hoist else return
+      job = store.results.job(row.id) else return
+      hoist = job.hoist else return
       match field {
         "stage" => {
           <button class="link" on.click={navigation.show_part(row.id)}>{row.stage}</button>
@@ -64,7 +67,10 @@ pub view LiftsTab() {
         "kilograms" => "{words.tonnes(row.kilograms)}"
         "load_a" => <Gauge hoist={hoist} hook={:a}/>
         "load_b" => <Gauge hoist={hoist} hook={:b}/>
-        else => <VerdictBadge verdict={hoist.check.verdict}/>
+        else => <div>
+          <VerdictBadge verdict={hoist.check.verdict}/>
+          <BareHooks hooks={remedies.bare_hooks(job.stage)}/>
+        </div>
       }
     }
   </data_table.Table>
