@@ -1,6 +1,9 @@
 // One tab has a form open while another replaces the whole plan.
 import test_tabs { BrowserTab, css, open_tab, role, wait }
-import ./driver { open_barge, select }
+import ./driver { open, open_barge, open_file, select }
+import ./rules/barge { date }
+import ./rules/orders
+import ./rules/plan { to_json }
 
 with test_tabs
 
@@ -50,4 +53,76 @@ test "a form stays open, and can be saved, if another tab only moves a piece" {
   second.type("Joined in", "Barge")
   first.click("Save")
   expect hull(second) == ["40.1 t", "5 pieces in 4 stages"] and first.count(css(".toast")) == 0
+}
+
+// The plan is replaced by a copy of itself, so every id and every piece still matches.
+test "no form or question outlasts its plan" {
+  set_time_limit(180s)
+  (place, buttons) = each<(Text, List<Text>)>(
+    ("Assembly", ["Add stage"]),
+    ("Assembly", ["Edit"]),
+    ("Assembly", ["Delete this piece"]),
+    ("Assembly", ["Plan", "Start an empty hull"]),
+    ("Steel orders", ["Mark 16.000 t of A, 12 mm as ordered"]),
+    ("Steel orders", ["Lead time 30 days, for 20.000 t of A, 15 mm"]),
+    ("Yard", ["Add crane"]),
+    ("Yard", ["Edit Gantry"]),
+  )
+  var plan = barge.plan()
+  orders.place(edit plan, [13], date("2026-12-20"))
+  first = open(plan)
+  second = open_tab("/")
+  select(first, ["Fore block", "Deck"])
+  first.click(role(:tab, place))
+  for button in buttons { first.click(button) }
+  expect first.count(css("dialog[open]")) == 1
+
+  open_file(second, to_json(plan))
+  second.click("Replace")
+  expect was_closed(first) and first.is_disabled("Undo")
+}
+
+test "nor does what's typed in the Yard tab, whose forms are always there" {
+  set_time_limit(120s)
+  (field, text) = each(
+    ("Holiday", "Dock repairs"),
+    ("The hull is due on", "2027-05-07"),
+    ("Lead time for A", "99"),
+  )
+  first = open_barge()
+  second = open_tab("/")
+  first.click(role(:tab, "Yard"))
+  shown = first.value(field)
+  first.type(field, text)
+
+  open_file(second, to_json(barge.plan()))
+  second.click("Replace")
+  expect was_closed(first) and first.value(field) == shown and first.is_disabled("Undo")
+}
+
+test "undoing or redoing a replacement closes a form too" {
+  set_time_limit(120s)
+  first = open_barge()
+  second = open_tab("/")
+  load_tanker(second)
+  expect first.count(css(".toast")) == 0
+  is_redone = each(false, true)
+  if is_redone { second.click("Undo") }
+
+  start_bracket(first)
+  second.click(if is_redone { "Redo" } else { "Undo" })
+  expect was_closed(first) and hull(first)[0] == if is_redone { "550.1 t" } else { "40.0 t" }
+}
+
+test "a tab that has missed a replacement closes its form when that's saved" {
+  set_time_limit(120s)
+  first = open_barge()
+  elsewhere = open_tab("/", browser: "laptop")
+  load_tanker(elsewhere)
+  theirs = elsewhere.stored(:unsent, "plan")
+
+  start_bracket(first)
+  first.store(:unsent, "plan", theirs, is_heard: false)
+  first.click("Save")
+  expect was_closed(first) and first.stored(:unsent, "plan") == theirs
 }
