@@ -58,6 +58,7 @@ All that the page draws is only tested, including its subtotals, its chart, its 
 - **A piece keeps the lead time that its grade had when it was marked as ordered,** by the button or in its form. Its arrival, order date, week and status go by that. Correcting "Ordered on" keeps it, and clearing that date drops it. A placed order shows its lead time, where it can be corrected for all its pieces at once, from 0 to 730 days. In an older plan or file, ordered pieces keep the lead time that it has for their grade.
 - **Steel that's taken off an order is listed under "To cancel at the mill".** Deleting an ordered piece, clearing its date, or "Mark as not ordered" adds one line, oldest first, with the steel as it was before that change. A line stays until its "Done", even if the piece is ordered again. The list is saved with the plan, and undo covers it. It counts in no weight, total or CSV, and the figures at the top say how many lines are waiting.
 - **No change is offered that takes all the steel from under a hook that had some.** The verdict still goes by balance and limits alone, since yards use spreader beams. A hook that's beyond its stage's steel gets a warning in the Assembly tab, in the Lifts tab and in a move's report.
+- **When another tab replaces the whole plan, or undoes or redoes that, an open form saves nothing, and closes with a message.** So does a question about deleting or replacing, and what's half typed in the Yard tab is cleared.
 
 ## Questions for the owner
 
@@ -73,7 +74,7 @@ These are the page's own decisions, which the owner may want to change.
 - The yard works Monday to Friday, and on Saturdays if that's switched on. Lead times are by grade, in calendar days.
 - An order belongs to the week, from Monday, in which it has to be placed. It's for the pieces' own weight, with nothing added for scrap.
 - Steel that's marked as ordered stays so when its piece is moved, and is flagged if it will now come late. Its weight, grade or thickness can only be changed by clearing "Ordered on", which puts the new steel on the list to order.
-- A delete is refused if the piece is changed, as by another tab, while the page is asking whether to delete it. Any change is refused once if the tab turns out to have missed another's. A form stays open if another tab replaces the whole plan, and then goes by the same id in the new one.
+- A delete is refused if the piece is changed, as by another tab, while the page is asking whether to delete it. Any change is refused once if the tab turns out to have missed another's.
 - A lift is a still beam on two upright hooks, whose line is taken to pass over the center of gravity. Loads are rounded up to 0.1 t. Nothing is allowed for wind, swing or sling angles, so put any margin in the limits. It's no substitute for a rigger's lift plan.
 - A file is refused if it has a field that the page doesn't know, or an order that's dated after tomorrow. The extra day is for time zones.
 - Stages go at most 12 levels deep. Undo goes back 200 steps, and is cleared by a reload or by a change in another tab.

@@ -126,3 +126,20 @@ test "a tab that has missed a replacement closes its form when that's saved" {
   first.click("Save")
   expect was_closed(first) and first.stored(:unsent, "plan") == theirs
 }
+
+test "nothing is said of forms that have already been saved" {
+  set_time_limit(120s)
+  first = open_barge()
+  second = open_tab("/")
+  first.click(role(:tab, "Yard"))
+  for (field, text) in [("The hull is due on", "2027-05-07"), ("Lead time for A", "99")] {
+    first.type(field, text)
+    first.press_in(field, "enter")
+  }
+
+  first.type("Holiday", "Dock repairs")
+  first.type("First day", "2027-04-01")
+  first.click("Add holiday")
+  load_tanker(second)
+  expect hull(first)[0] == "550.1 t" and first.count(css(".toast")) == 0
+}

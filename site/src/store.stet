@@ -181,7 +181,10 @@ pub fn ungroup(stage: Id) {
 
 // The old plan's orders go with it, and aren't listed to cancel.
 pub fn replace_plan(other: Plan) {
-  if check_up_to_date() { _ = apply(plan => plan = copy other) }
+  if not check_up_to_date() { return }
+  var id = @current.id
+  while id == @current.id { id = new_id() }
+  _ = apply(plan => plan = Plan { ..other, id })
 }
 
 // Removes a line from the list to cancel.

@@ -6,8 +6,10 @@ import ./lifting { Crane }
 import ./outline { Grade, Measure, Piece, Stage, pieces_in, stages_in, total }
 import ./units { Id, LeadTime, PlanDate }
 
-// `due` is the last day for work on the hull.
+// `due` is the last day for work on the hull. `id` is drawn anew whenever a plan replaces another,
+// which is how the other tabs tell that from an edit.
 pub data Plan {
+  id: Id = 0,
   hull: Stage,
   due: PlanDate,
   calendar: Calendar = Calendar {},

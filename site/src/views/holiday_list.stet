@@ -5,6 +5,7 @@ import ../rules/units { Name, PlanDate }
 import ../drawing/timeline
 import ../store
 import ../words
+import ./form_dialog { CloseIfReplaced }
 
 fn add(name: Name, first: PlanDate, last: PlanDate?) -> Bool {
   store.change(plan => {
@@ -24,9 +25,17 @@ fn days_of(holiday: Holiday) -> Text {
 }
 
 pub view HolidayList() {
+  var is_begun = false
+
+  if @is_begun { <CloseIfReplaced on.close={@is_begun = false}/> }
   <section class="card stack holidays">
     <h2>"Yard holidays"</h2>
-    <form on.submit={if add(form) { form.reset() }}>
+    <form
+      key={store.current.id}
+      on.input={@is_begun = true}
+      on.reset={@is_begun = false}
+      on.submit={if add(form) { form.reset() }}
+    >
       <label>"Holiday" <input name="name" autocomplete="off"/></label>
       <div class="fields">
         <label>"First day" <input name="first" type="date"/></label>

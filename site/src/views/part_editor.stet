@@ -6,7 +6,7 @@ import ../rules/outline { Part, Piece, Stage }
 import ../rules/units { Id }
 import ../store
 import ../words
-import ./form_dialog { FormDialog }
+import ./form_dialog { CloseIfReplaced, FormDialog }
 import ./piece_form { PieceForm }
 import ./stage_form { StageForm }
 
@@ -96,6 +96,7 @@ pub view PartButtons(id: Id) {
 }
 
 pub view PartDialog() {
+  if delete.running { <CloseIfReplaced on.close={delete.stop()}/> }
   if @subject is some(subject) {
     <FormDialog title={title_for(subject)} on.close={close()}>
       match subject {

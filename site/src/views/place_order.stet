@@ -10,13 +10,6 @@ import ./form_dialog { Buttons, FormDialog }
 // The order whose form is open, which is for its lead time if it has been placed.
 var subject: Order? = none
 
-// What the form describes would be out of date if another tab changed the plan.
-task close_when_stale {
-  restart on store.current
-
-  @subject = none
-}
-
 fn describe(order: Order) -> Text {
   "{words.exact_tonnes(order.kilograms())} of {order.heading.grade.label}, {words.thickness(order.heading.thickness)}"
 }
@@ -78,6 +71,7 @@ pub view OrderDialog() {
       title={if order.is_placed() { "Correct the lead time" } else { "Mark as ordered" }}
       on.close={@subject = none}
     >
+      <CloseIfEdited/>
       <p>"{describe(order)}, for {order.piece_names()}."</p>
       if order.heading.kept_lead_time is some(days) {
         <LeadTimeForm order={order} days={days}/>
@@ -85,6 +79,18 @@ pub view OrderDialog() {
         <DateForm order={order}/>
       }
     </FormDialog>
+  }
+}
+
+// What the form describes would be out of date if another tab edited the plan. If the whole plan is
+// replaced, FormDialog closes it and says why.
+view CloseIfEdited() {
+  var opened_on = store.current
+
+  task watch {
+    run while store.current.id == @opened_on.id and store.current != @opened_on
+
+    @subject = none
   }
 }
 

@@ -8,6 +8,7 @@ import widgets/toasts
 import ../rules/plan { Plan, from_file, to_json }
 import ../rules/sample
 import ../store
+import ./form_dialog { CloseIfReplaced }
 
 fn download() {
   Files.download(File([to_json(store.current)], "{store.current.hull.name}.json"))
@@ -61,6 +62,7 @@ pub view PlanMenu() {
       "Load the sample tanker"
     </menus.MenuItem>
   </menus.Menu>
+  if replace_with.running { <CloseIfReplaced on.close={replace_with.stop()}/> }
 }
 
 pub view UnreadablePlan() {

@@ -3,6 +3,7 @@ import ../rules/outline { Grade }
 import ../rules/units { PlanDate }
 import ../store
 import ./cranes { Cranes }
+import ./form_dialog { CloseIfReplaced }
 import ./holiday_list { HolidayList }
 
 pub view YardTab() {
@@ -12,13 +13,23 @@ pub view YardTab() {
   </div>
 }
 
-fn set_due(due: PlanDate) { store.change(plan => plan.due = due) }
-
 view Deadline() {
+  var is_begun = false
+
+  fn set_due(due: PlanDate) {
+    if store.change(plan => plan.due = due) { @is_begun = false }
+  }
+
+  if @is_begun { <CloseIfReplaced on.close={@is_begun = false}/> }
   <section class="card stack">
     <h2>"Deadline"</h2>
     // The date waits for its button, since a half-typed one would be taken for a real change.
-    <form class="inline" key="{store.current.due}" on.submit={set_due(form)}>
+    <form
+      class="inline"
+      key="{store.current.id} {store.current.due}"
+      on.input={@is_begun = true}
+      on.submit={set_due(form)}
+    >
       <label>"The hull is due on" <input name="due" type="date" value={store.current.due}/></label>
       <button>"Set date"</button>
     </form>
@@ -35,9 +46,17 @@ view Deadline() {
 }
 
 view LeadTimes() {
+  var is_begun = false
+
+  if @is_begun { <CloseIfReplaced on.close={@is_begun = false}/> }
   <section class="card stack">
     <h2>"The mill's lead times, in calendar days"</h2>
-    <div class="grades">
+    <div
+      class="grades"
+      key={store.current.id}
+      on.input={@is_begun = true}
+      on.change={@is_begun = false}
+    >
       for grade in Grade.all {
         <label>
           <span><span class="swatch grade-{grade.name}"></span>" {grade.label}"</span>
