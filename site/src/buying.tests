@@ -1,7 +1,9 @@
 import csv
-import test_tabs { css, role, wait }
+import test_tabs { BrowserTab, css, role, wait }
 import ./driver { drag, open, open_orders, rows, select }
-import ./rules/barge
+import ./rules/barge { plate }
+import ./rules/outline { Part }
+import ./rules/units { Millimeters }
 
 with test_tabs
 
@@ -117,4 +119,30 @@ test "the spreadsheet leaves out what a filter hides" {
   tab.press("escape")
   tab.click("Download CSV")
   expect csv.rows(tab.downloads()[0].text(), ',').map(cells => cells[1]) == ["Grade", "AH36"]
+}
+
+test "a week of many small orders has a bar, and so has a week with very little" {
+  var plan = barge.due_in_april()
+  plan.hull.edit_stage(4, block => block.parts = [:piece(plate(13, "Deck", 1_000_000, (0, 0, 0)))])
+  plan.hull.edit_stage(2, block => block.parts = List.filled_by(40, at => {
+    Part.piece(plate(20 + at, "Plate", 2000, (5, 0, 0), thickness: Millimeters.units(100 + at)))
+  }))
+
+  plan.hull.parts.push(:piece(plate(99, "Lug", 30, (0, 0, 0))))
+
+  tab = open_orders(plan)
+  expect tab.count(css(".weekly ol li")) == 3
+  expect [1, 2, 3].map(week => colored_pixels(tab, week)) == [119.0, 9.0, 3.0]
+}
+
+// The top pixel of a slab is its border, unless it's too thin to have one.
+fn colored_pixels(tab: BrowserTab, week: Int) -> F64 {
+  var pixels = 0.0
+  for (kind, border) in [(".thin", 0.0), (":not(.thin)", 1.0)] {
+    slabs = css(".weekly ol li:nth-child({week}) .slab{kind}")
+    if tab.count(slabs) == 0 { continue }
+    for box in tab.bounding_boxes(slabs) { pixels += max(box.height - border, 0.0) }
+  }
+
+  pixels
 }
