@@ -1,4 +1,5 @@
 // A bar for each week's orders, in the colors of their grades.
+import ../drawing/bars
 import ../rules/calendar { Day, week_of }
 import ../rules/orders { Order }
 import ../store
@@ -41,6 +42,8 @@ pub view WeekChart() {
 }
 
 view Bar(week: Week, heaviest: Int) {
+  live heights = bars.slab_heights(week.orders.map(order => order.kilograms()), heaviest)
+
   <li class.now={week.monday == week_of(store.today)}>
     if week.kilograms() > 0 { <b>{words.tonnes(week.kilograms())}</b> }
     for index, order in week.orders key index {
@@ -48,7 +51,7 @@ view Bar(week: Week, heaviest: Int) {
       <div
         class="slab grade-{heading.grade.name}"
         class.placed={order.is_placed()}
-        style.height="{120.0 * F64(order.kilograms()) / F64(heaviest)}px"
+        style.height="{@heights[index]}px"
         data-tip="{heading.grade.label}, {words.thickness(heading.thickness)}: {words.exact_tonnes(order.kilograms())}"
       ></div>
     }
