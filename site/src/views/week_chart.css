@@ -6,4 +6,5 @@ li { display: flex; flex: 1 0 3.6rem; flex-direction: column; justify-content: e
 li span { padding-top: 0.25rem; border-top: 2px solid var(--border); color: var(--muted-foreground); }
 .now span { border-color: var(--primary); font-weight: 700; color: var(--primary-text); }
 .slab { width: min(70%, 4rem); margin-inline: auto; background: var(--grade); box-shadow: inset 0 1px var(--card); transition: height 0.2s; }
+.thin { box-shadow: none; }
 .placed { opacity: 0.35; }

@@ -50,6 +50,7 @@ view Bar(week: Week, heaviest: Int) {
       heading = order.heading
       <div
         class="slab grade-{heading.grade.name}"
+        class.thin={@heights[index] < 4}
         class.placed={order.is_placed()}
         style.height="{@heights[index]}px"
         data-tip="{heading.grade.label}, {words.thickness(heading.thickness)}: {words.exact_tonnes(order.kilograms())}"
