@@ -164,3 +164,13 @@ test "nothing that's added gets an id that something else has had" {
     tab.click("Undo")
   }
 }
+
+test "the outline gives a weight under 100 kg in kilograms" {
+  tab = open_barge()
+  tab.click("Add stage")
+  fill(tab, [("Name", "Mast")])
+  expect outline(tab).last() == "Mast 0.0 t"
+  tab.click("Add piece")
+  fill(tab, [("Name", "Lug"), ("Weight (kg)", "30"), ("Thickness (mm)", "8")])
+  expect outline(tab)[3..] == ["Mast 30 kg 3 Feb", "Lug 30 kg 3 Feb"]
+}
