@@ -6,7 +6,9 @@ import ./rules/units { Meters, Thickness }
 
 const weekdays = ["Mon", "Tue", "Wed", "Thu", "Fri", "Sat", "Sun"]
 
-pub fn tonnes(kilograms: Int) -> Text {
+pub fn weight(kilograms: Int) -> Text {
+  // In tenths of a tonne, a light piece would seem to weigh nothing.
+  if 0 < kilograms < 100 { return "{kilograms} kg" }
   tenths = (kilograms + 50) / 100
   "{(tenths / 10).with_commas()}.{tenths % 10} t"
 }
@@ -58,6 +60,6 @@ pub fn center_across(mass: Mass) -> Text {
   "{z} m up, {side(y)}"
 }
 
-expect tonnes(1_234_950) == "1,235.0 t" and exact_tonnes(1_234_050) == "1,234.050 t"
+expect weight(1_234_950) == "1,235.0 t" and exact_tonnes(1_234_050) == "1,234.050 t"
 expect thickness(12) == "12 mm" and thickness(12.5) == "12.5 mm"
 expect long_day(0) == "Thu 1 Jan 1970" and side(-1.5) == "1.50 m to starboard"

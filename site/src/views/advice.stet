@@ -32,7 +32,7 @@ pub view Advice(job: Job, hoist: Hoist) {
         data-tip="It's then joined in the next stage, after this lift"
         on.click={store.move(offload.part, Place { into: job.next else return })}
       >
-        "Leave off {offload.name} ({words.tonnes(offload.kilograms)})"
+        "Leave off {offload.name} ({words.weight(offload.kilograms)})"
       </button>
     }
   </section>

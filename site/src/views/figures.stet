@@ -9,7 +9,7 @@ pub view Figures() {
   <dl class="figures">
     <div id="hull-weight">
       <dt>"Finished hull"</dt>
-      <dd>{words.tonnes(@whole.kilograms)}</dd>
+      <dd>{words.weight(@whole.kilograms)}</dd>
       <dd>
         "{store.results.needs.size.with_noun("piece", "pieces")} in {store.results.jobs.size.with_noun("stage", "stages")}"
       </dd>
@@ -64,7 +64,7 @@ view OrderFigure() {
         </button>
       } else if @next is some(first) {
         due = @unplaced.filter(order => order.heading.week == first.heading.week)
-        "{words.tonnes(due.sum(order => order.kilograms()))} due that week"
+        "{words.weight(due.sum(order => order.kilograms()))} due that week"
       }
     </dd>
   </div>

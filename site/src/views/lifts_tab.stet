@@ -64,7 +64,7 @@ pub view LiftsTab() {
           <small class="muted under">{hoist.crane.name}</small>
         }
         "day" => "{words.long_day(row.day)}"
-        "kilograms" => "{words.tonnes(row.kilograms)}"
+        "kilograms" => "{words.weight(row.kilograms)}"
         "load_a" => <Gauge hoist={hoist} hook={:a}/>
         "load_b" => <Gauge hoist={hoist} hook={:b}/>
         else => <div>

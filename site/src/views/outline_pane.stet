@@ -49,7 +49,7 @@ view StageRow(job: Job) {
     if job.hoist is some(hoist) and job.is_flagged() {
       <VerdictBadge verdict={hoist.check.verdict}/>
     }
-    <span class="weight">{words.tonnes(job.mass.kilograms)}</span>
+    <span class="weight">{words.weight(job.mass.kilograms)}</span>
     <span class="date">
       if store.results.first_arrival(job.stage) is some(day) { {words.short_day(day)} }
     </span>
@@ -60,7 +60,7 @@ view PieceRow(need: Need) {
   <span class="line">
     <span class="swatch grade-{need.piece.steel.grade.name}"></span>
     <span class="name">{need.piece.name}</span>
-    <span class="weight">{words.tonnes(need.piece.steel.kilograms)}</span>
+    <span class="weight">{words.weight(need.piece.steel.kilograms)}</span>
     <span class="date">{words.short_day(need.arrive_by)}</span>
   </span>
 }

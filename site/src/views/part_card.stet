@@ -23,7 +23,7 @@ view StageFacts(job: Job) {
   <dl>
     <dt>"Weight"</dt>
     <dd>
-      "{words.tonnes(job.mass.kilograms)} in {job.stage.pieces().size.with_noun("piece", "pieces")}"
+      "{words.weight(job.mass.kilograms)} in {job.stage.pieces().size.with_noun("piece", "pieces")}"
     </dd>
     <Center of={job.mass}/>
     <dt>"Takes"</dt>

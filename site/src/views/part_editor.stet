@@ -34,7 +34,7 @@ fn save_stage(stage: Stage) {
 action delete(piece: Piece) {
   skip if running
 
-  detail = "The hull will be {words.tonnes(piece.steel.kilograms)} lighter."
+  detail = "The hull will be {words.weight(piece.steel.kilograms)} lighter."
     + if piece.ordered_on is none {
       ""
     } else {

@@ -45,7 +45,7 @@ view Bar(week: Week, heaviest: Int) {
   live heights = bars.slab_heights(week.orders.map(order => order.kilograms()), heaviest)
 
   <li class.now={week.monday == week_of(store.today)}>
-    if week.kilograms() > 0 { <b>{words.tonnes(week.kilograms())}</b> }
+    if week.kilograms() > 0 { <b>{words.weight(week.kilograms())}</b> }
     for index, order in week.orders key index {
       heading = order.heading
       <div
