@@ -43,6 +43,18 @@ test "weeks stay in order across the end of a year" {
     == ["2026 week 53, from 28 Dec 2 24.000 t", "2027 week 1, from 4 Jan 1 16.000 t"]
 }
 
+test "an order's dates have their year wherever no week's heading gives it" {
+  tab = open_orders(barge.plan())
+  for grouping in ["By grade", "By thickness"] {
+    tab.click(grouping)
+    expect rows(tab).filter(row => row.ends_with("Overdue")).sorted() == [
+      "A 12 mm Keel, Bilge 4 Jan 2027 3 Feb 2027 16.000 t Overdue",
+      "A 15 mm Deck 28 Dec 2026 27 Jan 2027 20.000 t Overdue",
+      "AH36 10 mm Bulkhead 31 Dec 2026 5 Feb 2027 4.000 t Overdue",
+    ]
+  }
+}
+
 test "steel that's on order stays so when it's moved, and is flagged if it will now be late" {
   tab = open_orders()
   tab.click("Mark 16.000 t of A, 12 mm as ordered")
