@@ -3,6 +3,7 @@ import fields
 import icons { Icon }
 import extra/data_table { column }
 import ../order_sheet { Sheet }
+import ../rules/calendar { Day, date_of }
 import ../rules/orders { Order }
 import ../store
 import ../words
@@ -107,8 +108,8 @@ pub view OrdersTab() {
           <span class="swatch grade-{order.heading.grade.name}"></span>" {row.grade}"
         </b>
         "pieces" => <span class="muted" data-tip={row.pieces}>{row.pieces}</span>
-        "order_by" => "{words.short_day(row.order_by)}"
-        "arrive_by" => "{words.short_day(row.arrive_by)}"
+        "order_by" => <OrderDate day={row.order_by}/>
+        "arrive_by" => <OrderDate day={row.arrive_by}/>
         "kilograms" => "{words.exact_tonnes(row.kilograms)}"
         "status" => <div>
           <StatusBadge status={order.status(store.today)}/>
@@ -124,4 +125,12 @@ pub view OrdersTab() {
       }
     }
   </data_table.GroupedTable>
+}
+
+// A week's heading gives the year. Otherwise it goes below, since there's no room beside the date.
+view OrderDate(day: Day) {
+  <div>
+    {words.short_day(day)}
+    if @grouping != :week { <small class="muted under">"{date_of(day).year}"</small> }
+  </div>
 }
