@@ -59,12 +59,7 @@ All that the page draws is only tested, including its subtotals, its chart, its 
 - **Steel that's taken off an order is listed under "To cancel at the mill".** Deleting an ordered piece, clearing its date, or "Mark as not ordered" adds one line, oldest first, with the steel as it was before that change. A line stays until its "Done", even if the piece is ordered again. The list is saved with the plan, and undo covers it. It counts in no weight, total or CSV, and the figures at the top say how many lines are waiting.
 - **No change is offered that takes all the steel from under a hook that had some.** The verdict still goes by balance and limits alone, since yards use spreader beams. A hook that's beyond its stage's steel gets a warning in the Assembly tab, in the Lifts tab and in a move's report.
 - **When another tab replaces the whole plan, or undoes or redoes that, an open form saves nothing, and closes with a message.** So does a question about deleting or replacing, and what's half typed in the Yard tab is cleared.
-
-## Questions for the owner
-
-Each of these can do harm while every claim stays true, so settle them before a yard relies on the page.
-
-5. **Which are the yard's holidays?** A new plan has Korea's main ones for 2027 and a summer shutdown, which haven't been checked against an official calendar. Constitution Day, 17 July, isn't there, nor a day in lieu of it or of Labor Day. The page warns if work still to come is in a year in which no holiday begins, but one holiday is enough to end that warning.
+- **A new plan's holidays are an example,** and the Yard tab says to check them against the yard's own calendar. They're Korea's main ones for 2027, and a summer shutdown. The page warns if work still to come is in a year in which no holiday begins.
 
 ## Where the brief was silent
 

@@ -31,6 +31,11 @@ test "holidays and Saturdays move the day that steel is needed" {
   expect deck(tab) == "Deck 20.0 t 27 Jan"
 }
 
+test "the starting holidays are said to be an example" {
+  expect open_yard()
+    .has_text(css(".holidays"), "are an example. Check them against the yard's own calendar.")
+}
+
 test "a lead time moves the order and not the steel's day, and a wrong one isn't taken" {
   tab = open_yard()
   for days in ["40", "-3"] {

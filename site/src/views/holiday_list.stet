@@ -30,6 +30,9 @@ pub view HolidayList() {
   if @is_begun { <CloseIfReplaced on.close={@is_begun = false}/> }
   <section class="card stack holidays">
     <h2>"Yard holidays"</h2>
+    <p class="muted">
+      "The holidays that a new plan starts with are an example. Check them against the yard's own calendar."
+    </p>
     <form
       key={store.current.id}
       on.input={@is_begun = true}
