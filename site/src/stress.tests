@@ -1,7 +1,7 @@
 import test_tabs { css, open_tab, role }
-import ./driver { drag, open }
+import ./driver { drag, fill, mark, open, open_orders }
 import ./rules/barge { date, plate }
-import ./rules/outline { Grade, Part, Stage }
+import ./rules/outline { Grade, Part, Piece, Stage, Steel }
 import ./rules/plan { Plan }
 import ./rules/units { Meters }
 
@@ -37,6 +37,25 @@ test "a hull of 2,000 pieces can be regrouped and ordered" {
   tab.click(role(:tab, "Schedule"))
   tab.click(role(:tab, "Steel orders"))
   expect tab.texts(css(".weekly h2")) == ["2,000.000 t still to order, of 2,000.000 t"]
+}
+
+test "an order of 2,000 pieces can be placed, corrected, downloaded and taken back" {
+  set_time_limit(3m)
+  var plan = large_plan()
+  plan.hull.edit_pieces(piece => Piece { ..piece, steel: Steel { ..piece.steel, grade: :a } })
+  for block in 5000..5020 { plan.hull.edit_stage(block, it => it.days = 5) }
+  tab = open_orders(plan)
+  steel = "2,000.000 t of A, 12 mm"
+  mark(tab, steel)
+  tab.click("Lead time 30 days, for {steel}")
+  fill(tab, [("Lead time (calendar days)", "730")])
+  tab.click("Download placed orders")
+  expect tab.downloads()[0].text().contains("Plate 1999") and tab.is_visible("Arrives late")
+
+  tab.click("Mark {steel} as not ordered")
+  expect tab.texts(css(".to-cancel small")) == ["A, 12 mm, 2,000.000 t, ordered on Mon 1 Mar 2027"]
+  tab.click("Done")
+  expect tab.count(css(".to-cancel")) == 0
 }
 
 test "the page stands up to clicks and typing at random" {
