@@ -14,7 +14,7 @@ A first visit shows an invented tanker with one overweight lift. **Drag a piece 
 - **Assembly** draws the hull and the selected lift, whose hooks can be dragged. It offers ways to make a failing lift pass, and has the buttons that edit a piece or a stage.
 - **Lifts** lists each hook's load against its limit.
 - **Schedule** charts the stages, lead times and holidays.
-- **Steel orders** totals the steel by week, grade and thickness. Mark an order as placed there, or download the orders as CSV.
+- **Steel orders** totals the steel by week, grade and thickness. Mark an order as placed there, correct its lead time, download the orders as CSV, and see what has to be canceled at the mill.
 - **Yard** has the due date, cranes, lead times and holidays.
 
 Ctrl+Z undoes a change, and Ctrl+Shift+Z redoes it. The buttons at the top save the plan to a file, open one, or start an empty hull.
@@ -32,13 +32,27 @@ The proofs are about calls that return. Most are about site/src/rules, up to the
 - Proved: the survey checks every lift, with its own stage's whole weight and balance, its own hooks and its own crane, and flags each one that doesn't pass. It's balanced along the line of its hooks. A hook is at fault exactly when it's over its limit, or the block tips.
 - Proved: a lift passes exactly when its center of gravity is between the hooks, and each hook's share and gear are within its limit. Each load is that share, rounded up to 0.1 t, plus the gear. Rounding never changes the verdict, and a stage that outweighs both limits together is always flagged. Hooks that are slid as the page suggests do pass.
 - Proved: the report that's worked out for a regrouping names every lift whose loads or verdict have changed, or that has gone.
-- Only tested: that report's figures, the parts that are offered to be left off, and that a remedy is found at all.
+- Only tested: that report's figures, the parts that are offered to be left off, that a remedy is found at all, that none takes the steel from under a hook, and the warning of a hook that has none.
 
 **Each piece's steel is ordered exactly once, allowing for lead time and yard holidays.**
-- Proved: the survey's orders hold each of the hull's pieces once, and nothing else. Pieces share an order exactly when their week, grade, thickness and "Ordered on" match. No order is empty, each weighs what its pieces do and has their earliest dates, and they're sorted by week, grade and thickness.
-- Proved: each stage has just its working days, and ends on the last one before its next stage starts, or for the hull, by the due date. A piece's steel is due on the last working day before its stage starts. Its order date is the last working day that allows its grade's whole lead time, which is the one that was entered, or else the usual one. Working days are those that the weekdays and the entered holidays give, and weeks begin on Monday.
-- Proved: marking an order as placed, or taking that back, changes just its pieces' "Ordered on", and marking never changes a date that's already there. Editing a piece changes no other, and can't change its steel while it stays on order. A piece is overdue or late exactly when its dates say so, and its order is then flagged too. No file is opened that has an order dated after tomorrow.
+- Proved: the survey's orders hold each of the hull's pieces once, and nothing else. Pieces share an order exactly when their week, grade, thickness, "Ordered on" and kept lead time match. No order is empty, each weighs what its pieces do and has their earliest dates, and they're sorted by week, grade and thickness.
+- Proved: each stage has just its working days, and ends on the last one before its next stage starts, or for the hull, by the due date. A piece's steel is due on the last working day before its stage starts. Its order date is the last working day that allows its whole lead time. That's the one that it keeps from being ordered, or else the one that was entered for its grade, or else the usual one. Working days are those that the weekdays and the entered holidays give, and weeks begin on Monday.
+- Proved: marking an order as placed, or taking that back, changes just its pieces' "Ordered on" and kept lead time, and marking never changes either if the piece is already on order. Editing a piece changes no other, and can't change its steel while it stays on order. A piece is overdue or late exactly when its dates say so, and its order is then flagged too. No file is opened that has an order dated after tomorrow.
 - Only tested: the usual lead times, that each button is given its own order, and that an order isn't marked with a future date.
+
+**Steel that's on order is never in the file of steel to order.**
+- Proved: of the orders that it's given, that file is written from just those with no "Ordered on", and the other file from the rest. Neither is written until the check for another tab's work has passed.
+- Only tested: that each button gives its own file, from the orders that the filters show, and the text of the rows.
+
+**Changing a grade's lead time changes nothing about steel that's already on order.**
+- Proved: a piece that's on order has the same lead time and dates, which its week and status go by, whatever the grades' lead times are.
+- Proved: a piece that's marked, or given a date by an edit, keeps its grade's lead time of that moment. Correcting the date keeps it, and clearing the date drops it. Correcting an order's lead time changes just that, and only for its pieces.
+- Checked at run time: no plan is read or saved with an ordered piece that has no lead time of its own.
+- Only tested: the lead time that's kept by a piece that's added as ordered, or that comes from an older plan.
+
+**Within a plan, ordered steel stays on order or on the list to cancel, until the buyer clicks "Done" or undoes the marking.**
+- Proved: whatever an edit does, the plan that's saved has the lines that it had, and adds just the weight that the edit took off order, for each grade, thickness and "Ordered on". A regrouping leaves the list alone. Nothing else saves a plan but "Done", undo, redo and replacing the whole plan.
+- Only tested: what those four do to the list, the names on a line, and that a change adds just one line.
 
 **These rely on each id naming one thing.**
 - Checked at run time: a plan's ids are distinct, its lifts' cranes are there, and it's at most 12 levels deep. A change that fails this is refused, even if it's a move.
@@ -47,10 +61,10 @@ The proofs are about calls that return. Most are about site/src/rules, up to the
 
 **The plan isn't lost.**
 - Proved: no change, undo or redo is saved until the check for another tab's work has passed.
-- Only tested: that this check finds such work, and that a plan which can't be read is offered as a file. That a change outlasts a killed browser was tried by hand.
+- Only tested: that this check finds such work, that a form closes when its plan is replaced, and that a plan which can't be read is offered as a file. That a change outlasts a killed browser was tried by hand.
 - Not covered: if two tabs save within a few milliseconds, one change may be lost. A reload loses a form that hasn't been saved.
 
-All that the page draws is only tested, including its subtotals, its chart, its CSV and its report of a move. So are its forms, undo, saving and files. The page tests compare it with a small barge that was worked out by hand, in site/src/rules/barge.tests. The proofs about what the page saves rely on Stet's experimental model of a page.
+All that the page draws is only tested, including its subtotals, its chart (though a bar's least height is proved), its CSV and its report of a move. So are its forms, undo, saving and files. The page tests compare it with a small barge that was worked out by hand, in site/src/rules/barge.tests. The proofs about what the page saves rely on Stet's experimental model of a page.
 
 ## The owner's rules
 
@@ -68,10 +82,13 @@ These are the page's own decisions, which the owner may want to change.
 - A stage ends on the working day before the next one starts, and its own steel arrives on the working day before it begins. Stages don't wait for each other's crane or floor space, and a lift takes no time.
 - The yard works Monday to Friday, and on Saturdays if that's switched on. Lead times are by grade, in calendar days.
 - An order belongs to the week, from Monday, in which it has to be placed. It's for the pieces' own weight, with nothing added for scrap.
-- Steel that's marked as ordered stays so when its piece is moved, and is flagged if it will now come late. Its weight, grade or thickness can only be changed by clearing "Ordered on", which puts the new steel on the list to order.
+- Steel that's marked as ordered stays so when its piece is moved, and is flagged if it will now come late. Its weight, grade or thickness can only be changed by clearing "Ordered on", which puts the new steel on the list to order, and the old on the list to cancel.
+- Replacing the whole plan takes its list to cancel with it, and lists none of its orders. Opening a file counts as replacing the plan, even if it's the same hull.
 - A delete is refused if the piece is changed, as by another tab, while the page is asking whether to delete it. Any change is refused once if the tab turns out to have missed another's.
 - A lift is a still beam on two upright hooks, whose line is taken to pass over the center of gravity. Loads are rounded up to 0.1 t. Nothing is allowed for wind, swing or sling angles, so put any margin in the limits. It's no substitute for a rigger's lift plan.
-- A file is refused if it has a field that the page doesn't know, or an order that's dated after tomorrow. The extra day is for time zones.
+- A hook that's over a gap between two pieces gets no warning, though no change is offered that would take away the piece under it.
+- A weight from 1 to 99 kg is given in kilograms wherever it would be rounded to 0.1 t, except for a hook's load.
+- A file is refused if it has a field that the page doesn't know, or an order that's dated after tomorrow. The extra day is for time zones. So a version from before the list to cancel can't read a plan that this one has saved.
 - Stages go at most 12 levels deep. Undo goes back 200 steps, and is cleared by a reload or by a change in another tab.
 
 ## The code
