@@ -69,7 +69,7 @@ test "a move reports the hooks' loads and the steel's dates, before and after" {
   drag(tab, "Bulkhead", "Fore block")
   expect tab.is_visible("Moved Bulkhead to Fore block")
   expect tab.texts(css(".impact li")) == [
-    "Lift of Aft block Passes Hook A 10.9 → 10.9 t Hook B 10.1 → 6.1 t",
+    "Lift of Aft block Passes Hook A 10.9 → 10.9 t Hook B 10.1 → 6.1 t Hook B has none of this stage's steel under it.",
     "Steel for Bulkhead Overdue In by 5 Feb → 27 Jan Order by 31 Dec → 23 Dec",
   ]
 }
