@@ -74,6 +74,17 @@ All that the page draws is only tested, including its subtotals, its chart (thou
 - **No change is offered that takes all the steel from under a hook that had some.** The verdict still goes by balance and limits alone, since yards use spreader beams. A hook that's beyond its stage's steel gets a warning in the Assembly tab, in the Lifts tab and in a move's report.
 - **When another tab replaces the whole plan, or undoes or redoes that, an open form saves nothing, and closes with a message.** So does a question about deleting or replacing, and what's half typed in the Yard tab is cleared.
 - **A new plan's holidays are an example,** and the Yard tab says to check them against the yard's own calendar. They're Korea's main ones for 2027, and a summer shutdown. The page warns if work still to come is in a year in which no holiday begins.
+- **The question before replacing a plan says how many lines to cancel would go with it.**
+
+### The planner's outline
+
+- **The file is CSV in UTF-8,** with a heading row and then a row for each part, in any order. Its columns are Name, Joined in, Days, Weight (kg), Grade, Thickness (mm), X, Y and Z, in any order. Length, Breadth, Height and Shape are optional: without them a known piece keeps its own, and a new one gets the form's defaults. "Download outline" writes all thirteen.
+- **A stage has Days, and a piece has steel and a position.** No row has both. Only the hull has no "Joined in", and a stage's parts take their rows' order.
+- **Other columns, blank rows and spaces around cells are ignored,** and so are capitals in headings, grades and shapes. Numbers may have thousands commas. Measurements are rounded to what the forms hold, halves away from zero.
+- **A bad file is refused whole.** Its first 20 problems are listed with the row numbers that a spreadsheet shows, and the rest are counted. A file whose hull has another name is refused too, unless the plan has no pieces. While two of the plan's parts share a name, it can't be imported into or downloaded.
+- **The file wins,** even over the buyer's moves. Parts are matched by exact name and kind, so a renamed one is removed and added. A stage that stays keeps its lift, a new one has none, and the Yard tab's settings are untouched.
+- **An ordered piece keeps its "Ordered on" and lead time if its grade and thickness are the same and it's no heavier.** If it's lighter, the difference is listed to cancel, as "Keel (surplus)". Any other ordered piece is listed to cancel whole, and is to order again if it's still there. An import adds one line for each grade, thickness and "Ordered on", and lines and names follow the old outline's order.
+- **A preview comes first.** It counts and names the parts that are added, removed, moved and changed, the lifts that go or whose verdict changes, and the pieces that become overdue or late. It gives the hull's weight before and after, and the weight to cancel. "Apply" is one step to undo. If the file changes nothing, the page just says so, and if another tab changes the plan, the preview closes with a message.
 
 ## Where the brief was silent
 
