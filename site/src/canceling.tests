@@ -114,3 +114,11 @@ test "the figures at the top still fit with the count among them" {
     expect tab.is_visible("1 line waiting") and not tab.overflows_horizontally(css("html"))
   }
 }
+
+test "a line's date isn't cut off on a phone" {
+  tab = open_orders()
+  mark(tab, "20.000 t of A, 15 mm")
+  tab.click("Mark 20.000 t of A, 15 mm as not ordered")
+  tab.resize(each(390, 320), 800)
+  expect lines(tab) == [deck] and not tab.overflows_horizontally(css(".to-cancel small"))
+}
