@@ -122,3 +122,24 @@ test "a line's date isn't cut off on a phone" {
   tab.resize(each(390, 320), 800)
   expect lines(tab) == [deck] and not tab.overflows_horizontally(css(".to-cancel small"))
 }
+
+test "the question before replacing a plan counts its lines, even one that's added meanwhile" {
+  set_time_limit(120s)
+  tab = open_orders()
+  other = open_tab("/")
+  other.click(role(:tab, "Steel orders"))
+  tab.click("Plan")
+  tab.click("Start an empty hull")
+  expect not tab.has_text(css("dialog"), "to cancel")
+
+  for (steel, count) in [("20.000 t of A, 15 mm", "1 line"), ("16.000 t of A, 12 mm", "2 lines")] {
+    mark(other, steel)
+    other.click("Mark {steel} as not ordered")
+    tab.click("Replace")
+    expect tab.has_text(css("dialog"), "{count} to cancel at the mill would go with this plan.")
+  }
+
+  expect lines(other) == [deck, keel_and_bilge]
+  tab.click("Replace")
+  expect lines(other).is_empty()
+}

@@ -17,15 +17,22 @@ fn download() {
 action replace_with(other: Plan) {
   skip if running
 
-  title = "Replace {store.current.hull.name} with {other.hull.name}?"
-  if await dialog.confirm(
-    title,
-    detail: "Undo can bring it back until you leave or reload this page.",
-    accept: "Replace",
-  ) {
-    store.replace_plan(other)
-    store.select(other.hull.id)
+  // The question is asked again if another tab has changed its count of lines meanwhile.
+  loop {
+    lines = store.current.to_cancel.size
+    title = "Replace {store.current.hull.name} with {other.hull.name}?"
+    if not await dialog.confirm(title, detail: warning(lines), accept: "Replace") { return }
+    if store.current.to_cancel.size == lines { break }
   }
+
+  store.replace_plan(other)
+  store.select(other.hull.id)
+}
+
+fn warning(lines: Int) -> Text {
+  way_back = "Undo can bring it back until you leave or reload this page."
+  if lines == 0 { return way_back }
+  "{lines.with_noun("line", "lines")} to cancel at the mill would go with this plan. {way_back}"
 }
 
 action open_file(file: File) {
