@@ -56,3 +56,8 @@ pub fn start_empty(tab: BrowserTab) {
   tab.click("Start an empty hull")
   tab.click("Replace")
 }
+
+pub fn download_outline(tab: BrowserTab) {
+  tab.click("Plan")
+  tab.click("Download outline")
+}

@@ -1,10 +1,11 @@
-// Saves the plan to a file, or replaces it with another.
+// Saves the plan or its outline to a file, or replaces the plan with another.
 import browser
 import icons { Icon }
 import uploads
 import widgets/dialog
 import widgets/menus
 import widgets/toasts
+import ../rules/outline_sheet
 import ../rules/plan { Plan, from_file, to_json }
 import ../rules/sample
 import ../store
@@ -12,6 +13,16 @@ import ./form_dialog { CloseIfReplaced }
 
 fn download() {
   Files.download(File([to_json(store.current)], "{store.current.hull.name}.json"))
+}
+
+fn download_outline() {
+  if not store.check_up_to_date() { return }
+  text = outline_sheet.to_csv(store.current.hull) catch refusal {
+    toasts.show(refusal.reason, kind: :error)
+    return
+  }
+
+  Files.download(File([text], "{store.current.hull.name} outline.csv"))
 }
 
 action replace_with(other: Plan) {
@@ -62,6 +73,7 @@ pub view PlanMenu() {
   <menus.Menu class="ghost">
     view label() { "Plan" <Icon name={icons.chevron_down}/> }
     <menus.MenuItem on.click={download()}>"Save to a file"</menus.MenuItem>
+    <menus.MenuItem on.click={download_outline()}>"Download outline"</menus.MenuItem>
     <menus.MenuItem on.click={replace_with(sample.empty(store.date_today))}>
       "Start an empty hull"
     </menus.MenuItem>
