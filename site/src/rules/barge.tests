@@ -69,3 +69,27 @@ pub fn plan() -> Plan {
 // The hull takes 19 to 23 April, the aft block 14 to 16, its panel 12 and 13, and the fore block 5
 // to 16.
 pub fn due_in_april() -> Plan { Plan { ..plan(), due: date("2027-04-23") } }
+
+// The planner's file for this hull, in which the Barge is row 2.
+pub const file = """
+  Name,Joined in,Days,Weight (kg),Grade,Thickness (mm),X,Y,Z
+  Barge,,5,,,,,,
+  Aft block,Barge,3,,,,,,
+  Bottom panel,Aft block,2,,,,,,
+  Keel,Bottom panel,,10000,A,12,2,0,0
+  Bilge,Bottom panel,,6000,A,12,6,2,1
+  Bulkhead,Aft block,,4000,AH36,10,10,-1,3
+  Fore block,Barge,10,,,,,,
+  Deck,Fore block,,20000,A,15,15,0,4
+  """
+
+// That file, with each first text replaced by the second.
+pub fn file_with(edits: [(Str, Str)]) -> Text {
+  var text = Text(file)
+  for (from, to) in edits {
+    if not text.contains(from) { panic("the file doesn't have that") }
+    text = text.replace(from, to)
+  }
+
+  text
+}

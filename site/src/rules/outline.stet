@@ -29,6 +29,8 @@ pub data Position { x: Coordinate, y: Coordinate, z: Coordinate }
 pub type Contour = square | bow | stern
 pub data Form { length: Length, breadth: Length, height: Length, contour: Contour = :square }
 
+pub const usual_form = Form { length: 10, breadth: 3, height: 0 }
+
 pub data Steel { kilograms: Kilograms, grade: Grade, thickness: Thickness }
 
 // `position` is the piece's own center of gravity, in the finished hull. While its steel is on

@@ -21,7 +21,7 @@ pub data Plan {
 pub Plan is Json
 
 // Real outlines have five or six levels. One with very many couldn't be read back after it's saved.
-const max_levels = 12
+pub const max_levels = 12
 
 // Why a change wasn't made or a file wasn't opened, as a sentence to show.
 pub data Refusal { reason: Text }

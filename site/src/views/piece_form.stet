@@ -1,7 +1,7 @@
 import calls
 import editing { Draft }
 import form_state
-import ../rules/outline { Contour, Form, Grade, Piece, Position, Steel }
+import ../rules/outline { Contour, Form, Grade, Piece, Position, Steel, usual_form }
 import ../rules/units { Name, PlanDate }
 import ../store
 import ./form_dialog { Buttons }
@@ -24,7 +24,7 @@ pub view PieceForm(piece: Piece?, on.save: Piece, on.cancel) {
     if piece is none {
       new.steel.grade.set(:a)
       new.position.set(Position { x: 0, y: 0, z: 0 })
-      new.form.set(Form { length: 10, breadth: 3, height: 0 })
+      new.form.set(usual_form)
     }
   })
 

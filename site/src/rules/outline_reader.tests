@@ -1,0 +1,96 @@
+import ./barge { date, file_with }
+import ./outline { Form, Piece }
+import ./outline_sheet { to_csv }
+import ./rows { rows_of }
+import ./sample
+
+fn problems(text: Str) -> List<Problem> {
+  _ = read(text, barge.hull()) catch bad { return bad.problems }
+
+  []
+}
+
+fn bad_rows(text: Str) -> List<Int?> { problems(text).map(problem => problem.row) }
+
+// A hull with a stage at each level below it, and a piece in the last.
+fn chain(levels: Int, top: Str = "") -> Text {
+  stages = List.filled_by(levels - 1, at => "S{at + 2},S{at + 1},1")
+  "{barge.file.lines()[0]}\nS1,{top},1\n{stages.join("\n")}\nKeel,S{levels},,1,A,1,0,0,0"
+}
+
+test "a known piece keeps its own size, and a new one gets the form's" {
+  expect read(barge.file, barge.hull()) == rows_of(:stage(barge.hull()))
+  deck = read(file_with([("Deck", "Hatch")]), barge.hull())[7]
+  expect deck.entry is :piece(_, _, form) and form == Form { length: 10, breadth: 3, height: 0 }
+}
+
+test "problems with values and with joins are listed together, by their rows" {
+  text = file_with([("10000", "0.4"), ("6000,A", "6000,Q"), ("Deck,Fore block", "Deck,Bow")])
+  expect bad_rows(text) == [5, 6, 9]
+  expect bad_rows(text.replace("Keel", "\nKeel")) == [6, 7, 10]
+}
+
+test "a fault in the outline is reported where it is, and not for all that's under it" {
+  (from, to, numbers, words) = each<(Text, Text, List<Int?>, Text)>(
+    ("Bilge", "Keel", [6], "“Keel” is already in row 5"),
+    ("Keel", "Fore block", [8], "“Fore block” is already in row 5"),
+    ("Bilge", " ", [6], "Name is blank"),
+    ("Deck,Fore block", "Deck,Keel", [9], "“Keel”, but no stage has that name"),
+    ("Deck,Fore block", "Deck,fore block", [9], "no stage has that name"),
+    ("Deck,Fore block", "Deck,", [9], "every piece needs"),
+    ("Aft block,Barge", "Aft block,Bottom panel", [3, 4], "loop"),
+    ("Aft block,Barge", "Aft block,Aft block", [3], "loop"),
+    ("Barge,,", "Barge,Fore block,", [none, 2, 8], "no hull"),
+    ("Fore block,Barge", "Fore block,", [8], "nor has row 2"),
+    ("Fore block,Barge,10", "Fore block,Barge,", [8], "neither"),
+    ("Keel,Bottom panel,", "Keel,Bottom panel,2", [5], "both"),
+    ("Grade", "Steel", [1], "no “Grade” column"),
+  )
+  text = file_with([(from, to)])
+  expect bad_rows(text) == numbers and problems(text)[0].reason.contains(words)
+}
+
+test "the heading row alone has no hull" { expect bad_rows(barge.file.lines()[0]) == [none] }
+
+test "stages go twelve levels deep, however long the chain or the loop that's given" {
+  expect bad_rows(chain(12)).is_empty()
+  expect bad_rows(chain(each(13, 5000))) == [14]
+  expect bad_rows(chain(5000, top: "S5000")).size == 5001
+}
+
+test "a download reads back as the hull's own rows" {
+  hull = sample.tanker(date("2027-03-01")).hull
+  expect read(to_csv(hull), barge.hull()) == rows_of(:stage(hull))
+}
+
+test "that's so for any piece, whatever its name" (piece: Piece) {
+  hull = Stage { id: 1, name: "Hull of {piece.name}", days: 1, parts: [:piece(piece)] }
+  expect read(to_csv(hull), barge.hull()) == rows_of(:stage(hull))
+}
+
+type Mark = Int where 0 <= it < 16
+
+test "and for a name that's all quotes, signs and spaces" (picks: List<Mark>) {
+  marks = [
+    "'",
+    "\"",
+    "=",
+    "+",
+    "-",
+    "@",
+    ",",
+    ";",
+    " ",
+    "\t",
+    "\r",
+    "\n",
+    "0",
+    "1",
+    "\u{a0}",
+    "\u{200b}",
+  ]
+  name = picks.map(pick => marks[pick]).join("")
+  if name.is_blank() { return }
+  hull = Stage { id: 1, name, days: 1, parts: [:piece(barge.hull().pieces()[0])] }
+  expect read(to_csv(hull), barge.hull()) == rows_of(:stage(hull))
+}
