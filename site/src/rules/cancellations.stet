@@ -1,7 +1,7 @@
 // Steel that has been taken off an order, which the mill will deliver unless it's told.
 import ./outline { Grade, Piece, Stage, pieces_in }
 import ./plan { Plan }
-import ./units { Name, PlanDate, Thickness }
+import ./units { Id, Name, PlanDate, Thickness }
 
 // One kind of steel, ordered on one day.
 pub data Batch { grade: Grade, thickness: Thickness, ordered_on: PlanDate }
@@ -9,34 +9,55 @@ pub data Batch { grade: Grade, thickness: Thickness, ordered_on: PlanDate }
 // A line of the list to cancel. It may weigh more than any one piece can.
 pub data Cancellation { batch: Batch, names: List<Name>, kilograms: Int } where kilograms > 0
 
-// A line for each batch of steel that was on order in one hull, and isn't in the other.
+// A line for each batch of steel that was on order in one hull, and isn't in the other. A piece
+// that stays on order but is lighter has just the difference listed.
 pub fn between(was: Stage, now: Stage) -> List<Cancellation> {
   claim every batch: Batch { listed(result, batch) == dropped(pieces_in(was), now, batch) }
 
-  ordered = now.pieces().filter(piece => piece.ordered_on is not none)
-  kept = Set.of(ordered.map(piece => (piece.id, piece.steel)))
+  on_order = weights_on_order(now.pieces())
   var lines = List<Cancellation>()
   for at, piece in was.pieces() {
     invariant every batch: Batch {
       listed(lines, batch) == dropped(pieces_in(was)[..at], now, batch)
     }
 
-    if piece.ordered_on is some(ordered_on) and not kept.has((piece.id, piece.steel)) {
-      steel = piece.steel
-      add(edit lines, Batch { grade: steel.grade, thickness: steel.thickness, ordered_on }, piece)
+    ordered_on = piece.ordered_on else continue
+    steel = piece.steel
+    batch = Batch { grade: steel.grade, thickness: steel.thickness, ordered_on }
+    kept = on_order.get((piece.id, steel.grade, steel.thickness)) else 0
+    if 0 < kept < steel.kilograms {
+      add(edit lines, batch, "{piece.name} (surplus)", steel.kilograms - kept)
+    } else if kept != steel.kilograms {
+      add(edit lines, batch, piece.name, steel.kilograms)
     }
   }
 
   lines
 }
 
-fn add(edit lines: List<Cancellation>, batch: Batch, piece: Piece) {
-  kilograms: Int = piece.steel.kilograms
+fn weights_on_order(pieces: [Piece]) -> Map<(Id, Grade, Thickness), Int> {
+  claim every piece: Piece {
+    (result.get((piece.id, piece.steel.grade, piece.steel.thickness)) else 0)
+      == still_on_order(piece, pieces)
+  }
+
+  var weights = Map<(Id, Grade, Thickness), Int>()
+  for piece in pieces {
+    steel = piece.steel
+    if piece.ordered_on is not none {
+      weights.get_or_insert((piece.id, steel.grade, steel.thickness), 0) += steel.kilograms
+    }
+  }
+
+  weights
+}
+
+fn add(edit lines: List<Cancellation>, batch: Batch, name: Name, kilograms: Int) {
   if lines.find_where(line => line.batch == batch) is some(at) {
-    lines[at].names.push(piece.name)
+    lines[at].names.push(name)
     lines[at].kilograms += kilograms
   } else {
-    lines.push(Cancellation { batch, names: [piece.name], kilograms })
+    lines.push(Cancellation { batch, names: [name], kilograms })
   }
 }
 
@@ -46,19 +67,29 @@ spec fn is_in(piece: Piece, batch: Batch) -> Bool {
     and piece.steel.thickness == batch.thickness
 }
 
-spec fn is_on_order(piece: Piece, hull: Stage) -> Bool {
-  any it in pieces_in(hull) {
-    it.id == piece.id and it.steel == piece.steel and it.ordered_on is not none
-  }
+// Whether a piece is on order as a later version of another, in the same grade and thickness.
+spec fn follows(now: Piece, was: Piece) -> Bool {
+  now.id == was.id
+    and now.ordered_on is not none
+    and now.steel.grade == was.steel.grade
+    and now.steel.thickness == was.steel.thickness
 }
 
-// The weight of those of a batch's pieces that the hull no longer has on order.
+spec fn still_on_order(was: Piece, pieces: [Piece]) -> Int {
+  claim result >= 0
+
+  pieces.sum(now => if follows(now, was) { now.steel.kilograms } else { 0 })
+}
+
+// What's no longer needed of a piece's order. None of it will do for a heavier piece.
+spec fn unwanted(piece: Piece, hull: Stage) -> Int {
+  kept = still_on_order(piece, pieces_in(hull))
+  if kept <= piece.steel.kilograms { piece.steel.kilograms - kept } else { piece.steel.kilograms }
+}
+
+// The weight of a batch's pieces that the hull no longer has on order.
 spec fn dropped(pieces: [Piece], hull: Stage, batch: Batch) -> Int {
-  pieces.sum(it => if is_in(it, batch) and not is_on_order(it, hull) {
-    it.steel.kilograms
-  } else {
-    0
-  })
+  pieces.sum(it => if is_in(it, batch) { unwanted(it, hull) } else { 0 })
 }
 
 spec fn listed(lines: [Cancellation], batch: Batch) -> Int {

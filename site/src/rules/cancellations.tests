@@ -1,7 +1,7 @@
 import ./barge { date }
 import ./edits
 import ./orders
-import ./outline { Part }
+import ./outline { Part, Steel }
 import ./plan { from_json, to_json }
 
 test "pieces share a line only if they're of one kind of steel, ordered on one day" {
@@ -33,4 +33,20 @@ test "a line that outweighs the heaviest piece can be saved and read back" {
   orders.place(edit plan, [0, 1], date("2027-01-04"))
   plan.to_cancel = between(plan.hull, barge.hull())
   expect from_json(to_json(plan)).to_cancel.map(line => line.kilograms) == [20_000_000]
+}
+
+test "a piece that stays on order has just its surplus listed, unless its steel won't do" {
+  var plan = barge.plan()
+  orders.place(edit plan, [10], date("2027-01-04"))
+  keel = plan.hull.pieces()[0].steel
+  (steel, expected) = each(
+    (Steel { ..keel, kilograms: 9_999 }, "Keel (surplus) 1"),
+    (Steel { ..keel, kilograms: 10_001 }, "Keel 10000"),
+    (Steel { ..keel, kilograms: 9_999, grade: :b }, "Keel 10000"),
+    (Steel { ..keel, kilograms: 9_999, thickness: 11 }, "Keel 10000"),
+  )
+  var now = copy plan.hull
+  now.edit_pieces(piece => if piece.id == 10 { Piece { ..piece, steel } } else { piece })
+  expect between(plan.hull, now).map(line => "{line.names.join(", ")} {line.kilograms}")
+    == [expected]
 }
