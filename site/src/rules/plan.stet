@@ -71,11 +71,17 @@ fn Plan.part_ids(self) -> List<Id> {
 }
 
 // The first id from `least` up that no part or crane has.
-pub fn Plan.unused_id(self, least: Id) -> Id {
-  ids = Set.of(@part_ids() + @crane_ids())
-  var id = least
-  while ids.has(id) { id += 1 }
-  id
+pub fn Plan.unused_id(self, least: Id) -> Id { @unused_ids(least, 1)[0] }
+
+pub fn Plan.unused_ids(self, least: Id, count: Int) -> List<Id> {
+  used = Set.of(@part_ids() + @crane_ids())
+  var found = List<Id>(), id = least
+  while found.size < count {
+    if not used.has(id) { found.push(id) }
+    id += 1
+  }
+
+  found
 }
 
 fn has_repeats(ids: [Id]) -> Bool {
