@@ -31,7 +31,7 @@ pub fn to_csv(hull: Stage) -> Text {
   "\u{feff}{sheet.take_text()}"
 }
 
-fn cell(row: Row, column: Column) -> Text {
+pub fn cell(row: Row, column: Column) -> Text {
   match (column, row.entry) {
     (:part, _) => row.name
     (:joined_in, _) => row.joined_in else ""
