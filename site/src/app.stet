@@ -8,6 +8,7 @@ import ./order_sheet
 import ./rules/plan { is_sound }
 import ./store
 import ./views/figures { Figures }
+import ./views/outline_import { OutlineImport }
 import ./views/part_editor { PartDialog }
 import ./views/toolbar { Toolbar }
 import ./views/workspace { Workspace }
@@ -57,6 +58,7 @@ view Page() {
     </header>
     <main><Workspace/></main>
     <PartDialog/>
+    <OutlineImport/>
     <dialog.ConfirmDialog/>
     <toasts.ToastList/>
     <tooltips.Tooltips/>

@@ -48,7 +48,7 @@ pub fn fill(tab: BrowserTab, entries: [(Str, Str)]) {
 
 pub fn open_file(tab: BrowserTab, text: Str) {
   tab.add_file("plan.json", "application/json", text.bytes)
-  tab.type(css("input[type=file]"), "plan.json")
+  tab.type(css(".toolbar input[type=file]"), "plan.json")
 }
 
 pub fn start_empty(tab: BrowserTab) {
@@ -60,4 +60,9 @@ pub fn start_empty(tab: BrowserTab) {
 pub fn download_outline(tab: BrowserTab) {
   tab.click("Plan")
   tab.click("Download outline")
+}
+
+pub fn import_outline(tab: BrowserTab, contents: [u8]) {
+  tab.add_file("outline.csv", "text/csv", contents)
+  tab.type(css("#outline-file input"), "outline.csv")
 }

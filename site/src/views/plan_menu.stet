@@ -10,6 +10,7 @@ import ../rules/plan { Plan, from_file, to_json }
 import ../rules/sample
 import ../store
 import ./form_dialog { CloseIfReplaced }
+import ./outline_import { choose_outline }
 
 fn download() {
   Files.download(File([to_json(store.current)], "{store.current.hull.name}.json"))
@@ -73,6 +74,7 @@ pub view PlanMenu() {
   <menus.Menu class="ghost">
     view label() { "Plan" <Icon name={icons.chevron_down}/> }
     <menus.MenuItem on.click={download()}>"Save to a file"</menus.MenuItem>
+    <menus.MenuItem on.click={choose_outline()}>"Import outline"</menus.MenuItem>
     <menus.MenuItem on.click={download_outline()}>"Download outline"</menus.MenuItem>
     <menus.MenuItem on.click={replace_with(sample.empty(store.date_today))}>
       "Start an empty hull"
