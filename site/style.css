@@ -52,7 +52,7 @@ dialog:has(.fields) { width: 36rem; max-width: calc(100vw - 2rem); }
 .fields legend { margin-bottom: 0.4rem; padding: 0; font-size: 0.8rem; font-weight: 400; color: var(--muted-foreground); }
 .fields :is(input, select) { width: 100%; min-width: 0; }
 
-dialog.import[open] { display: flex; flex-direction: column; gap: 0.75rem; width: 46rem; max-width: calc(100vw - 1rem); max-height: min(44rem, 100dvh - 1rem); }
+dialog.import[open] { display: flex; flex-direction: column; gap: 0.75rem; width: 53rem; max-width: calc(100% - 1rem); max-height: min(44rem, 100dvh - 1rem); }
 dialog.import > * { flex: none; margin-block: 0; }
 dialog.import > .scrolls { flex: 0 1 auto; min-height: 2rem; overflow: auto; overflow-wrap: anywhere; }
 

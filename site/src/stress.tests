@@ -1,8 +1,9 @@
-import test_tabs { css, open_tab, role }
-import ./driver { drag, fill, mark, open, open_orders }
+import test_tabs { BrowserTab, css, open_tab, role }
+import ./driver { drag, fill, import_outline, mark, open, open_orders }
 import ./rules/barge { date, plate }
 import ./rules/outline { Grade, Part, Piece, Stage, Steel }
 import ./rules/plan { Plan }
+import ./rules/sample
 import ./rules/units { Meters }
 
 with test_tabs
@@ -56,6 +57,53 @@ test "an order of 2,000 pieces can be placed, corrected, downloaded and taken ba
   expect tab.texts(css(".to-cancel small")) == ["A, 12 mm, 2,000.000 t, ordered on Mon 1 Mar 2027"]
   tab.click("Done")
   expect tab.count(css(".to-cancel")) == 0
+}
+
+// This has 100 blocks, each of 10 panels, each of 10 pieces that weigh two tonnes.
+fn large_file(grade: Str) -> Text {
+  var text = "{barge.file.lines()[0]}\nCarrier,,60\n"
+  for block in 0..100 {
+    text.add("Block {block},Carrier,5\n")
+    for number in block * 10..block * 10 + 10 {
+      text.add("Panel {number},Block {block},3\n")
+      for at in 0..10 {
+        text.add("Plate {number * 10 + at},Panel {number},,2000,{grade},12,{block * 3},{at},0\n")
+      }
+    }
+  }
+
+  text
+}
+
+fn is_in_sight(tab: BrowserTab, target: Str, height: Int) -> Bool {
+  box = tab.bounding_box(target)
+  box.y >= 0.0 and box.y + box.height <= F64(height)
+}
+
+test "an outline of 10,000 pieces can be previewed, applied and reloaded" {
+  set_time_limit(5m)
+  tab = open(sample.empty(date("2027-03-01")))
+  import_outline(tab, large_file("A"))
+  expect tab.texts(css(".counts b"))[..4] == ["11,101", "1", "0", "0"]
+  for (width, height) in [(375, 667), (1280, 720)] {
+    tab.resize(width, height)
+    expect is_in_sight(tab, css(".counts"), height) and is_in_sight(tab, "Apply", height)
+  }
+
+  tab.click(css(".counts button", text: "Removed 1"))
+  expect is_in_sight(tab, css("#import-removed li span"), 720)
+  tab.click("Apply")
+  tab.reload()
+  expect tab.texts(css("#hull-weight dd")) == ["20,000.0 t", "10,000 pieces in 1,101 stages"]
+}
+
+test "of 10,000 problems, the first 20 are listed and the rest are counted" {
+  set_time_limit(3m)
+  tab = open(sample.empty(date("2027-03-01")))
+  import_outline(tab, large_file("Q"))
+  numbers = tab.texts(css(".problems b"))
+  expect numbers.size == 20 and numbers[0] == "Row 5:" and numbers[19] == "Row 25:"
+  expect tab.is_visible("There are 9,980 more.")
 }
 
 test "the page stands up to clicks and typing at random" {
