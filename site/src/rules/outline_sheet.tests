@@ -1,6 +1,5 @@
 import ./barge
 import ./outline { Piece }
-import ./plan { Refusal }
 
 fn with_bilge_named(name: Str) -> Stage {
   var hull = barge.hull()

@@ -44,7 +44,10 @@ fn propose(text: Str?) {
   }
 
   now = revision.revised(was, outline_reader.read(readable, was.hull), store.new_id())
-  if now == was { return toasts.show("That file matches the plan, so nothing changes.") }
+  if now == was {
+    return toasts.show("That file matches the plan, so nothing changes.")
+  }
+
   preview = Preview.between(store.results, Survey(now), store.today)
   @proposal = Proposal { was, hull: now.hull, preview }
 }
@@ -52,7 +55,10 @@ fn propose(text: Str?) {
 fn apply() {
   Proposal { was, hull, .. } = @proposal else return
   is_applied = store.change(plan => {
-    if plan != was { fail Refusal { reason: "The plan has changed since this preview was made." } }
+    if plan != was {
+      fail Refusal { reason: "The plan has changed since this preview was made." }
+    }
+
     plan.hull = copy hull
   })
 
