@@ -88,7 +88,7 @@ spec fn unwanted(piece: Piece, hull: Stage) -> Int {
 }
 
 // The weight of a batch's pieces that the hull no longer has on order.
-spec fn dropped(pieces: [Piece], hull: Stage, batch: Batch) -> Int {
+pub spec fn dropped(pieces: [Piece], hull: Stage, batch: Batch) -> Int {
   pieces.sum(it => if is_in(it, batch) { unwanted(it, hull) } else { 0 })
 }
 
@@ -105,4 +105,60 @@ pub spec fn keeps_track(now: Plan, was: Plan) -> Bool {
       listed(now.to_cancel, batch)
         == listed(was.to_cancel, batch) + dropped(pieces_in(was.hull), now.hull, batch)
     }
+}
+
+pub spec fn on_order(pieces: [Piece], batch: Batch) -> Int {
+  pieces.sum(it => if is_in(it, batch) { it.steel.kilograms } else { 0 })
+}
+
+// Whether a piece that's on order needs no more than was ordered for an earlier version of it.
+pub spec fn is_covered(now: Piece, was: Piece) -> Bool {
+  follows(now, was)
+    and now.ordered_on == was.ordered_on
+    and now.steel.kilograms <= was.steel.kilograms
+}
+
+// If a change orders nothing new, each kilogram that was on order either still is or is dropped.
+pub proof fn adds_up(was: [Piece], hull: Stage, batch: Batch) {
+  require was.all_distinct(it => it.id) and pieces_in(hull).all_distinct(it => it.id)
+  require every now in pieces_in(hull) {
+    now.ordered_on is none or any earlier in was { is_covered(now, earlier) }
+  }
+
+  claim on_order(was, batch) == on_order(pieces_in(hull), batch) + dropped(was, hull, batch)
+
+  spec pieces = pieces_in(hull)
+  prove every earlier in was { still_on_order(earlier, pieces) <= earlier.steel.kilograms } by {
+    only_one(pieces, earlier.id, now => if follows(now, earlier) { now.steel.kilograms } else { 0 })
+  }
+
+  prove every now in pieces {
+    was.sum(earlier => share(earlier, now, batch))
+      == if is_in(now, batch) { now.steel.kilograms } else { 0 }
+  } by {
+    only_one(was, now.id, earlier => share(earlier, now, batch))
+  }
+
+  sum_by_rows_or_columns(
+    was,
+    pieces,
+    (earlier, now) => share(earlier, now, batch),
+    earlier => if is_in(earlier, batch) { still_on_order(earlier, pieces) } else { 0 },
+    now => if is_in(now, batch) { now.steel.kilograms } else { 0 },
+  )
+}
+
+// How much of an earlier piece's order, if it's in this batch, a later piece has.
+spec fn share(was: Piece, now: Piece, batch: Batch) -> Int {
+  if is_in(was, batch) and follows(now, was) { now.steel.kilograms } else { 0 }
+}
+
+// A sum to which only one id adds anything is that piece's term.
+proof fn only_one(pieces: [Piece], id: Id, term: fn(Piece) -> Int) {
+  require pieces.all_distinct(it => it.id)
+  require every piece in pieces { piece.id == id or term(piece) == 0 }
+  claim every piece in pieces { piece.id != id or pieces.sum(term) == term(piece) }
+  claim if every piece in pieces { piece.id != id } { pieces.sum(term) == 0 }
+
+  if pieces.size > 0 { only_one(pieces[..pieces.size - 1], id, term) }
 }

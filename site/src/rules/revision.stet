@@ -1,7 +1,8 @@
 // Brings a plan into line with the planner's rows. The rows win, and the plan adds only what they
 // can't say: its ids, its lifts and its orders.
-import ./outline { Part, Piece, Stage }
-import ./plan { Plan, Refusal }
+import ./cancellations { Batch, adds_up, dropped, is_covered, on_order }
+import ./outline { Part, Piece, Stage, pieces_in, pieces_of, stages_in, stages_of }
+import ./plan { Plan, Refusal, is_sound }
 import ./rows { Row, check_names, in_cell, matches }
 import ./units { Id }
 
@@ -23,19 +24,15 @@ pub fn revised(plan: Plan, rows: [Row], least_id: Id) -> Plan {
 
   claim fails or identical(result, Plan { ..plan, hull: result.hull })
 
+  // A part that stays keeps its lift, or its order if that will do. A new one has neither.
+  claim fails or (keeps_lifts(result.hull, plan.hull) and keeps_orders(result.hull, plan.hull))
+
+  // Every kilogram that was on order either still is or is dropped, which is what's listed to
+  // cancel. None is both, and nothing else comes to be on order.
+  claim if succeeds and is_sound(plan) { is_accounted_for(result.hull, plan.hull) }
+
   check_names(plan.hull)
-
-  var waiting = rows.group_by(row => copy row.joined_in)
-  known = Known {
-    pieces: Map.of(plan.hull.pieces(), piece => (Text(in_cell(piece.name)), piece)),
-    stages: Map.of(plan.hull.stages(), stage => (Text(in_cell(stage.name)), stage)),
-  }
-
-  var ids = plan.unused_ids(least_id, rows.size)
-  tops = take_parts(edit waiting, none, known, edit ids)
-  [:stage(hull)] = tops[..] else panic("an outline has one hull")
-  if not waiting.is_empty() { panic("every row of an outline is in its hull") }
-
+  hull = assemble(rows, plan.hull, plan.unused_ids(least_id, rows.size))
   if in_cell(hull.name) != in_cell(plan.hull.name) and not plan.hull.pieces().is_empty() {
     fail Refusal {
       reason: "That file is the outline of “{hull.name}”, and this plan is for “{plan.hull.name}”. To import it, start an empty hull first.",
@@ -44,13 +41,44 @@ pub fn revised(plan: Plan, rows: [Row], least_id: Id) -> Plan {
 
   changed = Plan { ..plan, hull }
   changed.validate()
+  proof no_steel_is_lost(changed, plan)
   changed
+}
+
+fn assemble(rows: [Row], was: Stage, take ids: List<Id>) -> Stage {
+  proved require rows.all(row => in_cell(row.name) == row.name)
+  claim every row: Row { matches(:stage(result), none, row) == rows.count_of(row) }
+  claim keeps_lifts(result, was)
+  claim keeps_orders(result, was)
+
+  known = by_name(was)
+  var waiting = rows.group_by(row => copy row.joined_in)
+  tops = take_parts(edit waiting, none, known, edit ids)
+  [:stage(hull)] = tops[..] else panic("an outline has one hull")
+  if not waiting.is_empty() { panic("every row of an outline is in its hull") }
+  prove is_carried_over(:stage(hull), known)
+  prove pieces_of(:stage(hull)) == pieces_in(hull) and stages_of(:stage(hull)) == stages_in(hull)
+  hull
+}
+
+fn by_name(hull: Stage) -> Known {
+  claim is_by_name(result)
+  claim every _, piece in result.pieces { pieces_in(hull).has(piece) }
+  claim every _, stage in result.stages { stages_in(hull).has(stage) }
+  claim every piece in pieces_in(hull) { result.pieces.has(in_cell(piece.name)) }
+  claim every stage in stages_in(hull) { result.stages.has(in_cell(stage.name)) }
+
+  Known {
+    pieces: Map.of(hull.pieces(), piece => (Text(in_cell(piece.name)), piece)),
+    stages: Map.of(hull.stages(), stage => (Text(in_cell(stage.name)), stage)),
+  }
 }
 
 // Builds all that's joined in a stage, and takes those rows out of `waiting`.
 fn take_parts(edit waiting: Waiting, stage: Text?, known: Known, edit ids: List<Id>) -> List<Part> {
   proved require is_sorted_out(waiting) and is_by_name(known)
   claim is_sorted_out(waiting)
+  claim every part in result { is_carried_over(part, known) }
   claim every row: Row {
     result.sum(part => matches(part, stage, row)) + left(waiting, row) == left(old waiting, row)
   }
@@ -59,30 +87,28 @@ fn take_parts(edit waiting: Waiting, stage: Text?, known: Known, edit ids: List<
   var parts = List<Part>()
   for at, row in own {
     invariant is_sorted_out(waiting)
+    invariant every part in parts { is_carried_over(part, known) }
     invariant every it: Row {
       parts.sum(part => matches(part, stage, it)) + left(waiting, it) + own[at..].count_of(it)
         == left(old waiting, it)
     }
 
     id = ids.pop() else panic("there's an id for each row")
-    parts.push(match row.entry {
+    match row.entry {
       :piece(steel, position, form) => {
-        listed = Piece { id, name: row.name, steel, position, form }
-        :piece(
-          if known.pieces.get(row.name) is some(was) { carry_over(was, listed) } else { listed }
-        )
+        var piece = Piece { id, name: row.name, steel, position, form }
+        if known.pieces.get(row.name) is some(was) { piece = carry_over(was, piece) }
+        parts.push(:piece(piece))
       }
       :stage(days) => {
-        inner = take_parts(edit waiting, row.name, known, edit ids)
-        :stage(
-          if known.stages.get(row.name) is some(was) {
-            Stage { id: was.id, name: was.name, days, lift: was.lift, parts: inner }
-          } else {
-            Stage { id, name: row.name, days, parts: inner }
-          }
-        )
+        inside = take_parts(edit waiting, row.name, known, edit ids)
+        if known.stages.get(row.name) is some(was) {
+          parts.push(:stage(Stage { ..was, days, parts: inside }))
+        } else {
+          parts.push(:stage(Stage { id, name: row.name, days, parts: inside }))
+        }
       }
-    })
+    }
   }
 
   parts
@@ -95,6 +121,92 @@ fn carry_over(was: Piece, listed: Piece) -> Piece {
     and listed.steel.kilograms <= was.steel.kilograms
   now = Piece { ..was, steel: listed.steel, position: listed.position, form: listed.form }
   if will_do { now } else { Piece { ..now, ordered_on: none, kept_lead_time: none } }
+}
+
+spec fn keeps_lifts(hull: Stage, earlier: Stage) -> Bool {
+  every now in stages_in(hull) {
+    if any was in stages_in(earlier) { in_cell(was.name) == in_cell(now.name) } {
+      any was in stages_in(earlier) { is_same_stage(now, was) }
+    } else {
+      now.lift is none
+    }
+  }
+}
+
+spec fn is_same_stage(now: Stage, was: Stage) -> Bool {
+  now.id == was.id and now.name == was.name and now.lift == was.lift
+}
+
+spec fn keeps_orders(hull: Stage, earlier: Stage) -> Bool {
+  every now in pieces_in(hull) {
+    if any was in pieces_in(earlier) { in_cell(was.name) == in_cell(now.name) } {
+      any was in pieces_in(earlier) { is_same_piece(now, was) }
+    } else {
+      now.ordered_on is none
+    }
+  }
+}
+
+spec fn is_same_piece(now: Piece, was: Piece) -> Bool {
+  if now.id != was.id or now.name != was.name { return false }
+  needs_other_steel = now.steel.grade != was.steel.grade
+    or now.steel.thickness != was.steel.thickness
+    or now.steel.kilograms > was.steel.kilograms
+  if needs_other_steel { return now.ordered_on is none }
+  now.ordered_on == was.ordered_on and now.kept_lead_time == was.kept_lead_time
+}
+
+spec fn is_accounted_for(hull: Stage, earlier: Stage) -> Bool {
+  every batch: Batch {
+    on_order(pieces_in(earlier), batch)
+      == on_order(pieces_in(hull), batch) + dropped(pieces_in(earlier), hull, batch)
+  }
+}
+
+proof fn no_steel_is_lost(now: Plan, was: Plan) {
+  require is_sound(now) and keeps_orders(now.hull, was.hull)
+  claim if is_sound(was) { is_accounted_for(now.hull, was.hull) }
+
+  if is_sound(was) {
+    ids_differ(now)
+    ids_differ(was)
+    prove every piece in pieces_in(now.hull) {
+      piece.ordered_on is none or any earlier in pieces_in(was.hull) { is_covered(piece, earlier) }
+    }
+
+    prove every batch: Batch {
+      on_order(pieces_in(was.hull), batch)
+        == on_order(pieces_in(now.hull), batch) + dropped(pieces_in(was.hull), now.hull, batch)
+    } by {
+      adds_up(pieces_in(was.hull), now.hull, batch)
+    }
+  }
+}
+
+proof fn ids_differ(plan: Plan) {
+  require is_sound(plan)
+  claim pieces_in(plan.hull).all_distinct(it => it.id)
+
+  spec (stages, pieces) = (stages_in(plan.hull), pieces_in(plan.hull))
+  spec ids = stages.map(stage => stage.id) + pieces.map(piece => piece.id)
+  prove every at, piece in pieces { ids[stages.size + at] == piece.id }
+}
+
+spec fn is_carried_over(part: Part, known: Known) -> Bool {
+  (every now in pieces_of(part) {
+    if known.pieces.get(in_cell(now.name)) is some(was) {
+      is_same_piece(now, was)
+    } else {
+      now.ordered_on is none
+    }
+  })
+    and every now in stages_of(part) {
+      if known.stages.get(in_cell(now.name)) is some(was) {
+        is_same_stage(now, was)
+      } else {
+        now.lift is none
+      }
+    }
 }
 
 spec fn left(waiting: Waiting, row: Row) -> Int {

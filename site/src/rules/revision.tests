@@ -1,5 +1,5 @@
 import ./barge { date, file_with }
-import ./cancellations
+
 import ./orders
 import ./outline_reader
 import ./outline_sheet { to_csv }
@@ -77,7 +77,7 @@ fn file_of(picks: [Pick]) -> Text {
   "{barge.file.lines()[0]}\n{lines.join("\n")}"
 }
 
-fn on_order(hull: Stage) -> Int {
+fn weight_on_order(hull: Stage) -> Int {
   hull.pieces().filter(it => it.ordered_on is not none).sum(it => Int(it.steel.kilograms))
 }
 
@@ -109,6 +109,6 @@ test "any revision does what the ticket says" (picks: List<Pick>) {
   }
 
   to_cancel = cancellations.between(was.hull, now.hull)
-  expect on_order(now.hull) + to_cancel.sum(line => line.kilograms) == 36_000
+  expect weight_on_order(now.hull) + to_cancel.sum(line => line.kilograms) == 36_000
   expect Set.of(to_cancel.map(line => line.batch)).size == to_cancel.size
 }
