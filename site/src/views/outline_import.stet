@@ -26,6 +26,9 @@ pub fn choose_outline() { Window.click_match("#outline-file button", 0) }
 action open_outline(file: File) {
   restart if running
 
+  // Reading a file saves nothing, so one that's refused or only previewed changes nothing.
+  claim never uses Storage.set
+
   text = await Files.read_text(file)
   close()
   if not store.check_up_to_date() { return }
@@ -66,6 +69,8 @@ fn apply() {
 }
 
 fn close() {
+  claim never uses Storage.set
+
   @proposal = none
   @problems = []
 }
