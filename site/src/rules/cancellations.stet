@@ -112,7 +112,7 @@ pub spec fn on_order(pieces: [Piece], batch: Batch) -> Int {
 }
 
 // Whether a piece that's on order needs no more than was ordered for an earlier version of it.
-pub spec fn is_covered(now: Piece, was: Piece) -> Bool {
+spec fn is_covered(now: Piece, was: Piece) -> Bool {
   follows(now, was)
     and now.ordered_on == was.ordered_on
     and now.steel.kilograms <= was.steel.kilograms
@@ -132,6 +132,8 @@ pub proof fn adds_up(was: [Piece], hull: Stage, batch: Batch) {
     only_one(pieces, earlier.id, now => if follows(now, earlier) { now.steel.kilograms } else { 0 })
   }
 
+  // Each ordered piece has its steel from just one earlier piece, so adding up the shares by the
+  // earlier pieces or by the later ones gives the same weight.
   prove every now in pieces {
     was.sum(earlier => share(earlier, now, batch))
       == if is_in(now, batch) { now.steel.kilograms } else { 0 }

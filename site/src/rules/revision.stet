@@ -1,6 +1,6 @@
 // Brings a plan into line with the planner's rows. The rows win, and the plan adds only what they
 // can't say: its ids, its lifts and its orders.
-import ./cancellations { Batch, adds_up, dropped, is_covered, on_order }
+import ./cancellations { Batch, adds_up, dropped, on_order }
 import ./outline { Part, Piece, Stage, pieces_in, pieces_of, stages_in, stages_of }
 import ./plan { Plan, Refusal, is_sound }
 import ./rows { Row, check_names, in_cell, matches }
@@ -168,12 +168,6 @@ proof fn no_steel_is_lost(now: Plan, was: Plan) {
   claim if is_sound(was) { is_accounted_for(now.hull, was.hull) }
 
   if is_sound(was) {
-    ids_differ(now)
-    ids_differ(was)
-    prove every piece in pieces_in(now.hull) {
-      piece.ordered_on is none or any earlier in pieces_in(was.hull) { is_covered(piece, earlier) }
-    }
-
     prove every batch: Batch {
       on_order(pieces_in(was.hull), batch)
         == on_order(pieces_in(now.hull), batch) + dropped(pieces_in(was.hull), now.hull, batch)
@@ -181,15 +175,6 @@ proof fn no_steel_is_lost(now: Plan, was: Plan) {
       adds_up(pieces_in(was.hull), now.hull, batch)
     }
   }
-}
-
-proof fn ids_differ(plan: Plan) {
-  require is_sound(plan)
-  claim pieces_in(plan.hull).all_distinct(it => it.id)
-
-  spec (stages, pieces) = (stages_in(plan.hull), pieces_in(plan.hull))
-  spec ids = stages.map(stage => stage.id) + pieces.map(piece => piece.id)
-  prove every at, piece in pieces { ids[stages.size + at] == piece.id }
 }
 
 spec fn is_carried_over(part: Part, known: Known) -> Bool {
