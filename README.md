@@ -17,7 +17,7 @@ A first visit shows an invented tanker with one overweight lift. **Drag a piece 
 - **Steel orders** totals the steel by week, grade and thickness. Mark an order as placed there, correct its lead time, download the orders as CSV, and see what has to be canceled at the mill.
 - **Yard** has the due date, cranes, lead times and holidays.
 
-Ctrl+Z undoes a change, and Ctrl+Shift+Z redoes it. The buttons at the top save the plan to a file, open one, or start an empty hull.
+Ctrl+Z undoes a change, and Ctrl+Shift+Z redoes it. The buttons at the top save the plan to a file, open one, or start an empty hull. **"Import outline"** in the Plan menu reads the planner's spreadsheet, or a revision of it, and shows what would change. **"Download outline"** writes one to send back.
 
 ## The rules, and what's proved
 
@@ -51,8 +51,21 @@ The proofs are about calls that return. Most are about site/src/rules, up to the
 - Only tested: the lead time that's kept by a piece that's added as ordered, or that comes from an older plan.
 
 **Within a plan, ordered steel stays on order or on the list to cancel, until the buyer clicks "Done" or undoes the marking.**
-- Proved: whatever an edit does, the plan that's saved has the lines that it had, and adds just the weight that the edit took off order, for each grade, thickness and "Ordered on". A regrouping leaves the list alone. Nothing else saves a plan but "Done", undo, redo and replacing the whole plan.
-- Only tested: what those four do to the list, the names on a line, and that a change adds just one line.
+- Proved: whatever an edit or an import does, the plan that's saved has the lines that it had, and adds just the weight that the edit took off order, for each grade, thickness and "Ordered on". A regrouping leaves the list alone. Nothing else saves a plan but "Done", undo, redo and replacing the whole plan.
+- Only tested: what those four do to the list, the names on a line, and that a change adds just one line for each grade, thickness and "Ordered on".
+
+**After an import, the outline has each of the file's rows exactly once, and nothing else.**
+- Proved: the outline that's built from the rows that were read has a part for each, with its name, its stage, and its days or its steel, position and size. It has no other parts, and nothing else in the plan differs. A stage whose name stays keeps its lift, and a new one has none.
+- Checked at run time: the rows have one hull, and none is left outside it.
+- Only tested: reading the rows from the file, which files are refused, the order of a stage's parts, the preview, and that "Apply" saves the outline that was previewed. So is the rule that importing the same file again, or the plan's own download, changes nothing, which is tried on generated outlines and names.
+
+**Every kilogram that was on order before an import is still on order or listed to cancel, never both.**
+- Proved: for each grade, thickness and "Ordered on", the weight that's on order in the old outline is that in the new one plus the weight that's listed for the change. A piece whose name stays keeps its "Ordered on" and lead time if its grade and thickness are the same and it's no heavier. No other piece is on order.
+- Only tested: the lines' names and order.
+
+**An import that's refused or canceled changes nothing.**
+- Checked by the compiler: the code that reads a file and works out its preview can't save anything, and nor can the code that closes one.
+- Only tested: that "Cancel" runs just that code, and that a preview closes when another tab changes the plan.
 
 **These rely on each id naming one thing.**
 - Checked at run time: a plan's ids are distinct, its lifts' cranes are there, and it's at most 12 levels deep. A change that fails this is refused, even if it's a move.
@@ -62,9 +75,9 @@ The proofs are about calls that return. Most are about site/src/rules, up to the
 **The plan isn't lost.**
 - Proved: no change, undo or redo is saved until the check for another tab's work has passed.
 - Only tested: that this check finds such work, that a form closes when its plan is replaced, and that a plan which can't be read is offered as a file. That a change outlasts a killed browser was tried by hand.
-- Not covered: if two tabs save within a few milliseconds, one change may be lost. A reload loses a form that hasn't been saved.
+- Not covered: if two tabs save within a few milliseconds, one change may be lost. A reload loses a form that hasn't been saved. Chromium has room for a plan of about 20,000 pieces. With more, the page says that it couldn't save, and the plan has to be kept in a file.
 
-All that the page draws is only tested, including its subtotals, its chart (though a bar's least height is proved), its CSV and its report of a move. So are its forms, undo, saving and files. The page tests compare it with a small barge that was worked out by hand, in site/src/rules/barge.tests. The proofs about what the page saves rely on Stet's experimental model of a page.
+All that the page draws is only tested, including its subtotals, its chart (though a bar's least height is proved), its CSV and its report of a move. So are its forms, undo, saving and files. That "Import outline" opens the browser's file chooser was tried by hand. The page tests compare it with a small barge that was worked out by hand, in site/src/rules/barge.tests. The proofs about what the page saves rely on Stet's experimental model of a page.
 
 ## The owner's rules
 
@@ -93,19 +106,24 @@ These are the page's own decisions, which the owner may want to change.
 - A stage ends on the working day before the next one starts, and its own steel arrives on the working day before it begins. Stages don't wait for each other's crane or floor space, and a lift takes no time.
 - The yard works Monday to Friday, and on Saturdays if that's switched on. Lead times are by grade, in calendar days.
 - An order belongs to the week, from Monday, in which it has to be placed. It's for the pieces' own weight, with nothing added for scrap.
-- Steel that's marked as ordered stays so when its piece is moved, and is flagged if it will now come late. Its weight, grade or thickness can only be changed by clearing "Ordered on", which puts the new steel on the list to order, and the old on the list to cancel.
-- Replacing the whole plan takes its list to cancel with it, and lists none of its orders. Opening a file counts as replacing the plan, even if it's the same hull.
+- Steel that's marked as ordered stays so when its piece is moved, and is flagged if it will now come late. In its form, its weight, grade or thickness can only be changed by clearing "Ordered on", which puts the new steel on the list to order, and the old on the list to cancel.
+- Replacing the whole plan takes its list to cancel with it, and lists none of its orders. The question is asked again if another tab has changed the number of lines meanwhile. Opening a file counts as replacing the plan, even if it's the same hull.
 - A delete is refused if the piece is changed, as by another tab, while the page is asking whether to delete it. Any change is refused once if the tab turns out to have missed another's.
 - A lift is a still beam on two upright hooks, whose line is taken to pass over the center of gravity. Loads are rounded up to 0.1 t. Nothing is allowed for wind, swing or sling angles, so put any margin in the limits. It's no substitute for a rigger's lift plan.
 - A hook that's over a gap between two pieces gets no warning, though no change is offered that would take away the piece under it.
 - A weight from 1 to 99 kg is given in kilograms wherever it would be rounded to 0.1 t, except for a hook's load.
 - A file is refused if it has a field that the page doesn't know, or an order that's dated after tomorrow. The extra day is for time zones. So a version from before the list to cancel can't read a plan that this one has saved.
+- In an outline file, Days are counted and not measured, so 2.5 is refused and not rounded. A blank size or shape is like a missing column, and on a stage's row those four are ignored.
+- A comma in a number has to mark thousands, so 12,5 is refused and not read as 125. So is a row with more cells than headings, if two of them could be one number that was split at its comma. A file whose headings or quotes are wrong is refused for that alone.
+- Names are matched without the spaces around them, so two of the plan's parts that differ only in those share a name. A download puts a ' before a name that a spreadsheet would run or convert, such as =A1 or 3-4, and an import takes it off.
+- In a preview, a stage counts as changed if the parts that it keeps are in another order. An empty plan's hull is removed and added if the file's has another name. An import isn't a replacement, so another tab's open form stays open.
 - Stages go at most 12 levels deep. Undo goes back 200 steps, and is cleared by a reload or by a change in another tab.
 
 ## The code
 
-In site/src, rules/ has the plan and its rules, with no vars or views. drawing/ has the pictures' geometry, store.stet has the state, and views/ has the page.
+In site/src, rules/ has the plan and its rules, with no vars or views. drawing/ has the pictures' geometry, preview.stet says what an import would change, store.stet has the state, and views/ has the page.
 
-It uses Stet's look, tree_view, data_table, panes, zoomable, undo, uploads and icons, and the widgets dialog, toasts, tabs, menus, tooltips and shortcuts. It leaves out two that might have fitted:
+It uses Stet's look, tree_view, data_table, panes, zoomable, undo, uploads and icons, and the widgets dialog, toasts, tabs, menus, tooltips and shortcuts. It leaves out three that might have fitted:
+- extra/diff_view compares text or prose. An import's preview is sorted by what happens to each part, with lifts and dates that aren't in the file.
 - extra/sortable orders flat lists, and tree_view's `movable` already drags within a tree.
 - combobox is for picking by typing. The choices here are short lists, or the stages in the outline's own order, which a plain select shows.
