@@ -7,11 +7,15 @@ A ship's assembly outline for a steel buyer. It rolls up weight and balance, che
     stet prove
     stet release        # writes the site to site/dist
 
+## A question for the owner
+
+**Should a twin copy "Ordered on"?** The ticket for "Mirror" copies everything else in a piece's form, and that date is in the form. But the order was for one piece's steel. A twin that had the date would be left out of the steel to order, and never bought, which breaks the rule that each piece's steel is ordered exactly once. So a twin starts as not ordered. If its steel was bought with the original's, mark it as ordered.
+
 ## Using it
 
 A first visit shows an invented tanker with one overweight lift. **Drag a piece or a stage to another stage** in the outline, or pick one under "Joined in". A report gives the hooks' loads and the steel's dates, before and after.
 
-- **Assembly** draws the hull and the selected lift, whose hooks can be dragged. It offers ways to make a failing lift pass, and has the buttons that edit a piece or a stage.
+- **Assembly** draws the hull and the selected lift, whose hooks can be dragged. It offers ways to make a failing lift pass, and has the buttons that edit or mirror a piece or a stage.
 - **Lifts** lists each hook's load against its limit.
 - **Schedule** charts the stages, lead times and holidays.
 - **Steel orders** totals the steel by week, grade and thickness. Mark an order as placed there, correct its lead time, download the orders as CSV, and see what has to be canceled at the mill.
@@ -83,11 +87,18 @@ All that the page draws is only tested, including its subtotals, its chart (thou
 
 - **"Download CSV" holds only steel that's still to order.** "Download placed orders" gives the rest, with the same columns. Both obey the filters, and are disabled when they'd have no rows.
 - **A piece keeps the lead time that its grade had when it was marked as ordered,** by the button or in its form. Its arrival, order date, week and status go by that. Correcting "Ordered on" keeps it, and clearing that date drops it. A placed order shows its lead time, where it can be corrected for all its pieces at once, from 0 to 730 days. In an older plan or file, ordered pieces keep the lead time that it has for their grade.
-- **Steel that's taken off an order is listed under "To cancel at the mill".** Deleting an ordered piece, clearing its date, or "Mark as not ordered" adds one line, oldest first, with the steel as it was before that change. A line stays until its "Done", even if the piece is ordered again. The list is saved with the plan, and undo covers it. It counts in no weight, total or CSV, and the figures at the top say how many lines are waiting.
+- **Steel that's taken off an order is listed under "To cancel at the mill".** Deleting an ordered piece, clearing its date, or "Mark as not ordered" adds one line, oldest first, with the steel as it was before that change. It gives the grade, thickness, weight and date first, and the names below them. A line stays until its "Done", even if the piece is ordered again. The list is saved with the plan, and undo covers it. It counts in no weight, total or CSV, and the figures at the top say how many lines are waiting.
 - **No change is offered that takes all the steel from under a hook that had some.** The verdict still goes by balance and limits alone, since yards use spreader beams. A hook that's beyond its stage's steel gets a warning in the Assembly tab, in the Lifts tab and in a move's report.
 - **When another tab replaces the whole plan, or undoes or redoes that, an open form saves nothing, and closes with a message.** So does a question about deleting or replacing, and what's half typed in the Yard tab is cleared.
 - **A new plan's holidays are an example,** and the Yard tab says to check them against the yard's own calendar. They're Korea's main ones for 2027, and a summer shutdown. The page warns if work still to come is in a year in which no holiday begins.
 - **The question before replacing a plan says how many lines to cancel would go with it.**
+
+### Mirroring
+
+- **"Mirror" adds a twin of any piece or stage but the hull,** with all that's in it, just after the part in the same stage, and selects it. It asks nothing, and is one step to undo.
+- **Each piece's Y changes sign, and so do the hooks of a "Side to side" lift.** The rest of each form is copied, except for "Ordered on", as the question at the top explains.
+- **In each name, the whole words "port" and "starboard" are swapped,** and so are "Port" and "Starboard". A name with none of these gets " (mirrored)" at its end.
+- **The whole of it is refused if a piece has a Y of 0, or a new name is already in the plan.** The message names one such piece or name.
 
 ### The planner's outline
 
@@ -117,6 +128,8 @@ These are the page's own decisions, which the owner may want to change.
 - A comma in a number has to mark thousands, so 12,5 is refused and not read as 125. So is a row with more cells than headings, if two of them could be one number that was split at its comma. A file whose headings or quotes are wrong is refused for that alone.
 - Names are matched without the spaces around them, so two of the plan's parts that differ only in those share a name. A download puts a ' before a name that a spreadsheet would run or convert, such as =A1 or 3-4, and an import takes it off.
 - In a preview, a stage counts as changed if the parts that it keeps are in another order. An empty plan's hull is removed and added if the file's has another name. An import isn't a replacement, so another tab's open form stays open.
+- In a twin's name, a word is a run of letters and digits in any script. So "port-side" and "H30_port" are swapped, and "port2" and "PORT" aren't.
+- A twin's names are compared with those of all the parts and the hull, without the spaces around them, as in an import. Cranes and lines to cancel don't count. If two pieces in a stage share a name, so do their twins. A double click on "Mirror" makes one twin.
 - Stages go at most 12 levels deep. Undo goes back 200 steps, and is cleared by a reload or by a change in another tab.
 
 ## The code
