@@ -4,9 +4,9 @@ import ./driver { fill, mark, open_file, open_orders, rows, select, start_empty 
 
 with test_tabs
 
-const keel = "Keel A, 12 mm, 10.000 t, ordered on Mon 1 Mar 2027 Done"
-const keel_and_bilge = "Keel, Bilge A, 12 mm, 16.000 t, ordered on Mon 1 Mar 2027 Done"
-const deck = "Deck A, 15 mm, 20.000 t, ordered on Mon 1 Mar 2027 Done"
+const keel = "A, 12 mm, 10.000 t, ordered on Mon 1 Mar 2027 Keel Done"
+const keel_and_bilge = "A, 12 mm, 16.000 t, ordered on Mon 1 Mar 2027 Keel, Bilge Done"
+const deck = "A, 15 mm, 20.000 t, ordered on Mon 1 Mar 2027 Deck Done"
 
 fn lines(tab: BrowserTab) -> List<Text> { tab.texts(css(".to-cancel li")) }
 
@@ -115,12 +115,19 @@ test "the figures at the top still fit with the count among them" {
   }
 }
 
-test "a line's date isn't cut off on a phone" {
+test "a line has its names below its steel and date, and none of it is cut off on a phone" {
+  set_time_limit(120s)
   tab = open_orders()
-  mark(tab, "20.000 t of A, 15 mm")
-  tab.click("Mark 20.000 t of A, 15 mm as not ordered")
+  mark(tab, "16.000 t of A, 12 mm")
+  tab.click("Mark 16.000 t of A, 12 mm as not ordered")
   tab.resize(each(390, 320), 800)
-  expect lines(tab) == [deck] and not tab.overflows_horizontally(css(".to-cancel small"))
+  (steel, names) = (css(".to-cancel .steel"), css(".to-cancel small"))
+  expect tab.texts(steel) == ["A, 12 mm, 16.000 t, ordered on Mon 1 Mar 2027"]
+  expect tab.texts(names) == ["Keel, Bilge"] and lines(tab) == [keel_and_bilge]
+  expect tab.bounding_box(names).y >= tab.bounding_box(steel).y + tab.bounding_box(steel).height
+  for target in [steel, names, css(".to-cancel ul"), css("html")] {
+    expect not tab.overflows_horizontally(target)
+  }
 }
 
 test "the question before replacing a plan counts its lines, even one that's added meanwhile" {

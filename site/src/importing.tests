@@ -60,8 +60,8 @@ test "a revision keeps the orders that will do, lists the rest to cancel, and is
   expect rows(tab).has("A 15 mm Hatch 16 Feb 2 Apr 1.500 t Overdue")
   expect heading(tab) == "11.600 t still to order, of 21.400 t"
   expect lines(tab) == [
-    "Keel (surplus), Bilge A, 12 mm, 6.200 t, ordered on Mon 1 Mar 2027",
-    "Deck A, 15 mm, 20.000 t, ordered on Mon 1 Mar 2027",
+    "A, 12 mm, 6.200 t, ordered on Mon 1 Mar 2027 Keel (surplus), Bilge",
+    "A, 15 mm, 20.000 t, ordered on Mon 1 Mar 2027 Deck",
   ]
 
   import_outline(tab, text)
@@ -235,8 +235,8 @@ test "a renamed piece is removed and added, and a stage's lift goes with it" {
     == ["A 12 mm Bilge 15 Mar 14 Apr 6.000 t Ordered Lead time 30 days"]
   expect heading(tab) == "33.000 t still to order, of 39.000 t"
   expect lines(tab) == [
-    "Keel A, 12 mm, 10.000 t, ordered on Mon 1 Mar 2027",
-    "Deck A, 15 mm, 20.000 t, ordered on Mon 1 Mar 2027",
+    "A, 12 mm, 10.000 t, ordered on Mon 1 Mar 2027 Keel",
+    "A, 15 mm, 20.000 t, ordered on Mon 1 Mar 2027 Deck",
   ]
 }
 

@@ -54,7 +54,7 @@ test "an order of 2,000 pieces can be placed, corrected, downloaded and taken ba
   expect tab.downloads()[0].text().contains("Plate 1999") and tab.is_visible("Arrives late")
 
   tab.click("Mark {steel} as not ordered")
-  expect tab.texts(css(".to-cancel small")) == ["A, 12 mm, 2,000.000 t, ordered on Mon 1 Mar 2027"]
+  expect tab.texts(css(".to-cancel .steel")) == ["A, 12 mm, 2,000.000 t, ordered on Mon 1 Mar 2027"]
   tab.click("Done")
   expect tab.count(css(".to-cancel")) == 0
 }

@@ -14,10 +14,10 @@ pub view CancelList() {
           batch = line.batch
           <li>
             <div id="to-cancel-{at}">
-              {line.names.join(", ")}
-              <small>
+              <div class="steel">
                 "{batch.grade.label}, {words.thickness(batch.thickness)}, {words.exact_tonnes(line.kilograms)}, ordered on {words.long_day(batch.ordered_on.day_number())}"
-              </small>
+              </div>
+              <small>{line.names.join(", ")}</small>
             </div>
             <button
               class="small"
