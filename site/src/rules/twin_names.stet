@@ -1,0 +1,24 @@
+// What a part's twin on the other side of the ship is called.
+import unicode
+import ./units { Name }
+
+table other_side(word: Str) -> Str? {
+  "port"      => "starboard"
+  "starboard" => "port"
+  "Port"      => "Starboard"
+  "Starboard" => "Port"
+  else        => none
+}
+
+pub fn twin_name(name: Name) -> Name {
+  var swapped = "", rest: Str = name
+  while not rest.is_empty() {
+    (word, after_word) = unicode.split_prefix_where(rest, unicode.is_word_char)
+    (gap, after_gap) = unicode.split_prefix_where(after_word, c => not unicode.is_word_char(c))
+    swapped.add(other_side(word) else word)
+    swapped.add(gap)
+    rest = after_gap
+  }
+
+  if swapped == name { "{name} (mirrored)" } else { swapped }
+}
