@@ -76,6 +76,19 @@ spec fn comes_before(parts: [Part], id: Id, next: Id?) -> Bool {
 // Whether a tally asks which stage this part is joined in.
 spec fn asks_where(sought: Tally, id: Id) -> Bool { sought is :joined(part, _) and part == id }
 
+// Returns a part, however deep it is, and the place that's just after it.
+pub fn find(stage: Stage, id: Id) -> (Part, Place)? {
+  for at, part in stage.parts {
+    if part.id() == id {
+      return (part, Place { into: stage.id, before: stage.parts.get(at + 1)?.id() })
+    }
+
+    if part is :stage(inner) and find(inner, id) is some(found) { return found }
+  }
+
+  none
+}
+
 // Takes a part out, however deep it is.
 pub fn remove(edit stage: Stage, id: Id) -> Part? {
   claim every measure: Measure {
