@@ -1,7 +1,8 @@
-// The buttons that add, edit and remove parts, and the dialog that they open.
+// The buttons that add, edit, mirror and remove parts, and the dialog that they open.
 import icons { Icon }
 import widgets/dialog
 import ../rules/edits
+import ../rules/mirroring
 import ../rules/outline { Part, Piece, Stage }
 import ../rules/units { Id }
 import ../store
@@ -29,6 +30,14 @@ fn save_piece(piece: Piece) {
 
 fn save_stage(stage: Stage) {
   if store.change(plan => plan.hull.edit_stage(stage.id, it => it = copy stage)) { close() }
+}
+
+fn mirror(id: Id) {
+  least_id = store.new_id()
+  var twin = id
+  if store.change(plan => twin = mirroring.mirror(edit plan, id, least_id).id()) {
+    store.select(twin)
+  }
 }
 
 action delete(piece: Piece) {
@@ -75,6 +84,16 @@ pub view PartButtons(id: Id) {
   <button class="small" on.click={@subject = :existing(id)}>
     <Icon name={icons.pencil}/>"Edit"
   </button>
+  if id != store.current.hull.id {
+    // The first click selects the twin, which a second mustn't mirror back.
+    <button
+      class="small"
+      data-tip="Adds its twin on the other side of the ship"
+      on.click={if event.click_count <= 1 { mirror(id) }}
+    >
+      <Icon name={icons.flip_horizontal_2}/>"Mirror"
+    </button>
+  }
   if store.results.need(id) is some(need) {
     <button
       class="small icon"
