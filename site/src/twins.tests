@@ -175,3 +175,18 @@ test "two tabs that mirror the same part make one twin, even if one missed the o
     expect saved(tab) == to_json(theirs) and selected(tab) == "Bilge"
   }
 }
+
+test "a part's buttons fit on a phone, and leave room for its name" {
+  set_time_limit(120s)
+  tab = open(offset_barge())
+  select(tab, to_bilge[..each(2, 3)])
+  tab.click("Mirror")
+  for width in [390, 360, 320] {
+    tab.resize(width, 800)
+    expect tab.bounding_box(css(".part h2")).width >= 100.0
+    expect tab.bounding_box("Mirror").y == tab.bounding_box("Edit").y
+    for target in ["html", ".tab-body", ".part", ".part .buttons"] {
+      expect not tab.overflows_horizontally(css(target))
+    }
+  }
+}

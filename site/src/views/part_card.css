@@ -1,7 +1,8 @@
 .part { display: grid; gap: 0.75rem; padding: 1rem; }
 header { display: flex; align-items: center; gap: 0.25rem; }
 h2, h3 { flex: 1; margin: 0; overflow-wrap: anywhere; }
-h2 { font-size: 1.1rem; }
+h2 { flex-basis: 7.5rem; font-size: 1.1rem; }
+.buttons { display: flex; flex-wrap: wrap; gap: 0.25rem; }
 h3 { font-size: 0.875rem; }
 dl { display: grid; grid-template-columns: 7.5rem minmax(0, 1fr); gap: 0.45rem 0.5rem; align-items: baseline; margin: 0; }
 dt, dd { margin: 0; }

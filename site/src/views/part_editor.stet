@@ -91,7 +91,7 @@ pub view PartButtons(id: Id) {
       data-tip="Adds its twin on the other side of the ship"
       on.click={if event.click_count <= 1 { mirror(id) }}
     >
-      <Icon name={icons.flip_horizontal_2}/>"Mirror"
+      <Icon name={icons.flip_vertical_2}/>"Mirror"
     </button>
   }
   if store.results.need(id) is some(need) {
