@@ -1,7 +1,7 @@
 import test_tabs { BrowserTab, css, open_tab, role }
-import ./driver { drag, fill, import_outline, mark, open, open_orders }
+import ./driver { drag, fill, import_outline, mark, open, open_orders, select }
 import ./rules/barge { date, plate }
-import ./rules/outline { Grade, Part, Piece, Stage, Steel }
+import ./rules/outline { Grade, Part, Piece, Position, Stage, Steel }
 import ./rules/plan { Plan }
 import ./rules/sample
 import ./rules/units { Meters }
@@ -95,6 +95,26 @@ test "an outline of 10,000 pieces can be previewed, applied and reloaded" {
   tab.click("Apply")
   tab.reload()
   expect tab.texts(css("#hull-weight dd")) == ["20,000.0 t", "10,000 pieces in 1,101 stages"]
+}
+
+test "a side of 10,000 pieces can be mirrored" {
+  set_time_limit(5m)
+  var plan = large_plan()
+  panels = List.filled_by(1000, number => panel(number))
+  side = Stage { id: 20_000, name: "Port side", days: 5, parts: panels }
+  plan.hull = Stage { id: 20_001, name: "Carrier", days: 60, parts: [:stage(side)] }
+  plan.hull.edit_pieces(it => Piece {
+    ..it,
+    id: 30_000 + it.id,
+    position: Position { ..it.position, y: 3 },
+  })
+
+  tab = open(plan)
+  select(tab, ["Port side"])
+  tab.click("Mirror")
+  tab.reload()
+  expect tab.texts(css("#hull-weight dd")) == ["20,000.0 t", "20,000 pieces in 2,003 stages"]
+  expect tab.texts(css("#hull-center dd"))[1].ends_with("on the centerline")
 }
 
 test "of 10,000 problems, the first 20 are listed and the rest are counted" {
