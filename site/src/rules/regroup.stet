@@ -73,11 +73,24 @@ spec fn comes_before(parts: [Part], id: Id, next: Id?) -> Bool {
   }
 }
 
+// Whether the outline has this very part, in the place's stage, with nothing between the two.
+pub spec fn is_followed_by(stage: Stage, part: Part, place: Place) -> Bool {
+  any at, it in stage.parts {
+    (it == part and stage.id == place.into and stage.parts.get(at + 1)?.id() == place.before)
+      or (it is :stage(inner) and is_followed_by(inner, part, place))
+  }
+}
+
 // Whether a tally asks which stage this part is joined in.
 spec fn asks_where(sought: Tally, id: Id) -> Bool { sought is :joined(part, _) and part == id }
 
 // Returns a part, however deep it is, and the place that's just after it.
 pub fn find(stage: Stage, id: Id) -> (Part, Place)? {
+  claim (result is none) == (tally(stage, :with_id(id)) == 0)
+  claim if result is some((part, place)) {
+    part.id() == id and is_followed_by(stage, part, place) and has_stage(stage, place.into, none)
+  }
+
   for at, part in stage.parts {
     if part.id() == id {
       return (part, Place { into: stage.id, before: stage.parts.get(at + 1)?.id() })

@@ -1,6 +1,5 @@
 // What a part's twin on the other side of the ship is called.
 import unicode
-import ./units { Name }
 
 table other_side(word: Str) -> Str? {
   "port"      => "starboard"
@@ -10,8 +9,8 @@ table other_side(word: Str) -> Str? {
   else        => none
 }
 
-pub fn twin_name(name: Name) -> Name {
-  var swapped = "", rest: Str = name
+pub fn twin_name(name: Str) -> Text {
+  var swapped = "", rest = name
   while not rest.is_empty() {
     (word, after_word) = unicode.split_prefix_where(rest, unicode.is_word_char)
     (gap, after_gap) = unicode.split_prefix_where(after_word, c => not unicode.is_word_char(c))

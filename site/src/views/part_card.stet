@@ -19,7 +19,9 @@ pub view PartCard() {
 }
 
 view StageFacts(job: Job) {
-  <header><h2>{job.stage.name}</h2><div class="buttons"><PartButtons id={job.stage.id}/></div></header>
+  <header>
+    <h2>{job.stage.name}</h2><div class="buttons"><PartButtons id={job.stage.id}/></div>
+  </header>
   <dl>
     <dt>"Weight"</dt>
     <dd>
@@ -38,7 +40,9 @@ view StageFacts(job: Job) {
 view PieceFacts(need: Need) {
   live steel = need.piece.steel
 
-  <header><h2>{need.piece.name}</h2><div class="buttons"><PartButtons id={need.piece.id}/></div></header>
+  <header>
+    <h2>{need.piece.name}</h2><div class="buttons"><PartButtons id={need.piece.id}/></div>
+  </header>
   <dl>
     <dt>"Steel"</dt>
     <dd>
