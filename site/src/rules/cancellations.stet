@@ -138,6 +138,7 @@ pub proof fn adds_up(was: [Piece], hull: Stage, batch: Batch) {
     was.sum(earlier => share(earlier, now, batch))
       == if is_in(now, batch) { now.steel.kilograms } else { 0 }
   } by {
+    // Only the earlier piece with the same id has a share in this one.
     only_one(was, now.id, earlier => share(earlier, now, batch))
   }
 
