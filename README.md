@@ -71,6 +71,17 @@ The proofs are about calls that return. Most are about site/src/rules, up to the
 - Checked by the compiler: the code that reads a file and works out its preview can't save anything, and nor can the code that closes one.
 - Only tested: that "Cancel" runs just that code, and that a preview closes when another tab changes the plan.
 
+**A twin weighs what its part does, and the two together balance on the centerline.**
+- Proved: the two weigh the same, are as far forward and as high, and their moments about the centerline cancel exactly. The twin has a copy of each piece and stage, in the same order, with the same steel, size, shape and days, and with Y changed in sign. None of its steel is on order. The hull gains just the twin, which goes in the part's stage, before whatever followed the part.
+- Only tested: what a twin is called, that its ids are new, and that the button mirrors the selected part, selects the twin and is one step to undo.
+
+**Each lift in a twin starts with the same loads and verdict as the one that it was copied from.**
+- Proved: at every depth, a twin has a lift just where its part does, with the same crane and gear. The hooks change sign only if they're side to side, and checking the two gives the same loads and verdict, whatever the crane's limits are.
+
+**A mirroring that's refused changes nothing.**
+- Proved: the rule refuses exactly when the part isn't inside the hull, one of its pieces has a Y of 0, or a part already has one of the new names. It then leaves the plan as it was. Working out those names is only tested.
+- Only tested: the piece or name in the message, and that the page then saves nothing and has no step to undo.
+
 **These rely on each id naming one thing.**
 - Checked at run time: a plan's ids are distinct, its lifts' cranes are there, and it's at most 12 levels deep. A change that fails this is refused, even if it's a move.
 - Proved: the first two are true of every plan that's read from a file or from storage, or that an edit saves. Adding or deleting a part changes the hull's totals by just that part.
