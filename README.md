@@ -25,28 +25,30 @@ Ctrl+Z undoes a change, and Ctrl+Shift+Z redoes it. The buttons at the top save 
 
 ## The rules, and what's proved
 
-The proofs are about calls that return. Most are about site/src/rules, up to the `Survey` that the page draws from. That nothing overflows is checked at run time, and tested with the largest values that can be entered.
+Most of the proofs are about the *survey*: the weights, lifts, dates and orders that site/src/rules works out from the plan, and that the page then draws. They say that an answer is right, and not that there always is one. That nothing overflows is checked at run time, and tested with the largest values that can be entered.
+
+**Each rule is proved of the plan that one tab holds.** That a tab notices another's changes is only tested, and it fails once that tab has been unable to save. It can then put steel that another tab has ordered in the file for the mill, and its Undo can erase that order (REVIEWS.md, bug 1).
 
 **Regrouping never changes the finished hull's weight or center of gravity.**
-- Proved: moving a part or ungrouping a stage loses, repeats and alters no piece, so the hull's weight and its three moments stay exactly the same. That goes for the plan that the page then saves, too. Each stage in the survey has the weight and moments of all that's in it, and a center of gravity is right to the nearest centimeter.
+- Proved: moving a part or ungrouping a stage loses, repeats and alters no piece, so the hull's weight and its balance in all three directions stay exactly the same. That goes for the plan that the page then saves, too. Each stage in the survey has the weight and balance of all that's in it, and a center of gravity is right to the nearest centimeter.
 - Proved: a move is made exactly when the part is there, and its new stage is there and outside it. The part lands where it was put, every other part stays in its stage, and every stage keeps its days and its lift. A move that's refused changes nothing. Ungrouping removes just the one stage.
 - Only tested: that a drop asks for the right place, that the other parts keep their order, and where an ungrouped stage's parts go.
 
 **A lift passes only if both hooks are within their entered limits.**
-- Proved: the survey checks every lift, with its own stage's whole weight and balance, its own hooks and its own crane, and flags each one that doesn't pass. It's balanced along the line of its hooks. A hook is at fault exactly when it's over its limit, or the block tips.
+- Proved: the survey checks every lift, with its own stage's whole weight and balance, its own hooks and its own crane, and flags each one that doesn't pass. Balance is checked only along the line of the hooks, and not across it. A hook is marked as at fault exactly when it's over its limit, or the block tips.
 - Proved: a lift passes exactly when its center of gravity is between the hooks, and each hook's share and gear are within its limit. Each load is that share, rounded up to 0.1 t, plus the gear. Rounding never changes the verdict, and a stage that outweighs both limits together is always flagged. Hooks that are slid as the page suggests do pass.
 - Proved: the report that's worked out for a regrouping names every lift whose loads or verdict have changed, or that has gone.
 - Only tested: that report's figures, the parts that are offered to be left off, that a remedy is found at all, that none takes the steel from under a hook, and the warning of a hook that has none.
 
 **Each piece's steel is ordered exactly once, allowing for lead time and yard holidays.**
 - Proved: the survey's orders hold each of the hull's pieces once, and nothing else. Pieces share an order exactly when their week, grade, thickness, "Ordered on" and kept lead time match. No order is empty, each weighs what its pieces do and has their earliest dates, and they're sorted by week, grade and thickness.
-- Proved: each stage has just its working days, and ends on the last one before its next stage starts, or for the hull, by the due date. A piece's steel is due on the last working day before its stage starts. Its order date is the last working day that allows its whole lead time. That's the one that it keeps from being ordered, or else the one that was entered for its grade, or else the usual one. Working days are those that the weekdays and the entered holidays give, and weeks begin on Monday.
+- Proved: each stage has just its working days, and ends on the last one before its next stage starts, or for the hull, by the due date. A piece's steel is due on the last working day before its stage starts. Its order date is the last working day that allows its whole lead time. An ordered piece has its own lead time. Any other has the one that was entered for its grade, or else the grade's usual one. Working days are those that the weekdays and the entered holidays give, and weeks begin on Monday.
 - Proved: marking an order as placed, or taking that back, changes just its pieces' "Ordered on" and kept lead time, and marking never changes either if the piece is already on order. Editing a piece changes no other, and can't change its steel while it stays on order. A piece is overdue or late exactly when its dates say so, and its order is then flagged too. No file is opened that has an order dated after tomorrow.
 - Only tested: the usual lead times, that each button is given its own order, and that an order isn't marked with a future date.
 
 **Steel that's on order is never in the file of steel to order.**
-- Proved: of the orders that it's given, that file is written from just those with no "Ordered on", and the other file from the rest. Neither is written until the check for another tab's work has passed.
-- Only tested: that each button gives its own file, from the orders that the filters show, and the text of the rows.
+- Proved: the file of steel to order takes just the orders with no "Ordered on", and the file of placed orders takes the rest. The tab looks for another tab's changes before it writes either.
+- Only tested: that each button gives its own file, that it starts from the orders that the filters show, and the text of the rows.
 
 **Changing a grade's lead time changes nothing about steel that's already on order.**
 - Proved: a piece that's on order has the same lead time and dates, which its week and status go by, whatever the grades' lead times are.
@@ -55,13 +57,14 @@ The proofs are about calls that return. Most are about site/src/rules, up to the
 - Only tested: the lead time that's kept by a piece that's added as ordered, or that comes from an older plan.
 
 **Within a plan, ordered steel stays on order or on the list to cancel, until the buyer clicks "Done" or undoes the marking.**
-- Proved: whatever an edit or an import does, the plan that's saved has the lines that it had, and adds just the weight that the edit took off order, for each grade, thickness and "Ordered on". A regrouping leaves the list alone. Nothing else saves a plan but "Done", undo, redo and replacing the whole plan.
+- Proved: an edit or an import keeps the lines that were on the list, and adds just the weight that it took off order, for each grade, thickness and "Ordered on". A regrouping leaves the list alone. Nothing else saves a plan but "Done", undo, redo and replacing the whole plan.
 - Only tested: what those four do to the list, the names on a line, and that a change adds just one line for each grade, thickness and "Ordered on".
 
 **After an import, the outline has each of the file's rows exactly once, and nothing else.**
 - Proved: the outline that's built from the rows that were read has a part for each, with its name, its stage, and its days or its steel, position and size. It has no other parts, and nothing else in the plan differs. A stage whose name stays keeps its lift, and a new one has none.
 - Checked at run time: the rows have one hull, and none is left outside it.
 - Only tested: reading the rows from the file, which files are refused, the order of a stage's parts, the preview, and that "Apply" saves the outline that was previewed. So is the rule that importing the same file again, or the plan's own download, changes nothing, which is tried on generated outlines and names.
+- Known to fail: a decimal comma without quotes, as in 12,5, is read as two cells, so the row can be imported with wrong figures (REVIEWS.md, bug 3).
 
 **Every kilogram that was on order before an import is still on order or listed to cancel, never both.**
 - Proved: for each grade, thickness and "Ordered on", the weight that's on order in the old outline is that in the new one plus the weight that's listed for the change. A piece whose name stays keeps its "Ordered on" and lead time if its grade and thickness are the same and it's no heavier. No other piece is on order.
@@ -84,13 +87,14 @@ The proofs are about calls that return. Most are about site/src/rules, up to the
 
 **These rely on each id naming one thing.**
 - Checked at run time: a plan's ids are distinct, its lifts' cranes are there, and it's at most 12 levels deep. A change that fails this is refused, even if it's a move.
-- Proved: the first two are true of every plan that's read from a file or from storage, or that an edit saves. Adding or deleting a part changes the hull's totals by just that part.
+- Proved: no plan gets round the checks of ids and cranes, whether it's read from a file or from storage, or saved by an edit. Adding or deleting a part changes the hull's totals by just that part.
 - Only tested: the limit on depth, that a fair plan is accepted, that one with an unknown field isn't, and that editing a stage keeps its parts. New ids are drawn at random, so it's only very unlikely that one is used again.
 
 **The plan isn't lost.**
-- Proved: no change, undo or redo is saved until the check for another tab's work has passed.
-- Only tested: that this check finds such work, that a form closes when its plan is replaced, and that a plan which can't be read is offered as a file. That a change outlasts a killed browser was tried by hand.
+- Proved: only that a tab looks for another's changes before it saves a change, an undo or a redo, and doesn't save if it finds any.
+- Only tested: that a saved plan comes back, that a form closes when its plan is replaced, and that a plan which can't be read is offered as a file. That a change outlasts a killed browser was tried by hand.
 - Not covered: if two tabs save within a few milliseconds, one change may be lost. A reload loses a form that hasn't been saved. Chromium has room for a plan of about 20,000 pieces. With more, the page says that it couldn't save, and the plan has to be kept in a file.
+- Known to fail: once that message is dismissed, later changes go unsaved with no warning (REVIEWS.md, bug 2).
 
 All that the page draws is only tested, including its subtotals, its chart (though a bar's least height is proved), its CSV and its report of a move. So are its forms, undo, saving and files. That "Import outline" opens the browser's file chooser was tried by hand. The page tests compare it with a small barge that was worked out by hand, in site/src/rules/barge.tests. The proofs about what the page saves rely on Stet's experimental model of a page.
 
