@@ -1,4 +1,5 @@
 // The browser has no room for a change.
+import random
 import test_tabs { BrowserTab, css, role, wait }
 import ./driver { mark, open_orders }
 import ./navigation { Tab }
@@ -59,4 +60,55 @@ test "the warning that the plan isn't saved stays until a save succeeds" {
   expect not is_warned(tab)
   reload(tab)
   expect heading(tab) == "4.000 t still to order, of 40.000 t"
+}
+
+table Steel | label: Str {
+  deck      | "20.000 t of A, 15 mm"
+  bottom    | "16.000 t of A, 12 mm"
+  bulkhead  | "4.000 t of AH36, 10 mm"
+}
+
+type Deed = mark(Steel) | saturdays | undo | redo | dismiss | reload
+data Step { deed: Deed, is_full: Bool }
+
+// A page is slow to open, so a few long runs try more than many short ones would.
+fn steps_from(seed: u64) -> List<Step> {
+  deeds: List<Deed> = [
+    :mark(:deck), :mark(:bottom), :mark(:bulkhead), :saturdays, :undo, :undo, :redo, :dismiss,
+    :reload,
+  ]
+  var rng = random.new(seed)
+  List.filled_by(30, _ => Step { deed: deeds[rng.below(deeds.size)], is_full: rng.below(3) == 0 })
+}
+
+fn take_step(tab: BrowserTab, step: Step) {
+  tab.set_storage_full(step.is_full)
+  match step.deed {
+    :mark(steel) => if tab.is_visible("Mark {steel.label} as ordered") { mark(tab, steel.label) }
+    :saturdays => toggle_saturdays(tab)
+    :undo => tab.press_in(role(:tab, "Steel orders"), "ctrl+z")
+    :redo => tab.press_in(role(:tab, "Steel orders"), "ctrl+shift+z")
+    :dismiss => dismiss_all(tab)
+    :reload => reload(tab)
+  }
+
+  wait(1s)
+}
+
+fn plan_on_screen(tab: BrowserTab) -> Text {
+  tab.click("Plan")
+  tab.click("Save to a file")
+  tab.downloads().last()?.text() else panic("it has just been downloaded")
+}
+
+test "whatever is done, the page says so if the plan on screen isn't saved" {
+  set_time_limit(120s)
+  tab = open_orders()
+  for step in steps_from(each(1, 2, 3)) {
+    before = tab.stored(:unsent, "plan")
+    take_step(tab, step)
+    saved = tab.stored(:unsent, "plan")
+    expect saved == plan_on_screen(tab) or is_warned(tab)
+    expect saved == before or not is_warned(tab)
+  }
 }
