@@ -93,8 +93,7 @@ Most of the proofs are about the *survey*: the weights, lifts, dates and orders 
 **The plan isn't lost.**
 - Proved: only that a tab looks for another's changes before it saves a change, an undo or a redo, and doesn't save if it finds any.
 - Only tested: that a saved plan comes back, that a form closes when its plan is replaced, and that a plan which can't be read is offered as a file. That a change outlasts a killed browser was tried by hand.
-- Not covered: if two tabs save within a few milliseconds, one change may be lost. A reload loses a form that hasn't been saved. Chromium has room for a plan of about 20,000 pieces. With more, the page says that it couldn't save, and the plan has to be kept in a file.
-- Known to fail: once that message is dismissed, later changes go unsaved with no warning (REVIEWS.md, bug 2).
+- Not covered: if two tabs save within a few milliseconds, one change may be lost. A reload loses a form that hasn't been saved. Chromium has room for a plan of about 20,000 pieces. With more, the plan has to be kept in a file.
 
 All that the page draws is only tested, including its subtotals, its chart (though a bar's least height is proved), its CSV and its report of a move. So are its forms, undo, saving and files. That "Import outline" opens the browser's file chooser was tried by hand. The page tests compare it with a small barge that was worked out by hand, in site/src/rules/barge.tests. The proofs about what the page saves rely on Stet's experimental model of a page.
 
@@ -106,6 +105,7 @@ All that the page draws is only tested, including its subtotals, its chart (thou
 - **No change is offered that takes all the steel from under a hook that had some.** The verdict still goes by balance and limits alone, since yards use spreader beams. A hook that's beyond its stage's steel gets a warning in the Assembly tab, in the Lifts tab and in a move's report.
 - **When another tab replaces the whole plan, or undoes or redoes that, an open form saves nothing, and closes with a message.** So does a question about deleting or replacing, and what's half typed in the Yard tab is cleared.
 - **A new plan's holidays are an example,** and the Yard tab says to check them against the yard's own calendar. They're Korea's main ones for 2027, and a summer shutdown. The page warns if work still to come is in a year in which no holiday begins.
+- **While the plan on screen isn't saved, a warning says to save it to a file.** It can't be dismissed, and goes when a save succeeds.
 - **The question before replacing a plan says how many lines to cancel would go with it.**
 
 ### Mirroring

@@ -78,3 +78,6 @@ dialog.import > .scrolls { flex: 0 1 auto; min-height: 2rem; overflow: auto; ove
   .masthead h1 svg { display: none; }
   .masthead .toolbar { gap: 0; }
 }
+
+/* What a link scrolls to mustn't end up under the warning of an unsaved plan. */
+html:has(.unsaved) { scroll-padding-top: 8rem; }

@@ -10,6 +10,7 @@ import ./store
 import ./views/figures { Figures }
 import ./views/outline_import { OutlineImport }
 import ./views/part_editor { PartDialog }
+import ./views/save_warning { SaveWarning }
 import ./views/toolbar { Toolbar }
 import ./views/workspace { Workspace }
 
@@ -56,6 +57,7 @@ view Page() {
       <Figures/>
       <Toolbar/>
     </header>
+    <SaveWarning/>
     <main><Workspace/></main>
     <PartDialog/>
     <OutlineImport/>

@@ -165,7 +165,7 @@ test "if the browser can't save, the page says so and the move still shows" {
   tab = open_barge()
   tab.set_storage_full(true)
   drag(tab, "Fore block", "Aft block")
-  expect tab.has_text(css("#notices"), "save") and tab.is_visible("1 of 1 flagged")
+  expect tab.has_text(css(".unsaved"), "save") and tab.is_visible("1 of 1 flagged")
 
   // The older plan that's still in storage mustn't be taken for another tab's work.
   tab.hide()

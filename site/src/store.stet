@@ -28,6 +28,7 @@ live saved = storage.slot(
   from_text: read_saved,
   to_text: to_json,
   area: :unsent,
+  shows_notice: false,
   on.outside_change: forget_history(),
 )
 
@@ -39,6 +40,7 @@ pub live can_redo = @history.can_redo()
 pub var last_move: (Text, Impact)? = none
 
 pub live current = @saved.value
+pub live is_unsaved = @saved.has_failed
 pub live is_untouched = @saved.found is none and @earlier.found is none
 pub live is_unreadable = @saved.is_unreadable or (@saved.found is none and @earlier.is_unreadable)
 pub live results = Survey(@current)

@@ -117,6 +117,28 @@ test "a side of 10,000 pieces can be mirrored" {
   expect tab.texts(css("#hull-center dd"))[1].ends_with("on the centerline")
 }
 
+// This fits in the browser, but wouldn't if its side were mirrored.
+fn carrier_file() -> Text {
+  plates = List.filled_by(12_000, at => "Plate {at + 1},Port side,,2000,A,12,2,3,0")
+  top = "Carrier,,60\nPort side,Carrier,5\nKeel,Carrier,,10000,EH36,30,2,0,0"
+  "{barge.file.lines()[0]}\n{top}\n{plates.join("\n")}"
+}
+
+test "a plan that outgrows the browser is warned of until that's undone" {
+  set_time_limit(5m)
+  tab = open(sample.empty(date("2027-03-01")))
+  import_outline(tab, carrier_file())
+  tab.click("Apply")
+  select(tab, ["Port side"])
+  tab.click("Mirror")
+  expect tab.has_text(css(".unsaved"), "Save the plan to a file")
+  tab.click("Undo")
+  expect tab.count(css(".unsaved")) == 0
+  tab.reload()
+  tab.click(role(:tab, "Steel orders"))
+  expect tab.texts(css(".weekly h2")) == ["24,010.000 t still to order, of 24,010.000 t"]
+}
+
 test "of 10,000 problems, the first 20 are listed and the rest are counted" {
   set_time_limit(3m)
   tab = open(sample.empty(date("2027-03-01")))

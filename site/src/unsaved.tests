@@ -62,6 +62,19 @@ test "the warning that the plan isn't saved stays until a save succeeds" {
   expect heading(tab) == "4.000 t still to order, of 40.000 t"
 }
 
+test "on a phone the warning stays in sight, and doesn't hide what a link scrolls to" {
+  tab = open_orders()
+  tab.set_storage_full(true)
+  mark(tab, "20.000 t of A, 15 mm")
+  tab.click("Mark 20.000 t of A, 15 mm as not ordered")
+  tab.resize(320, 568)
+  tab.click("See what to cancel")
+  wait(1s)
+  (warning, tabs) = (tab.bounding_box(css(".unsaved")), tab.bounding_box(css(".tab-row")))
+  expect warning.y == 0.0 and tabs.y >= warning.height
+  expect not tab.overflows_horizontally(css("html"))
+}
+
 table Steel | label: Str {
   deck      | "20.000 t of A, 15 mm"
   bottom    | "16.000 t of A, 12 mm"

@@ -1,0 +1,10 @@
+// Stays above everything else for as long as the plan on screen isn't saved.
+import ../store
+
+pub view SaveWarning() {
+  if store.is_unsaved {
+    <p class="unsaved alert danger" role="alert">
+      "Your changes couldn't be saved on this device. Save the plan to a file from the Plan menu, or you'll lose them."
+    </p>
+  }
+}
