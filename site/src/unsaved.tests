@@ -1,8 +1,10 @@
 // The browser has no room for a change.
 import random
-import test_tabs { BrowserTab, css, role, wait }
+import test_tabs { BrowserTab, css, open_tab, role, wait }
 import ./driver { mark, open_orders }
 import ./navigation { Tab }
+import ./rules/barge
+import ./rules/plan { to_json }
 
 with test_tabs
 
@@ -29,6 +31,12 @@ fn toggle_saturdays(tab: BrowserTab) {
 fn reload(tab: BrowserTab) {
   tab.reload()
   tab.click(role(:tab, "Steel orders"))
+}
+
+fn plan_on_screen(tab: BrowserTab) -> Text {
+  tab.click("Plan")
+  tab.click("Save to a file")
+  tab.downloads().last()?.text() else panic("it has just been downloaded")
 }
 
 test "the warning that the plan isn't saved stays until a save succeeds" {
@@ -75,6 +83,41 @@ test "on a phone the warning stays in sight, and doesn't hide what a link scroll
   expect not tab.overflows_horizontally(css("html"))
 }
 
+const changed_elsewhere = "The plan has changed in another tab"
+
+test "a tab that couldn't save says when another has, and changes nothing until it's reloaded" {
+  set_time_limit(120s)
+  first = open_orders()
+  second = open_tab("/")
+  second.click(role(:tab, "Steel orders"))
+  first.set_storage_full(true)
+  toggle_saturdays(first)
+  first.set_storage_full(false)
+  expect not alerts(first, changed_elsewhere)
+  mark(second, "16.000 t of A, 12 mm")
+  theirs = second.stored(:unsent, "plan")
+  expect alerts(first, changed_elsewhere) and alerts(first, "reload") and is_warned(first)
+
+  first.click("Download CSV")
+  expect first.downloads().is_empty() and first.has_text(css(".toast"), "reload")
+  first.click("Undo")
+  toggle_saturdays(first)
+  first.click(role(:tab, "Yard"))
+  first.click("Remove New Year")
+  expect first.is_visible("Remove New Year") and first.is_checked("The yard works on Saturdays")
+  var own = barge.due_in_april()
+  own.calendar.works_saturdays = true
+  expect plan_on_screen(first) == to_json(own) and first.stored(:unsent, "plan") == theirs
+
+  for tab in [first, second] {
+    reload(tab)
+    expect heading(tab) == "24.000 t still to order, of 40.000 t"
+    expect tab.count(css(".to-cancel")) == 0 and not alerts(tab, changed_elsewhere)
+    tab.click(role(:tab, "Yard"))
+    expect not tab.is_checked("The yard works on Saturdays")
+  }
+}
+
 table Steel | label: Str {
   deck      | "20.000 t of A, 15 mm"
   bottom    | "16.000 t of A, 12 mm"
@@ -106,12 +149,6 @@ fn take_step(tab: BrowserTab, step: Step) {
   }
 
   wait(1s)
-}
-
-fn plan_on_screen(tab: BrowserTab) -> Text {
-  tab.click("Plan")
-  tab.click("Save to a file")
-  tab.downloads().last()?.text() else panic("it has just been downloaded")
 }
 
 test "whatever is done, the page says so if the plan on screen isn't saved" {
