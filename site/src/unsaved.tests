@@ -4,7 +4,7 @@ import test_tabs { BrowserTab, css, open_tab, role, wait }
 import ./driver { mark, open_orders }
 import ./navigation { Tab }
 import ./rules/barge
-import ./rules/plan { to_json }
+import ./rules/plan { from_json, to_json }
 
 with test_tabs
 
@@ -128,13 +128,16 @@ type Deed = mark(Steel) | saturdays | undo | redo | dismiss | reload
 data Step { deed: Deed, is_full: Bool }
 
 // A page is slow to open, so a few long runs try more than many short ones would.
-fn steps_from(seed: u64) -> List<Step> {
+fn steps_from(seed: u64, count: Int) -> List<Step> {
   deeds: List<Deed> = [
     :mark(:deck), :mark(:bottom), :mark(:bulkhead), :saturdays, :undo, :undo, :redo, :dismiss,
     :reload,
   ]
   var rng = random.new(seed)
-  List.filled_by(30, _ => Step { deed: deeds[rng.below(deeds.size)], is_full: rng.below(3) == 0 })
+  List.filled_by(count, _ => Step {
+    deed: deeds[rng.below(deeds.size)],
+    is_full: rng.below(3) == 0,
+  })
 }
 
 fn take_step(tab: BrowserTab, step: Step) {
@@ -154,11 +157,38 @@ fn take_step(tab: BrowserTab, step: Step) {
 test "whatever is done, the page says so if the plan on screen isn't saved" {
   set_time_limit(120s)
   tab = open_orders()
-  for step in steps_from(each(1, 2, 3)) {
+  for step in steps_from(each(1, 2, 3), 30) {
     before = tab.stored(:unsent, "plan")
     take_step(tab, step)
     saved = tab.stored(:unsent, "plan")
     expect saved == plan_on_screen(tab) or is_warned(tab)
     expect saved == before or not is_warned(tab)
+  }
+}
+
+fn saved_orders(tab: BrowserTab) -> List<Text> {
+  plan = from_json(tab.stored(:unsent, "plan") else "") catch _ { panic("a plan is saved") }
+  plan.hull.pieces().filter(piece => piece.ordered_on is not none).map(piece => Text(piece.name))
+}
+
+test "whatever two tabs do, neither erases the other's order or sends it to the mill again" {
+  set_time_limit(3m)
+  tabs = [open_orders(), open_tab("/")]
+  tabs[1].click(role(:tab, "Steel orders"))
+  var ordered_by = Map<Text, Int>()
+  for at, step in steps_from(each(1, 2, 3, 4), 24) {
+    turn = at / 2 % 2
+    tab = tabs[turn]
+    take_step(tab, step)
+    files = tab.downloads().size
+    if tab.is_enabled("Download CSV") { tab.click("Download CSV") }
+    saved = saved_orders(tab)
+    for name, orderer in ordered_by {
+      if orderer == turn { continue }
+      expect saved.has(name)
+      expect not tab.downloads()[files..].any(file => file.text().contains(name))
+    }
+
+    ordered_by = Map.of(saved, name => (name, ordered_by.get(name) else turn))
   }
 }
