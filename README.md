@@ -27,7 +27,7 @@ Ctrl+Z undoes a change, and Ctrl+Shift+Z redoes it. The buttons at the top save 
 
 Most of the proofs are about the *survey*: the weights, lifts, dates and orders that site/src/rules works out from the plan, and that the page then draws. They say that an answer is right, and not that there always is one. That nothing overflows is checked at run time, and tested with the largest values that can be entered.
 
-**Each rule is proved of the plan that one tab holds.** That a tab notices another's changes is only tested, and it fails once that tab has been unable to save. It can then put steel that another tab has ordered in the file for the mill, and its Undo can erase that order (REVIEWS.md, bug 1).
+**Each rule is proved of the plan that one tab holds.** That a tab notices another's changes is only tested.
 
 **Regrouping never changes the finished hull's weight or center of gravity.**
 - Proved: moving a part or ungrouping a stage loses, repeats and alters no piece, so the hull's weight and its balance in all three directions stay exactly the same. That goes for the plan that the page then saves, too. Each stage in the survey has the weight and balance of all that's in it, and a center of gravity is right to the nearest centimeter.
@@ -106,6 +106,7 @@ All that the page draws is only tested, including its subtotals, its chart (thou
 - **When another tab replaces the whole plan, or undoes or redoes that, an open form saves nothing, and closes with a message.** So does a question about deleting or replacing, and what's half typed in the Yard tab is cleared.
 - **A new plan's holidays are an example,** and the Yard tab says to check them against the yard's own calendar. They're Korea's main ones for 2027, and a summer shutdown. The page warns if work still to come is in a year in which no holiday begins.
 - **While the plan on screen isn't saved, a warning says to save it to a file.** It can't be dismissed, and goes when a save succeeds.
+- **If another tab saves while this one has unsaved changes, this one says so, and keeps its own plan on screen.** Until it's reloaded, it refuses every change, undo, redo and both order files. "Save to a file" and "Download outline" still work.
 - **The question before replacing a plan says how many lines to cancel would go with it.**
 
 ### Mirroring

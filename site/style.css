@@ -80,4 +80,4 @@ dialog.import > .scrolls { flex: 0 1 auto; min-height: 2rem; overflow: auto; ove
 }
 
 /* What a link scrolls to mustn't end up under the warning of an unsaved plan. */
-html:has(.unsaved) { scroll-padding-top: 8rem; }
+html:has(.unsaved) { scroll-padding-top: 9rem; }

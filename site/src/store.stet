@@ -32,6 +32,14 @@ live saved = storage.slot(
   on.outside_change: forget_history(),
 )
 
+// While a save has failed, the slot keeps this tab's plan and takes no other. So another tab's save
+// is found by comparing storage with what was left there.
+var left_in_storage: Text? = none
+live other_tabs = storage.watch("plan", on.outside_change: catch_up())
+
+// Whether another tab has saved while this one had unsaved changes. Only a reload ends that.
+pub var must_reload = false
+
 var history = undo.History<Plan>.new(max_steps: 200)
 pub live can_undo = @history.can_undo()
 pub live can_redo = @history.can_redo()
@@ -69,8 +77,13 @@ task follow_the_date {
 task catch_up_on_waking {
   loop {
     await Window.wait_for(["visibilitychange", "pageshow"])
-    @saved.read_again()
+    catch_up()
   }
+}
+
+fn catch_up() {
+  @saved.read_again()
+  if @is_unsaved and saved_text() != @left_in_storage { @must_reload = true }
 }
 
 fn local_date() -> time.Date { locale.local_date(Clock.now()) else time.date(Clock.now()) }
@@ -135,7 +148,12 @@ fn apply(make: fn(edit Plan) fails Refusal) -> Bool {
 // A change that was chosen from an old plan may not suit the newest, so it has to be chosen again.
 pub fn check_up_to_date() -> Bool {
   shown = copy @current
-  @saved.read_again()
+  catch_up()
+  if @must_reload {
+    toasts.show("The plan has changed in another tab, so reload this page first.", kind: :error)
+    return false
+  }
+
   if @current == shown { return true }
   toasts.show("The plan has changed in another tab. Look at it, and try again.", kind: :error)
   false
@@ -150,6 +168,7 @@ fn accept(was: Plan, now: Plan) {
 
 fn save(plan: Plan) {
   @saved.set(plan)
+  @left_in_storage = if @is_unsaved { saved_text() } else { none }
   forget_move()
 }
 

@@ -1,7 +1,7 @@
 // The browser has no room for a change.
 import random
 import test_tabs { BrowserTab, css, open_tab, role, wait }
-import ./driver { mark, open_orders }
+import ./driver { download_outline, mark, open_orders, start_empty }
 import ./navigation { Tab }
 import ./rules/barge
 import ./rules/plan { from_json, to_json }
@@ -116,6 +116,30 @@ test "a tab that couldn't save says when another has, and changes nothing until 
     tab.click(role(:tab, "Yard"))
     expect not tab.is_checked("The yard works on Saturdays")
   }
+}
+
+test "it refuses even if it didn't hear the other's save, or that has since been undone" {
+  set_time_limit(120s)
+  tab = open_orders()
+  mark(tab, "20.000 t of A, 15 mm")
+  before = tab.stored(:unsent, "plan")
+  tab.set_storage_full(true)
+  toggle_saturdays(tab)
+  toggle_saturdays(tab)
+  tab.click("Undo")
+  tab.set_storage_full(false)
+  own = plan_on_screen(tab)
+
+  for text in [some(to_json(barge.plan())), before] {
+    tab.store(:unsent, "plan", text, is_heard: false)
+    for button in ["Redo", "Undo", "Download placed orders", "Download CSV"] { tab.click(button) }
+    expect tab.stored(:unsent, "plan") == text and alerts(tab, changed_elsewhere)
+  }
+
+  start_empty(tab)
+  expect tab.downloads().size == 1 and plan_on_screen(tab) == own
+  download_outline(tab)
+  expect tab.downloads()[2].text().contains("Keel")
 }
 
 table Steel | label: Str {

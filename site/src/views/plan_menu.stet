@@ -17,7 +17,8 @@ fn download() {
 }
 
 fn download_outline() {
-  if not store.check_up_to_date() { return }
+  // A tab that has to be reloaded can still give up the plan that it shows.
+  if not (store.must_reload or store.check_up_to_date()) { return }
   text = outline_sheet.to_csv(store.current.hull) catch refusal {
     toasts.show(refusal.reason, kind: :error)
     return
