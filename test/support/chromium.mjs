@@ -13,6 +13,7 @@ const types = { ".html": "text/html", ".js": "text/javascript", ".css": "text/cs
 // Calls `run` with a function that opens a window on the site.
 export async function withChromium(run) {
   const server = createServer((request, response) => {
+    if (request.url === "/hold") return server.emit("held", response);
     const file = join(process.env.SITE, request.url === "/" ? "index.html" : request.url);
     if (!existsSync(file)) return response.writeHead(404).end();
     response.writeHead(200, { "content-type": types[extname(file)] ?? "" }).end(readFileSync(file));
@@ -87,7 +88,7 @@ class Window {
   settle() {
     return this.run(async () => {
       await Promise.allSettled(document.getAnimations().map((animation) => animation.finished));
-      await new Promise((resolve) => requestIdleCallback(resolve));
+      await new Promise((resolve) => requestAnimationFrame(() => setTimeout(resolve, 50)));
     });
   }
 
@@ -125,6 +126,18 @@ class Window {
 
   async click(...labels) {
     for (const label of labels) await this.clickAt(await this.find(label));
+  }
+
+  // Keeps the page's thread busy, as slow drawing would, until the function that's returned is called.
+  async hold() {
+    const held = once(this.server, "held");
+    this.run(() => {
+      const request = new XMLHttpRequest();
+      request.open("GET", "/hold", false);
+      request.send();
+    });
+    const [response] = await held;
+    return () => response.end();
   }
 
   // Replaces the plan with an empty hull, and imports these rows into it.
