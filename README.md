@@ -4,6 +4,7 @@ A ship's assembly outline for a steel buyer. It rolls up weight and balance, che
 
     stet run --watch    # serves the page, and prints its address
     stet test           # needs Node 22.15 or later, and Chromium
+    stet test --scripts # also runs test/, which needs real windows. slow/ is run by hand
     stet prove
     stet release        # writes the site to site/dist
 
@@ -93,7 +94,8 @@ Most of the proofs are about the *survey*: the weights, lifts, dates and orders 
 **The plan isn't lost.**
 - Proved: only that a tab looks for another's changes before it saves a change, an undo or a redo, and doesn't save if it finds any.
 - Only tested: that a saved plan comes back, that a form closes when its plan is replaced, and that a plan which can't be read is offered as a file. That a change outlasts a killed browser was tried by hand.
-- Not covered: if two tabs save within a few milliseconds, one change may be lost. A reload loses a form that hasn't been saved. Chromium has room for a plan of about 20,000 pieces. With more, the plan has to be kept in a file.
+- Not covered: if two windows begin to save at almost the same instant, one change may be lost with no message. In Chromium, slow/measure_gap.mjs found that gap to be usually under 1 ms, and at most 5.2 ms, or 16.3 ms with every core kept busy. It was no wider with 12,001 pieces.
+- Also not covered: a reload loses a form that hasn't been saved. Chromium has room for a plan of about 20,000 pieces. With more, the plan has to be kept in a file.
 
 All that the page draws is only tested, including its subtotals, its chart (though a bar's least height is proved), its CSV and its report of a move. So are its forms, undo, saving and files. That "Import outline" opens the browser's file chooser was tried by hand. The page tests compare it with a small barge that was worked out by hand, in site/src/rules/barge.tests. The proofs about what the page saves rely on Stet's experimental model of a page.
 
@@ -107,6 +109,7 @@ All that the page draws is only tested, including its subtotals, its chart (thou
 - **A new plan's holidays are an example,** and the Yard tab says to check them against the yard's own calendar. They're Korea's main ones for 2027, and a summer shutdown. The page warns if work still to come is in a year in which no holiday begins.
 - **While the plan on screen isn't saved, a warning says to save it to a file.** It can't be dismissed, and goes when a save succeeds.
 - **If another tab saves while this one has unsaved changes, this one says so, and keeps its own plan on screen.** Until it's reloaded, it refuses every change, undo, redo and both order files. "Save to a file" and "Download outline" still work.
+- **A window that's busy while another saves refuses the clicks that were waiting,** if they'd change the plan or write an order file, and says that the plan has changed in another tab. That's so however long it was busy.
 - **The question before replacing a plan says how many lines to cancel would go with it.**
 
 ### Mirroring
@@ -146,11 +149,12 @@ These are the page's own decisions, which the owner may want to change.
 - In a preview, a stage counts as changed if the parts that it keeps are in another order. An empty plan's hull is removed and added if the file's has another name. An import isn't a replacement, so another tab's open form stays open.
 - In a twin's name, a word is a run of letters and digits in any script. So "port-side" and "H30_port" are swapped, and "port2" and "PORT" aren't.
 - A twin's names are compared with those of all the parts and the hull, without the spaces around them, as in an import. Cranes and lines to cancel don't count. If two pieces in a stage share a name, so do their twins. A double click on "Mirror" makes one twin.
+- The page sets one cookie, since a busy window sees that at once and storage only later. It holds just a random number for the latest save, goes to the site's host as any cookie does, and lasts until the browser closes. If a window crashes halfway through a save, the others refuse changes until they're reloaded.
 - Stages go at most 12 levels deep. Undo goes back 200 steps, and is cleared by a reload or by a change in another tab.
 
 ## The code
 
-In site/src, rules/ has the plan and its rules, with no vars or views. drawing/ has the pictures' geometry, preview.stet says what an import would change, store.stet has the state, and views/ has the page.
+In site/src, rules/ has the plan and its rules, with no vars or views. drawing/ has the pictures' geometry, preview.stet says what an import would change, store.stet has the state, stamps.stet tells whether another window has just saved, and views/ has the page.
 
 It uses Stet's look, tree_view, data_table, panes, zoomable, undo, uploads and icons, and the widgets dialog, toasts, tabs, menus, tooltips and shortcuts. It leaves out three that might have fitted:
 - extra/diff_view compares text or prose. An import's preview is sorted by what happens to each part, with lifts and dates that aren't in the file.

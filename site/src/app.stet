@@ -6,6 +6,7 @@ import widgets/toasts
 import widgets/tooltips
 import ./order_sheet
 import ./rules/plan { is_sound }
+import ./stamps
 import ./store
 import ./views/figures { Figures }
 import ./views/outline_import { OutlineImport }
@@ -33,6 +34,9 @@ claim before store.save(_) { store.check_up_to_date returned true }
 
 // Nor is a list of orders written from a plan that another tab has since marked.
 claim before order_sheet.to_csv(_) { store.check_up_to_date returned true }
+
+// Storage alone can't say that, since a busy window's copy of it is out of date.
+claim before order_sheet.to_csv(_) { stamps.is_behind returned false }
 
 type Shortcut = undo | redo
 

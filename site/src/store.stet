@@ -12,6 +12,7 @@ import ./rules/regroup { Place }
 import ./rules/sample
 import ./rules/survey { Survey }
 import ./rules/units { Id }
+import ./stamps
 
 pub var date_today = local_date()
 pub live today = Int(@date_today.day_number())
@@ -140,9 +141,7 @@ fn apply(make: fn(edit Plan) fails Refusal) -> Bool {
     return false
   }
 
-  if changed != was { accept(was, changed) }
-
-  true
+  changed == was or accept(was, changed)
 }
 
 // A change that was chosen from an old plan may not suit the newest, so it has to be chosen again.
@@ -154,22 +153,45 @@ pub fn check_up_to_date() -> Bool {
     return false
   }
 
-  if @current == shown { return true }
+  if @current == shown { return check_not_behind() }
   toasts.show("The plan has changed in another tab. Look at it, and try again.", kind: :error)
   false
 }
 
-fn accept(was: Plan, now: Plan) {
+fn check_not_behind() -> Bool {
+  if not stamps.is_behind() { return true }
+  toasts.show(
+    "The plan has changed in another tab. Wait for that to show, or reload.",
+    kind: :error,
+  )
+  false
+}
+
+fn accept(was: Plan, now: Plan) -> Bool {
   claim before save(plan) { identical(plan, now) }
 
   @history.record(was)
   save(now)
 }
 
-fn save(plan: Plan) {
-  @saved.set(plan)
+// Returns false if it's refused. A plan that the browser has no room for is still shown.
+fn save(plan: Plan) -> ignorable Bool {
+  claim before Storage.set(_, _, _) { last stamps.is_behind returned false }
+
+  // A large change takes long enough to work out that another window may have saved meanwhile.
+  if not check_not_behind() {
+    forget_history()
+    return false
+  }
+
+  stamps.around(() => {
+    @saved.set(plan)
+    not @is_unsaved
+  })
+
   @left_in_storage = if @is_unsaved { saved_text() } else { none }
   forget_move()
+  true
 }
 
 pub fn move(id: Id, place: Place) {

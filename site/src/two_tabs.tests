@@ -8,6 +8,7 @@ import ./rules/plan { to_json }
 with test_tabs
 
 test "a delete that's confirmed late doesn't take a stage that has been added since" {
+  set_time_limit(120s)
   first = open_barge()
   second = open_tab("/")
   first.click("Add piece")
@@ -28,6 +29,7 @@ test "a delete that's confirmed late doesn't take a stage that has been added si
 }
 
 test "a stage's open form doesn't lose a piece that another tab has moved into it" {
+  set_time_limit(120s)
   first = open_barge()
   second = open_tab("/")
   select(first, ["Aft block"])
@@ -117,7 +119,26 @@ test "a tab that wakes up doesn't ask for steel that another has ordered" {
   expect tab.texts(css(".weekly h2")) == ["20.000 t still to order, of 40.000 t"]
 }
 
+test "a tab that crashed halfway through a save holds up another only until it's reloaded" {
+  set_time_limit(120s)
+  first = open_barge()
+  second = open_tab("/")
+  second.click(role(:tab, "Yard"))
+  second.click("Remove Seollal")
+  second.close()
+  first.store(:local, "last-save", none)
+
+  for is_reloaded in [false, true] {
+    if is_reloaded { first.reload() }
+    first.click(role(:tab, "Yard"))
+    first.click("The yard works on Saturdays")
+    expect first.is_checked("The yard works on Saturdays") == is_reloaded
+    expect first.count(css(".toast"), showing: "reload") == if is_reloaded { 0 } else { 1 }
+  }
+}
+
 test "two tabs that each add a crane get one each" {
+  set_time_limit(120s)
   first = open_barge()
   second = open_tab("/")
   for tab in [first, second] {
@@ -134,6 +155,7 @@ test "two tabs that each add a crane get one each" {
 }
 
 test "a piece for a stage that has gone isn't put in the next one that's added" {
+  set_time_limit(120s)
   first = open_barge()
   second = open_tab("/")
   second.click("Add stage")

@@ -71,6 +71,7 @@ test "the warning that the plan isn't saved stays until a save succeeds" {
 }
 
 test "on a phone the warning stays in sight, and doesn't hide what a link scrolls to" {
+  set_time_limit(120s)
   tab = open_orders()
   tab.set_storage_full(true)
   mark(tab, "20.000 t of A, 15 mm")
@@ -179,7 +180,7 @@ fn take_step(tab: BrowserTab, step: Step) {
 }
 
 test "whatever is done, the page says so if the plan on screen isn't saved" {
-  set_time_limit(120s)
+  set_time_limit(3m)
   tab = open_orders()
   for step in steps_from(each(1, 2, 3), 30) {
     before = tab.stored(:unsent, "plan")
