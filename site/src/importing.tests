@@ -87,6 +87,27 @@ test "a file that's canceled or refused changes nothing" {
   expect saved(tab) == to_json(barge.due_in_april()) and tab.is_disabled("Undo")
 }
 
+test "a row with more cells than the heading row is refused, whatever they hold" {
+  set_time_limit(120s)
+  (last_heading, keel) =
+    each(("Z", "12,5,2,0,0"), ("Z", "12,2,0,0,check with class"), ("Z,Note", "12,5,2,0,0,"))
+  tab = open(barge.due_in_april())
+  import_outline(tab, file_with([("Z", last_heading), ("12,2,0,0", keel)]))
+  expect tab.texts(css(".problems b")) == ["Row 5:"] and tab.count(css(".problems li")) == 1
+  expect tab.has_text(css(".problems"), "Decimals take a point")
+  expect tab.has_text(css(".problems"), "a cell with a comma needs quotes")
+  tab.click("Close")
+  expect saved(tab) == to_json(barge.due_in_april()) and tab.is_disabled("Undo")
+}
+
+test "a blank heading counts as a cell, and a blank row can be any length" {
+  tab = open(barge.due_in_april())
+  text = file_with([("Z", "Z,"), ("10000,A,12,2,0,0", `"10,000",A,12.5,2,0,0,check with class`)])
+  import_outline(tab, "{text}\n{",".repeat(12)}")
+  expect named(tab) == ["changed Keel"]
+  expect tab.texts(css("#import-changed small")) == ["Thickness (mm) 12.0 → 12.5"]
+}
+
 // The same outline with its columns reversed, and with all else that should make no difference.
 const untidy_file = """
   \u{feff}Remarks,Z,Y,X,Thickness (mm),Grade,Weight (kg),Days,Joined in,Name
