@@ -2,11 +2,14 @@
 import ./outline { Stage, usual_form }
 import ./plan { max_levels }
 import ./rows { Row, in_cell }
-import ./sheet_lines { BadFile, Line, Problem, lines_of }
+import ./sheet_lines { BadFile, Line, Problem, fits_headings, lines_of }
 
 // Fails with all of the file's problems, in the order of their rows. Where the file leaves out a
 // size, a piece that's in `known` keeps its own.
 pub fn read(text: Str, known: Stage) -> List<Row> {
+  // A row that's too long may have been shifted into the wrong columns, so it's never imported.
+  claim if succeeds { fits_headings(text) }
+
   lines = lines_of(text)
   forms = Map.of(known.pieces(), piece => (in_cell(piece.name), piece.form))
   var found = List<Row>(), problems = name_problems(lines) + hull_problems(lines)

@@ -94,3 +94,34 @@ test "and for a name that's all quotes, signs and spaces" (picks: List<Mark>) {
   hull = Stage { id: 1, name, days: 1, parts: [:piece(barge.hull().pieces()[0])] }
   expect read(to_csv(hull), barge.hull()) == rows_of(:stage(hull))
 }
+
+table Cell | text: Str {
+  blank    | ""
+  space    | " "
+  digit    | "5"
+  group    | "000"
+  word     | "check with class"
+  quoted   | "\"1,5\""
+}
+
+type Pick = Int where 0 <= it <= 8
+
+// Cells are put in anywhere in one of the barge's rows, or in a blank row after them.
+test "a row that's longer than the heading row has just that problem, unless it's blank" (
+  headings: List<Cell>,
+  row: Pick,
+  added: List<(Pick, Cell)>,
+) {
+  var lines: List<Text> = barge.file.lines().map(line => Text(line)) + [",,,,,,,,"]
+  for heading in headings { lines[0].add(",{heading.text}") }
+  var cells = lines[row + 1].split(',').list().map(cell => Text(cell))
+  for (at, cell) in added { cells.insert(at + 1, cell.text) }
+  lines[row + 1] = cells.join(",")
+
+  found = problems(lines.join("\n")).filter(problem => problem.row == row + 2)
+  if added.size > headings.size and cells.any(cell => not cell.is_blank()) {
+    expect found.size == 1 and found[0].reason.contains("more cells")
+  } else {
+    expect not found.any(problem => problem.reason.contains("more cells"))
+  }
+}

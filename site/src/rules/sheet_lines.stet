@@ -29,6 +29,11 @@ pub fn lines_of(text: Str) -> List<Line> {
   })
 }
 
+// Whether no row that isn't blank has more cells than the heading row.
+pub spec fn fits_headings(text: Str) -> Bool {
+  records_of(text) returns records and every record in records { record.1.size <= records[0].1.size }
+}
+
 // The rows that aren't blank, each with its number.
 fn records_of(text: Str) -> List<(Int, List<Text>)> {
   repaired = csv.repair(text, ',', csv.Leniency { quotes: :allow_bare, trim_around_quotes: true })
