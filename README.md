@@ -65,7 +65,10 @@ Most of the proofs are about the *survey*: the weights, lifts, dates and orders 
 - Proved: the outline that's built from the rows that were read has a part for each, with its name, its stage, and its days or its steel, position and size. It has no other parts, and nothing else in the plan differs. A stage whose name stays keeps its lift, and a new one has none.
 - Checked at run time: the rows have one hull, and none is left outside it.
 - Only tested: reading the rows from the file, which files are refused, the order of a stage's parts, the preview, and that "Apply" saves the outline that was previewed. So is the rule that importing the same file again, or the plan's own download, changes nothing, which is tried on generated outlines and names.
-- Known to fail: a decimal comma without quotes, as in 12,5, is read as two cells, so the row can be imported with wrong figures (REVIEWS.md, bug 3).
+
+**No row with more cells than the heading row is imported.**
+- Proved: a file is read only if every row that isn't blank has at most as many cells as the heading row.
+- Only tested: splitting the file into rows and cells, which rows are blank, and the message.
 
 **Every kilogram that was on order before an import is still on order or listed to cancel, never both.**
 - Proved: for each grade, thickness and "Ordered on", the weight that's on order in the old outline is that in the new one plus the weight that's listed for the change. A piece whose name stays keeps its "Ordered on" and lead time if its grade and thickness are the same and it's no heavier. No other piece is on order.
@@ -124,6 +127,7 @@ All that the page draws is only tested, including its subtotals, its chart (thou
 - **The file is CSV in UTF-8,** with a heading row and then a row for each part, in any order. Its columns are Name, Joined in, Days, Weight (kg), Grade, Thickness (mm), X, Y and Z, in any order. Length, Breadth, Height and Shape are optional: without them a known piece keeps its own, and a new one gets the form's defaults. "Download outline" writes all thirteen.
 - **A stage has Days, and a piece has steel and a position.** No row has both. Only the hull has no "Joined in", and a stage's parts take their rows' order.
 - **Other columns, blank rows and spaces around cells are ignored,** and so are capitals in headings, grades and shapes. Numbers may have thousands commas. Measurements are rounded to what the forms hold, halves away from zero.
+- **A row that isn't blank is refused if it has more cells than the heading row,** whatever they hold. A blank heading counts as a cell, and its column is still ignored. Decimals take a point, and a cell with a comma needs quotes. A number that's split at its comma can go unnoticed in a row that isn't too long, as when the row leaves out its last cells.
 - **A bad file is refused whole.** Its first 20 problems are listed with the row numbers that a spreadsheet shows, and the rest are counted. A file whose hull has another name is refused too, unless the plan has no pieces. While two of the plan's parts share a name, it can't be imported into or downloaded.
 - **The file wins,** even over the buyer's moves. Parts are matched by exact name and kind, so a renamed one is removed and added. A stage that stays keeps its lift, a new one has none, and the Yard tab's settings are untouched.
 - **An ordered piece keeps its "Ordered on" and lead time if its grade and thickness are the same and it's no heavier.** If it's lighter, the difference is listed to cancel, as "Keel (surplus)". Any other ordered piece is listed to cancel whole, and is to order again if it's still there. An import adds one line for each grade, thickness and "Ordered on", and lines and names follow the old outline's order.
@@ -144,7 +148,7 @@ These are the page's own decisions, which the owner may want to change.
 - A weight from 1 to 99 kg is given in kilograms wherever it would be rounded to 0.1 t, except for a hook's load.
 - A file is refused if it has a field that the page doesn't know, or an order that's dated after tomorrow. The extra day is for time zones. So a version from before the list to cancel can't read a plan that this one has saved.
 - In an outline file, Days are counted and not measured, so 2.5 is refused and not rounded. A blank size or shape is like a missing column, and on a stage's row those four are ignored.
-- A comma in a number has to mark thousands, so 12,5 is refused and not read as 125. So is a row with more cells than headings, if two of them could be one number that was split at its comma. A file whose headings or quotes are wrong is refused for that alone.
+- A comma in a number has to mark thousands, so 12,5 is refused and not read as 125. A row that's too long is listed for that alone. A file whose headings or quotes are wrong is refused for that alone.
 - Names are matched without the spaces around them, so two of the plan's parts that differ only in those share a name. A download puts a ' before a name that a spreadsheet would run or convert, such as =A1 or 3-4, and an import takes it off.
 - In a preview, a stage counts as changed if the parts that it keeps are in another order. An empty plan's hull is removed and added if the file's has another name. An import isn't a replacement, so another tab's open form stays open.
 - In a twin's name, a word is a run of letters and digits in any script. So "port-side" and "H30_port" are swapped, and "port2" and "PORT" aren't.

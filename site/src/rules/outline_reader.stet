@@ -12,9 +12,10 @@ pub fn read(text: Str, known: Stage) -> List<Row> {
 
   lines = lines_of(text)
   forms = Map.of(known.pieces(), piece => (in_cell(piece.name), piece.form))
-  var found = List<Row>(), problems = name_problems(lines) + hull_problems(lines)
-  problems.append(join_problems(lines))
-  for line in lines {
+  var found = List<Row>(), problems = outline_problems(lines)
+  for at, line in lines {
+    invariant problems.size > 0 or every done in 0..at { not lines[done].is_too_long }
+
     (name, stage) = (line.cell(:part), line.cell(:joined_in))
     entry = line.entry(forms.get(name) else usual_form) catch bad {
       problems.extend(bad.problems)
@@ -29,6 +30,15 @@ pub fn read(text: Str, known: Stage) -> List<Row> {
   }
 
   found
+}
+
+// Whatever else looks wrong with a row that's too long may only be its shift, and isn't reported.
+// If it has a name it still counts, so that its parts aren't reported either.
+fn outline_problems(lines: [Line]) -> List<Problem> {
+  too_long = Set.of(lines.filter(line => line.is_too_long).map(line => some(line.number)))
+  parts = lines.filter(line => not (line.is_too_long and line.cell(:part).is_empty()))
+  problems = name_problems(parts) + hull_problems(parts) + join_problems(parts)
+  problems.filter(problem => not too_long.has(problem.row))
 }
 
 fn name_problems(lines: [Line]) -> List<Problem> {

@@ -44,6 +44,10 @@ test "a fault in the outline is reported where it is, and not for all that's und
     ("Fore block,Barge", "Fore block,", [8], "nor has row 2"),
     ("Fore block,Barge,10", "Fore block,Barge,", [8], "neither"),
     ("Keel,Bottom panel,", "Keel,Bottom panel,2", [5], "both"),
+    ("Barge,,", ",,,,,,,,,A note\nBarge,,", [2], "more cells"),
+    ("Barge,,5", "Barge,,5,", [2], "more cells"),
+    ("Aft block,2", "Aft block,2,5", [4], "more cells"),
+    ("Keel", "Keel, flat", [5], "more cells"),
     ("Grade", "Steel", [1], "no “Grade” column"),
   )
   text = file_with([(from, to)])

@@ -10,28 +10,32 @@ import ./units { Coordinate, Kilograms, Length, Meters, Millimeters, Thickness, 
 pub data Problem { row: Int?, reason: Text }
 pub data BadFile { problems: List<Problem> }
 
-// A row that isn't blank, with a cell for each Column. It `is_split` if a number's comma may have
-// pushed its cells out of their columns.
-pub data Line { number: Int, cells: List<Text>, is_split: Bool }
+// A row that isn't blank, with a cell for each Column. It `is_too_long` if it has more cells than
+// the heading row, so that a comma may have pushed some out of their columns.
+pub data Line { number: Int, cells: List<Text>, is_too_long: Bool }
 
 const piece_columns: List<Column> = [:weight, :grade, :thickness, :x, :y, :z]
 
 // Fails only if the rows can't be made out at all.
 pub fn lines_of(text: Str) -> List<Line> {
+  claim fails or fits_headings(text) or result.any(line => line.is_too_long)
+
   records = records_of(text)
   [(heading_number, headings), ..] = records[..]
     else fail BadFile { problems: [Problem { row: none, reason: "The file is empty." }] }
   places = find_columns(headings, heading_number)
   records[1..].filter_map(((number, written)) => {
     cells = places.map(place => Text(if place is some(at) { written.get(at) else "" } else { "" }))
-    if cells.all(cell => cell.is_empty()) { return none }
-    Line { number, cells, is_split: written.size > headings.size and has_split_number(written) }
+    is_too_long = written.size > headings.size
+    if not is_too_long and cells.all(cell => cell.is_empty()) { return none }
+    Line { number, cells, is_too_long }
   })
 }
 
 // Whether no row that isn't blank has more cells than the heading row.
 pub spec fn fits_headings(text: Str) -> Bool {
-  records_of(text) returns records and every record in records { record.1.size <= records[0].1.size }
+  records_of(text) returns records
+    and every record in records { record.1.size <= records[0].1.size }
 }
 
 // The rows that aren't blank, each with its number.
@@ -73,10 +77,6 @@ fn find_columns(headings: [Text], row: Int) -> List<Int?> {
   places
 }
 
-fn has_split_number(cells: [Text]) -> Bool {
-  any at in 1..cells.size { numbers.read("{cells[at - 1]},{cells[at]}", 0) is not none }
-}
-
 pub fn Line.cell(self, column: Column) -> Str { @cells[Int(column)] }
 
 pub fn Line.problem(self, reason: Str) -> Problem { Problem { row: @number, reason } }
@@ -89,10 +89,13 @@ pub fn Line.is_piece(self) -> Bool { @has_steel() and not @has_days() }
 
 // `form` stands in for any size or shape that's left out.
 pub fn Line.entry(self, form: Form) -> Entry {
+  claim if @is_too_long { fails }
+  claim if fails BadFile(bad) { bad.problems.size > 0 }
+
   var wrong = List<Text>()
-  if @is_split {
+  if @is_too_long {
     wrong.push(
-      "It has more cells than there are headings. Put quotes around a number with a comma."
+      "It has more cells than the heading row. Decimals take a point, and a cell with a comma needs quotes."
     )
   } else if @has_days() and @has_steel() {
     wrong.push("It has both a stage's Days and a piece's steel or position.")

@@ -24,7 +24,7 @@ test "the same row can be written in many ways" {
     "{heading}\nKeel,Barge,,10000,AH36,12.3,2,-1,0",
     "\u{feff}{heading.upper_ascii()}\r\nKeel,Barge,, \"9,999.5\" , ah36\u{a0},12.25,2.004,-0.995,0\r\n",
     "z,y,x,Remarks,thickness (mm),grade,weight (kg),days, joined in ,name,Remarks\n0,-1,2,5\" pipe,12.3,AH36,1e4",
-    "\n,,\n{heading},Remarks\n , ,,\n,,,,,,,,,Aft end\nKeel,Barge,,10000,AH36,12.3,2,-1,0,,A note\n\n",
+    "\n,,\n{heading},Remarks,\n , ,,\n,,,,,,,,,Aft end\nKeel,Barge,,10000,AH36,12.3,2,-1,0,,A note\n\n",
     "{heading}\rKeel,Barge,,10000,AH36,12.3,2,-1,0\r",
   )
   expect entries(text) == [keel()]
