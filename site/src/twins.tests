@@ -54,6 +54,36 @@ test "a part can't be mirrored twice, even at a double click" {
   expect hull(tab)[0] == "46.0 t" and selected(tab) == "Bilge"
 }
 
+test "a twin is mirrored back only if its part has gone" {
+  set_time_limit(120s)
+  tab = open(due_in_april())
+  select(tab, to_bilge)
+  tab.click("Mirror")
+  tab.click("Mirror")
+  expect hull(tab)[0] == "46.0 t"
+  expect tab.has_text(css(".toast"), "the plan already has “Bilge”")
+
+  select(tab, ["Bilge"])
+  tab.click("Delete this piece")
+  tab.click("Delete")
+  select(tab, ["Bilge (mirrored)"])
+  tab.click("Mirror")
+  expect selected(tab) == "Bilge" and hull(tab)[0] == "46.0 t"
+  expect tab.texts(css(".part dd"))[1] == "6.00 m forward 1.00 m up, 2.00 m to port"
+}
+
+test "a name with a side keeps its ending" {
+  set_time_limit(120s)
+  tab = open(due_in_april())
+  select(tab, to_bilge)
+  tab.click("Edit")
+  fill(tab, [("Name", "Port bilge (mirrored)")])
+  tab.click("Mirror")
+  expect selected(tab) == "Starboard bilge (mirrored)"
+  tab.click("Mirror")
+  expect tab.has_text(css(".toast"), "the plan already has “Port bilge (mirrored)”")
+}
+
 test "a piece on the centerline is refused, and the hull has no button" {
   set_time_limit(120s)
   tab = open(due_in_april())
