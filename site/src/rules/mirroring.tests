@@ -133,3 +133,25 @@ test "a twin balances its part, and its lifts have the same loads and verdicts" 
     expect (twin.start, twin.finish) == (part.start, part.finish)
   }
 }
+
+table Phrase | text: Str {
+  port       | "port"
+  starboard  | "Starboard"
+  capitals   | "PORT"
+  korean     | "용골"
+  space      | " "
+  dash       | "-"
+  ending     | " (mirrored)"
+}
+
+// The second twin would be in the very place of the part, whose steel would be bought twice.
+test "a twin can't be mirrored back onto its part, whatever that's called" (
+  phrases: List<Phrase>,
+  is_itself_a_twin: Bool,
+) {
+  name = phrases.map(it => it.text).join("") + if is_itself_a_twin { "2 (mirrored)" } else { "2" }
+  id: Id = each(2, 3, 11)
+  var plan = with_name(offset_barge(), id, name)
+  twin = mirror(edit plan, id, 0)
+  expect refusal(plan, twin.id()) == "Nothing was mirrored, since the plan already has “{name}”."
+}
