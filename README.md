@@ -80,7 +80,7 @@ Most of the proofs are about the *survey*: the weights, lifts, dates and orders 
 
 **A twin weighs what its part does, and the two together balance on the centerline.**
 - Proved: the two weigh the same, are as far forward and as high, and their moments about the centerline cancel exactly. The twin has a copy of each piece and stage, in the same order, with the same steel, size, shape and days, and with Y changed in sign. None of its steel is on order. The hull gains just the twin, which goes in the part's stage, before whatever followed the part.
-- Only tested: what a twin is called, that its ids are new, and that the button mirrors the selected part, selects the twin and is one step to undo.
+- Only tested: what a twin is called, that it can't be mirrored back onto its part, that its ids are new, and that the button mirrors the selected part, selects the twin and is one step to undo.
 
 **Each lift in a twin starts with the same loads and verdict as the one that it was copied from.**
 - Proved: at every depth, a twin has a lift just where its part does, with the same crane and gear. The hooks change sign only if they're side to side, and checking the two gives the same loads and verdict, whatever the crane's limits are.
@@ -119,7 +119,7 @@ All that the page draws is only tested, including its subtotals, its chart (thou
 
 - **"Mirror" adds a twin of any piece or stage but the hull,** with all that's in it, just after the part in the same stage, and selects it. It asks nothing, and is one step to undo.
 - **Each piece's Y changes sign, and so do the hooks of a "Side to side" lift.** The rest of each form is copied, except for "Ordered on", as the question at the top explains.
-- **In each name, the whole words "port" and "starboard" are swapped,** and so are "Port" and "Starboard". A name with none of these gets " (mirrored)" at its end.
+- **In each name, the whole words "port" and "starboard" are swapped,** and so are "Port" and "Starboard". A name with none of these gets " (mirrored)" at its end, or loses that if it has it already. So a twin can't be mirrored back while its part is there.
 - **The whole of it is refused if a piece has a Y of 0, or a new name is already in the plan.** The message names one such piece or name.
 
 ### The planner's outline
@@ -152,7 +152,7 @@ These are the page's own decisions, which the owner may want to change.
 - Names are matched without the spaces around them, so two of the plan's parts that differ only in those share a name. A download puts a ' before a name that a spreadsheet would run or convert, such as =A1 or 3-4, and an import takes it off.
 - In a preview, a stage counts as changed if the parts that it keeps are in another order. An empty plan's hull is removed and added if the file's has another name. An import isn't a replacement, so another tab's open form stays open.
 - In a twin's name, a word is a run of letters and digits in any script. So "port-side" and "H30_port" are swapped, and "port2" and "PORT" aren't.
-- A twin's names are compared with those of all the parts and the hull, without the spaces around them, as in an import. Cranes and lines to cancel don't count. If two pieces in a stage share a name, so do their twins. A double click on "Mirror" makes one twin.
+- A twin's names are compared with those of all the parts and the hull, without the spaces around them, as in an import. Cranes and lines to cancel don't count. If two pieces in a stage share a name, so do their twins. A double click on "Mirror" makes one twin. A name loses just one " (mirrored)", and none if that would leave it blank.
 - The page sets one cookie, since a busy window sees that at once and storage only later. It holds just a random number for the latest save, goes to the site's host as any cookie does, and lasts until the browser closes. If a window crashes halfway through a save, the others refuse changes until they're reloaded.
 - Stages go at most 12 levels deep. Undo goes back 200 steps, and is cleared by a reload or by a change in another tab.
 

@@ -1,6 +1,8 @@
 // What a part's twin on the other side of the ship is called.
 import unicode
 
+const ending = " (mirrored)"
+
 table other_side(word: Str) -> Str? {
   "port"      => "starboard"
   "starboard" => "port"
@@ -19,5 +21,8 @@ pub fn twin_name(name: Str) -> Text {
     rest = after_gap
   }
 
-  if swapped == name { "{name} (mirrored)" } else { swapped }
+  if swapped != name { return swapped }
+
+  // A twin's twin gets the part's own name, which is refused while that part is still there.
+  if name.strip_suffix(ending) is some(own) and not own.is_blank() { own } else { name + ending }
 }

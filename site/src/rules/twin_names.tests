@@ -19,9 +19,19 @@ test "a name with neither as a whole word is marked as mirrored" {
     "port측",
     "용골",
     "-",
-    "Bilge (mirrored)",
+    "Bilge(mirrored)",
+    "Bilge (mirrored) 2",
+    "(mirrored)",
   )
   expect twin_name(name) == "{name} (mirrored)"
+}
+
+test "such a name loses one ending if it has that, unless it would be left blank" {
+  expect twin_name("Bilge (mirrored)") == "Bilge"
+  expect twin_name("Bilge (mirrored) (mirrored)") == "Bilge (mirrored)"
+  expect twin_name("Port bilge (mirrored)") == "Starboard bilge (mirrored)"
+  blank = each("", " ", "\u{200b}")
+  expect twin_name("{blank} (mirrored)") == "{blank} (mirrored) (mirrored)"
 }
 
 table Word      | text: Str       | swapped: Str {
