@@ -8,10 +8,6 @@ A ship's assembly outline for a steel buyer. It rolls up weight and balance, che
     stet prove
     stet release        # writes the site to site/dist
 
-## A question for the owner
-
-**Should a twin copy "Ordered on"?** The ticket for "Mirror" copies everything else in a piece's form, and that date is in the form. But the order was for one piece's steel. A twin that had the date would be left out of the steel to order, and never bought, which breaks the rule that each piece's steel is ordered exactly once. So a twin starts as not ordered. If its steel was bought with the original's, mark it as ordered.
-
 ## Using it
 
 A first visit shows an invented tanker with one overweight lift. **Drag a piece or a stage to another stage** in the outline, or pick one under "Joined in". A report gives the hooks' loads and the steel's dates, before and after.
@@ -94,11 +90,14 @@ Most of the proofs are about the *survey*: the weights, lifts, dates and orders 
 - Proved: no plan gets round the checks of ids and cranes, whether it's read from a file or from storage, or saved by an edit. Adding or deleting a part changes the hull's totals by just that part.
 - Only tested: the limit on depth, that a fair plan is accepted, that one with an unknown field isn't, and that editing a stage keeps its parts. New ids are drawn at random, so it's only very unlikely that one is used again.
 
-**The plan isn't lost.**
-- Proved: only that a tab looks for another's changes before it saves a change, an undo or a redo, and doesn't save if it finds any.
-- Only tested: that a saved plan comes back, that a form closes when its plan is replaced, and that a plan which can't be read is offered as a file. That a change outlasts a killed browser was tried by hand.
-- Not covered: if two windows begin to save at almost the same instant, one change may be lost with no message. In Chromium, slow/measure_gap.mjs found that gap to be usually under 1 ms, and at most 5.2 ms, or 16.3 ms with every core kept busy. It was no wider with 12,001 pieces.
-- Also not covered: a reload loses a form that hasn't been saved. Chromium has room for a plan of about 20,000 pieces. With more, the plan has to be kept in a file.
+**A tab never erases an order that it missed, or puts that steel in the file for the mill.**
+- Proved: only that a tab looks for another's changes before it saves a change, an undo or a redo, or writes an order file, and goes no further if it finds any. Before each, it also asks whether a save is still on its way to it.
+- Only tested: that those looks find what's there, even in a tab that's asleep, busy or unable to save.
+- Not covered: if two windows begin to save at almost the same instant, one change may be lost with no message, and one window may then ask to be reloaded. In Chromium, slow/measure_gap.mjs found that gap to be usually under 1 ms, and at most 5.2 ms, or 16.3 ms with every core kept busy. It was no wider with 12,001 pieces.
+
+**The plan isn't lost, and if the one on screen isn't saved, the page says so.**
+- Only tested: the warning, that a saved plan comes back, that a form closes when its plan is replaced, and that a plan which can't be read is offered as a file. That a change outlasts a killed browser was tried by hand.
+- Not covered: a reload loses a form that hasn't been saved. Chromium has room for a plan of about 20,000 pieces. With more, the plan has to be kept in a file.
 
 All that the page draws is only tested, including its subtotals, its chart (though a bar's least height is proved), its CSV and its report of a move. So are its forms, undo, saving and files. That "Import outline" opens the browser's file chooser was tried by hand. The page tests compare it with a small barge that was worked out by hand, in site/src/rules/barge.tests. The proofs about what the page saves rely on Stet's experimental model of a page.
 
@@ -110,15 +109,16 @@ All that the page draws is only tested, including its subtotals, its chart (thou
 - **No change is offered that takes all the steel from under a hook that had some.** The verdict still goes by balance and limits alone, since yards use spreader beams. A hook that's beyond its stage's steel gets a warning in the Assembly tab, in the Lifts tab and in a move's report.
 - **When another tab replaces the whole plan, or undoes or redoes that, an open form saves nothing, and closes with a message.** So does a question about deleting or replacing, and what's half typed in the Yard tab is cleared.
 - **A new plan's holidays are an example,** and the Yard tab says to check them against the yard's own calendar. They're Korea's main ones for 2027, and a summer shutdown. The page warns if work still to come is in a year in which no holiday begins.
-- **While the plan on screen isn't saved, a warning says to save it to a file.** It can't be dismissed, and goes when a save succeeds.
+- **While the plan on screen isn't saved, a warning says to save it to a file.** It can't be dismissed, and goes when a save succeeds. The sample on a first visit gets none until it's changed.
 - **If another tab saves while this one has unsaved changes, this one says so, and keeps its own plan on screen.** Until it's reloaded, it refuses every change, undo, redo and both order files. "Save to a file" and "Download outline" still work.
-- **A window that's busy while another saves refuses the clicks that were waiting,** if they'd change the plan or write an order file, and says that the plan has changed in another tab. That's so however long it was busy.
+- **A window that was busy while another saved refuses every change, undo, redo and both order files until that save reaches it,** however long that takes. It says that the plan has changed in another tab.
 - **The question before replacing a plan says how many lines to cancel would go with it.**
 
 ### Mirroring
 
 - **"Mirror" adds a twin of any piece or stage but the hull,** with all that's in it, just after the part in the same stage, and selects it. It asks nothing, and is one step to undo.
-- **Each piece's Y changes sign, and so do the hooks of a "Side to side" lift.** The rest of each form is copied, except for "Ordered on", as the question at the top explains.
+- **Each piece's Y changes sign, and so do the hooks of a "Side to side" lift.** The rest of each form is copied.
+- **A twin never copies "Ordered on",** since that order was for the original's steel alone. If the twin's was bought with it, mark the twin as ordered.
 - **In each name, the whole words "port" and "starboard" are swapped,** and so are "Port" and "Starboard". A name with none of these gets " (mirrored)" at its end, or loses that if it has it already. So a twin can't be mirrored back while its part is there.
 - **The whole of it is refused if a piece has a Y of 0, or a new name is already in the plan.** The message names one such piece or name.
 
@@ -133,6 +133,15 @@ All that the page draws is only tested, including its subtotals, its chart (thou
 - **An ordered piece keeps its "Ordered on" and lead time if its grade and thickness are the same and it's no heavier.** If it's lighter, the difference is listed to cancel, as "Keel (surplus)". Any other ordered piece is listed to cancel whole, and is to order again if it's still there. An import adds one line for each grade, thickness and "Ordered on", and lines and names follow the old outline's order.
 - **A preview comes first.** It counts and names the parts that are added, removed, moved and changed, the lifts that go or whose verdict changes, and the pieces that become overdue or late. It gives the hull's weight before and after, and the weight to cancel. "Apply" is one step to undo. If the file changes nothing, the page just says so, and if another tab changes the plan, the preview closes with a message.
 
+### Limits
+
+- **"PORT" isn't swapped.** The twin of "PORT side" is "PORT side (mirrored)".
+- **Names that only look alike don't match,** as when their line breaks differ, or one has its Korean syllables decomposed. An import removes one and adds the other.
+- **A hook over a gap between two pieces gets no warning,** though no change is offered that would take away the piece under it.
+- **Opening an older file forgets later orders,** and doesn't list them to cancel.
+- **An empty hull has the example yard,** so starting one replaces the cranes, lead times and holidays.
+- **A move's report covers only the last move,** and each arrow key in "Joined in" is a move.
+
 ## Where the brief was silent
 
 These are the page's own decisions, which the owner may want to change.
@@ -144,14 +153,13 @@ These are the page's own decisions, which the owner may want to change.
 - Replacing the whole plan takes its list to cancel with it, and lists none of its orders. The question is asked again if another tab has changed the number of lines meanwhile. Opening a file counts as replacing the plan, even if it's the same hull.
 - A delete is refused if the piece is changed, as by another tab, while the page is asking whether to delete it. Any change is refused once if the tab turns out to have missed another's.
 - A lift is a still beam on two upright hooks, whose line is taken to pass over the center of gravity. Loads are rounded up to 0.1 t. Nothing is allowed for wind, swing or sling angles, so put any margin in the limits. It's no substitute for a rigger's lift plan.
-- A hook that's over a gap between two pieces gets no warning, though no change is offered that would take away the piece under it.
 - A weight from 1 to 99 kg is given in kilograms wherever it would be rounded to 0.1 t, except for a hook's load.
 - A file is refused if it has a field that the page doesn't know, or an order that's dated after tomorrow. The extra day is for time zones. So a version from before the list to cancel can't read a plan that this one has saved.
 - In an outline file, Days are counted and not measured, so 2.5 is refused and not rounded. A blank size or shape is like a missing column, and on a stage's row those four are ignored.
 - A comma in a number has to mark thousands, so 12,5 is refused and not read as 125. A row that's too long is listed for that alone. A file whose headings or quotes are wrong is refused for that alone.
 - Names are matched without the spaces around them, so two of the plan's parts that differ only in those share a name. A download puts a ' before a name that a spreadsheet would run or convert, such as =A1 or 3-4, and an import takes it off.
 - In a preview, a stage counts as changed if the parts that it keeps are in another order. An empty plan's hull is removed and added if the file's has another name. An import isn't a replacement, so another tab's open form stays open.
-- In a twin's name, a word is a run of letters and digits in any script. So "port-side" and "H30_port" are swapped, and "port2" and "PORT" aren't.
+- In a twin's name, a word is a run of letters and digits in any script. So "port-side" and "H30_port" are swapped, and "port2" isn't.
 - A twin's names are compared with those of all the parts and the hull, without the spaces around them, as in an import. Cranes and lines to cancel don't count. If two pieces in a stage share a name, so do their twins. A double click on "Mirror" makes one twin. A name loses just one " (mirrored)", and none if that would leave it blank.
 - The page sets one cookie, since a busy window sees that at once and storage only later. It holds just a random number for the latest save, goes to the site's host as any cookie does, and lasts until the browser closes. If a window crashes halfway through a save, the others refuse changes until they're reloaded.
 - Stages go at most 12 levels deep. Undo goes back 200 steps, and is cleared by a reload or by a change in another tab.
