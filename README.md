@@ -136,6 +136,7 @@ All that the page draws is only tested, including its subtotals, its chart (thou
 ### Limits
 
 - **"PORT" isn't swapped.** The twin of "PORT side" is "PORT side (mirrored)".
+- **"X (mirrored) (mirrored)" can be mirrored twice onto its own place,** if the plan has neither "X (mirrored)" nor "X".
 - **Names that only look alike don't match,** as when their line breaks differ, or one has its Korean syllables decomposed. An import removes one and adds the other.
 - **A hook over a gap between two pieces gets no warning,** though no change is offered that would take away the piece under it.
 - **Opening an older file forgets later orders,** and doesn't list them to cancel.
