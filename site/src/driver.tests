@@ -66,3 +66,9 @@ pub fn import_outline(tab: BrowserTab, contents: [u8]) {
   tab.add_file("outline.csv", "text/csv", contents)
   tab.type(css("#outline-file input"), "outline.csv")
 }
+
+// Another tab saves a plan, while this one is frozen and hears nothing. Returns what was stored.
+pub fn save_unheard(tab: BrowserTab, plan: Plan) -> ignorable Text {
+  tab.store(:unsent, "plan", to_json(plan), is_heard: false)
+  to_json(plan)
+}

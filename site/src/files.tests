@@ -1,9 +1,8 @@
 import test_tabs { TabStorageArea, css, open_blank_tab, open_tab, role }
 import ./driver { open_barge, open_file, outline, start_empty }
 import ./navigation { Tab }
-import ./rules/barge { date }
+import ./rules/barge { date, with_deck_ordered }
 import ./rules/cancellations { Batch, Cancellation }
-import ./rules/orders
 import ./rules/plan { Plan, to_json }
 
 with test_tabs
@@ -25,26 +24,20 @@ test "a file that isn't a plan leaves the plan alone" {
   expect tab.has_text(css(".toast"), "That file isn't a hull plan") and tab.is_disabled("Undo")
 }
 
-fn with_deck_ordered(on: Str) -> Text {
-  var plan = barge.plan()
-  orders.place(edit plan, [13], date(on))
-  to_json(plan)
-}
-
 test "a file with a misspelled name is refused, and not opened without its lift or its order" {
   tab = open_barge()
   (name, typo) = each(("lift", "Lift"), ("ordered_on", "orderedOn"))
-  open_file(tab, with_deck_ordered("2026-12-20").replace(name, typo))
+  open_file(tab, to_json(with_deck_ordered()).replace(name, typo))
   expect tab.count(role(:button, "Replace")) == 0 and tab.has_text(css(".toast"), typo)
 }
 
 test "a file can't say that steel has been ordered on a day that's still to come" {
   tab = open_barge()
-  open_file(tab, with_deck_ordered("2027-03-03"))
+  open_file(tab, to_json(with_deck_ordered("2027-03-03")))
   expect tab.count(role(:button, "Replace")) == 0 and tab.has_text(css(".toast"), "Deck")
 
   // It may already be tomorrow where the file was saved.
-  open_file(tab, with_deck_ordered("2027-03-02"))
+  open_file(tab, to_json(with_deck_ordered("2027-03-02")))
   expect tab.count(role(:button, "Replace")) == 1
 }
 
@@ -64,7 +57,7 @@ test "every tab has something to say about an empty hull, and the old plan is an
 // A test can't kill its browser. Stet copies only the :unsent area to disk at each save.
 test "a change is kept where it outlasts a crash, even if the plan was saved by an earlier version" {
   tab = open_blank_tab()
-  tab.store(:local, "plan", with_deck_ordered("2026-12-20"))
+  tab.store(:local, "plan", to_json(with_deck_ordered()))
   tab.visit("/")
   expect tab.count(css(".hint")) == 0
   tab.click(role(:tab, "Steel orders"))

@@ -1,13 +1,13 @@
 // The planner's file is previewed, and then applied or canceled.
 import test_tabs { BrowserTab, css, open_tab, role, wait }
 import ./driver {
-  download_outline, drag, fill, import_outline, mark, open, open_orders, rows, select, start_empty,
+  download_outline, drag, fill, import_outline, mark, open, open_orders, rows, save_unheard, select,
+  start_empty,
 }
 import ./preview { Topic }
-import ./rules/barge { date, file, file_with }
+import ./rules/barge { date, file, file_with, with_orders }
 import ./rules/outline { Form, Piece }
 import ./rules/plan { from_json, to_json }
-import ./rules/revision { with_orders }
 import ./rules/sample
 
 with test_tabs
@@ -226,8 +226,7 @@ test "the file wins over a move, unless it's canceled or another tab changes the
 test "a tab that has missed another's marking doesn't apply its preview over it" {
   tab = open(barge.due_in_april())
   import_outline(tab, file_with([("10000", "9800")]))
-  theirs = to_json(with_orders([10, 11]))
-  tab.store(:unsent, "plan", theirs, is_heard: false)
+  theirs = save_unheard(tab, with_orders([10, 11]))
   tab.click("Apply")
   expect saved(tab) == theirs and tab.count(css("dialog[open]")) == 0
   expect tab.count(css(".toast"), showing: "preview was closed") == 1

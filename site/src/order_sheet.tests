@@ -1,7 +1,6 @@
 import test_tabs { BrowserTab, role }
 import ./driver { mark, open_orders }
-import ./rules/barge { date }
-import ./rules/orders
+import ./rules/barge
 import ./rules/units { Id }
 
 with test_tabs
@@ -46,10 +45,9 @@ fn pieces_from(tab: BrowserTab, button: Str) -> List<Text> {
 test "whichever pieces are on order, each is in just the file that it belongs in" {
   set_time_limit(120s)
   ordered: List<Id> = each([], [10], [11, 12], [10, 11, 13], [10, 11, 12, 13])
-  var plan = barge.due_in_april()
 
   // On this date, some of them arrive late.
-  orders.place(edit plan, ordered, date("2027-03-09"))
+  plan = barge.with_orders(ordered, on: "2027-03-09")
   tab = open_orders(plan)
   for (button, is_placed) in [("Download CSV", false), ("Download placed orders", true)] {
     pieces = plan.hull.pieces().filter(piece => ordered.has(piece.id) == is_placed)

@@ -1,6 +1,5 @@
-import ./rules/barge { day, file_with }
+import ./rules/barge { day, file_with, imported, with_orders }
 import ./rules/plan { Plan }
-import ./rules/revision { imported, with_orders }
 
 fn preview(plan: Plan, text: Str, today: Str = "2027-03-01") -> Preview {
   Preview.between(Survey(plan), Survey(imported(plan, text)), day(today))

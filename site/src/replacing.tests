@@ -1,8 +1,7 @@
 // One tab has a form open while another replaces the whole plan.
 import test_tabs { BrowserTab, css, open_tab, role, wait }
 import ./driver { open, open_barge, open_file, select }
-import ./rules/barge { date }
-import ./rules/orders
+import ./rules/barge
 import ./rules/plan { to_json }
 
 with test_tabs
@@ -68,8 +67,7 @@ test "no form or question outlasts its plan" {
     ("Yard", ["Add crane"]),
     ("Yard", ["Edit Gantry"]),
   )
-  var plan = barge.plan()
-  orders.place(edit plan, [13], date("2026-12-20"))
+  plan = barge.with_deck_ordered()
   first = open(plan)
   second = open_tab("/")
   select(first, ["Fore block", "Deck"])

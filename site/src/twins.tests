@@ -1,8 +1,10 @@
 // "Mirror" adds a part's twin on the other side of the ship.
 import test_tabs { BrowserTab, css, open_tab, role }
-import ./driver { download_outline, fill, import_outline, mark, open, open_orders, rows, select }
-import ./rules/barge { due_in_april }
-import ./rules/mirroring { offset_barge }
+import ./driver {
+  download_outline, fill, import_outline, mark, open, open_orders, rows, save_unheard, select,
+}
+import ./rules/barge { due_in_april, offset_barge }
+import ./rules/mirroring
 import ./rules/outline { Form }
 import ./rules/plan { from_json, to_json }
 
@@ -198,7 +200,7 @@ test "two tabs that mirror the same part make one twin, even if one missed the o
   select(tab, to_bilge)
   var theirs = due_in_april()
   _ = mirroring.mirror(edit theirs, 11, 0)
-  tab.store(:unsent, "plan", to_json(theirs), is_heard: false)
+  save_unheard(tab, theirs)
   for reason in ["another tab", "already has “Bilge (mirrored)”"] {
     tab.click("Mirror")
     expect tab.texts(css(".toast")).any(toast => toast.contains(reason))

@@ -1,9 +1,7 @@
 // One tab has a dialog open, or is asleep, while another changes the plan.
-import test_tabs { BrowserTab, css, open_tab, role }
-import ./driver { fill, open_barge, outline, select }
-import ./rules/barge { date }
-import ./rules/orders
-import ./rules/plan { to_json }
+import test_tabs { css, open_tab, role }
+import ./driver { fill, open_barge, outline, save_unheard, select }
+import ./rules/barge { with_deck_ordered }
 
 with test_tabs
 
@@ -70,15 +68,6 @@ test "an order's form closes if another tab changes its steel" {
   expect first.count(css("dialog form")) == 0
 }
 
-// Another tab orders the deck's steel, while this one is frozen and hears nothing. Returns what it
-// saved.
-fn order_unheard(tab: BrowserTab) -> Text {
-  var plan = barge.plan()
-  orders.place(edit plan, [13], date("2026-12-20"))
-  tab.store(:unsent, "plan", to_json(plan), is_heard: false)
-  to_json(plan)
-}
-
 test "a tab that has missed another's order doesn't save over it" {
   set_time_limit(120s)
   tab = open_barge()
@@ -86,7 +75,7 @@ test "a tab that has missed another's order doesn't save over it" {
   tab.click("Remove Seollal")
   tab.click("The yard works on Saturdays")
   tab.click("Undo")
-  theirs = order_unheard(tab)
+  theirs = save_unheard(tab, with_deck_ordered())
 
   tab.click(each("Remove New Year", "Undo", "Redo"))
   expect tab.stored(:unsent, "plan") == theirs
@@ -101,7 +90,7 @@ test "a tab that has missed another's order doesn't save over it" {
 test "a tab that has missed another's order doesn't put that steel in a file for the mill" {
   tab = open_barge()
   tab.click(role(:tab, "Steel orders"))
-  _ = order_unheard(tab)
+  save_unheard(tab, with_deck_ordered())
   tab.click("Download CSV")
   expect tab.downloads().is_empty() and tab.has_text(css(".toast"), "another tab")
 
@@ -114,7 +103,7 @@ test "a tab that wakes up doesn't ask for steel that another has ordered" {
   tab = open_barge()
   tab.click(role(:tab, "Steel orders"))
   tab.hide()
-  _ = order_unheard(tab)
+  save_unheard(tab, with_deck_ordered())
   tab.show()
   expect tab.texts(css(".weekly h2")) == ["20.000 t still to order, of 40.000 t"]
 }

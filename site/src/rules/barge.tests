@@ -11,8 +11,11 @@
 import time
 import ./calendar { Calendar, Holiday }
 import ./lifting { Crane, Lift }
+import ./orders
 import ./outline { Form, Grade, Piece, Position, Stage, Steel }
+import ./outline_reader
 import ./plan { Plan }
+import ./revision
 import ./units { Coordinate, Id, Kilograms, Thickness }
 
 pub fn date(text: Str) -> time.Date { time.Date.parse(text) else panic("that isn't a date") }
@@ -70,6 +73,26 @@ pub fn plan() -> Plan {
 // to 16.
 pub fn due_in_april() -> Plan { Plan { ..plan(), due: date("2027-04-23") } }
 
+// The barge that's due in April, with these pieces' steel on order.
+pub fn with_orders(pieces: [Id], on: Str = "2027-03-01") -> Plan {
+  ordered(due_in_april(), pieces, on)
+}
+
+// The barge that's due in February, with the Deck's steel on order.
+pub fn with_deck_ordered(on: Str = "2026-12-20") -> Plan { ordered(plan(), [13], on) }
+
+fn ordered(take made: Plan, pieces: [Id], on: Str) -> Plan {
+  orders.place(edit made, pieces, date(on))
+  made
+}
+
+// The barge that's due in April, with its Keel 1 m to port, so that the Aft block can be mirrored.
+pub fn offset_barge() -> Plan {
+  var made = due_in_april()
+  made.hull.edit_pieces(it => if it.id == 10 { plate(10, "Keel", 10_000, (2, 1, 0)) } else { it })
+  made
+}
+
 // The planner's file for this hull, in which the Barge is row 2.
 pub const file = """
   Name,Joined in,Days,Weight (kg),Grade,Thickness (mm),X,Y,Z
@@ -92,4 +115,9 @@ pub fn file_with(edits: [(Str, Str)]) -> Text {
   }
 
   text
+}
+
+// What importing a file makes of a plan.
+pub fn imported(was: Plan, text: Str) -> Plan {
+  revision.revised(was, outline_reader.read(text, was.hull), 0)
 }

@@ -1,4 +1,4 @@
-import ./barge { date, plate }
+import ./barge { date, offset_barge, plate }
 import ./lifting { Direction }
 import ./orders
 import ./survey { Survey }
@@ -10,13 +10,6 @@ fn sketch(part: Part) -> Text {
     :piece(piece) => piece.name
     :stage(stage) => "{stage.name} [{stage.parts.map(inner => sketch(inner)).join(", ")}]"
   }
-}
-
-// The barge, with its Keel 1 m to port.
-pub fn offset_barge() -> Plan {
-  var plan = barge.due_in_april()
-  plan.hull.edit_pieces(it => if it.id == 10 { plate(10, "Keel", 10_000, (2, 1, 0)) } else { it })
-  plan
 }
 
 fn with_name(plan: Plan, id: Id, name: Name) -> Plan {

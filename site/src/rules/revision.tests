@@ -1,20 +1,9 @@
-import ./barge { date, file_with }
-
+import ./barge { date, file_with, imported, with_orders }
 import ./orders
 import ./outline_reader
 import ./outline_sheet { to_csv }
 import ./rows { rows_of }
 import ./sample
-
-pub fn imported(plan: Plan, text: Str) -> Plan {
-  revised(plan, outline_reader.read(text, plan.hull), 0)
-}
-
-pub fn with_orders(pieces: [Id]) -> Plan {
-  var plan = barge.due_in_april()
-  orders.place(edit plan, pieces, date("2027-03-01"))
-  plan
-}
 
 fn refusal_of(plan: Plan, text: Str) -> Text {
   _ = imported(plan, text) catch Refusal(refusal) { return refusal.reason }
@@ -81,7 +70,9 @@ fn weight_on_order(hull: Stage) -> Int {
   hull.pieces().filter(it => it.ordered_on is not none).sum(it => Int(it.steel.kilograms))
 }
 
-test "any revision does what the ticket says" (picks: List<Pick>) {
+test "any revision has just the file's rows, and keeps the lifts and the orders that will do" (
+  picks: List<Pick>,
+) {
   var was = with_orders([10, 11])
   was.lead_times[:a] = 45
   orders.place(edit was, [13], date("2027-02-01"))
