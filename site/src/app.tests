@@ -1,5 +1,5 @@
 import test_tabs { becomes_true, css, open_tab, role }
-import ./driver { drag, open_barge, outline, select }
+import ./driver { center, drag, hull, open_barge, outline, select }
 import ./navigation
 
 with test_tabs
@@ -23,14 +23,14 @@ test "the outline rolls up weights, and says when each piece's steel is needed" 
     "Bulkhead 4.0 t 5 Feb",
     "Fore block 20.0 t 27 Jan",
   ]
-  expect tab.texts(css("#hull-weight dd, #hull-center dd")) == hull_figures
+  expect hull(tab) + center(tab) == hull_figures
 }
 
 test "dragging a piece changes its date and the lift, but not the hull, and is saved" {
   tab = open_barge()
   select(tab, ["Fore block"])
   drag(tab, "Deck", "Aft block")
-  expect tab.texts(css("#hull-weight dd, #hull-center dd")) == hull_figures
+  expect hull(tab) + center(tab) == hull_figures
 
   tab.reload()
   select(tab, ["Aft block"])

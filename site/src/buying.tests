@@ -1,6 +1,6 @@
 import csv
 import test_tabs { BrowserTab, css, role, wait }
-import ./driver { drag, open, open_orders, rows, select }
+import ./driver { drag, heading, mark, open, open_orders, rows, select, take_back }
 import ./rules/barge { plate }
 import ./rules/outline { Part }
 import ./rules/units { Millimeters }
@@ -27,7 +27,7 @@ test "the chart follows a drag, and still adds up to the hull" {
   select(tab, ["Aft block", "Bottom panel"])
   drag(tab, "Keel", "Fore block")
   expect tab.texts(css(".weekly ol li")) == ["30.0 t 1 Mar", "10.0 t 8 Mar"]
-  expect tab.texts(css(".weekly h2")) == ["40.000 t still to order, of 40.000 t"]
+  expect heading(tab) == "40.000 t still to order, of 40.000 t"
   expect tab.attribute(css(".slab.grade-ah36"), "style") == "height: 16px;"
 }
 
@@ -57,9 +57,8 @@ test "an order's dates have their year wherever no week's heading gives it" {
 
 test "steel that's on order stays so when it's moved, and is flagged if it will now be late" {
   tab = open_orders()
-  tab.click("Mark 16.000 t of A, 12 mm as ordered")
-  tab.click("Save")
-  expect tab.texts(css(".weekly h2")) == ["24.000 t still to order, of 40.000 t"]
+  mark(tab, "16.000 t of A, 12 mm")
+  expect heading(tab) == "24.000 t still to order, of 40.000 t"
 
   // It comes on 31 March, and its panel now starts on the 29th.
   drag(tab, "Aft block", "Fore block")
@@ -68,8 +67,8 @@ test "steel that's on order stays so when it's moved, and is flagged if it will 
   expect tab.texts(css(".impact li"))
     .has("Steel for Keel Arrives late In by 9 Apr → 26 Mar On order, comes 31 Mar")
 
-  tab.click("Mark 16.000 t of A, 12 mm as not ordered")
-  expect tab.texts(css(".weekly h2")) == ["40.000 t still to order, of 40.000 t"]
+  take_back(tab, "16.000 t of A, 12 mm")
+  expect heading(tab) == "40.000 t still to order, of 40.000 t"
 }
 
 test "an order can't be dated in the future, and canceling the form changes nothing" {
@@ -95,16 +94,13 @@ test "the spreadsheet has a line for each order" {
 
 test "a double click takes back just one order" {
   tab = open_orders()
-  for steel in ["20.000 t of A, 15 mm", "16.000 t of A, 12 mm"] {
-    tab.click("Mark {steel} as ordered")
-    tab.click("Save")
-  }
+  for steel in ["20.000 t of A, 15 mm", "16.000 t of A, 12 mm"] { mark(tab, steel) }
 
   tab.click("Filter by Status")
   tab.click(role(:checkbox, "Ordered"))
   tab.press("escape")
   tab.double_click("Mark 20.000 t of A, 15 mm as not ordered")
-  expect tab.texts(css(".weekly h2")) == ["24.000 t still to order, of 40.000 t"]
+  expect heading(tab) == "24.000 t still to order, of 40.000 t"
 }
 
 test "an order falls overdue while the page is open" {
@@ -118,8 +114,7 @@ test "an order falls overdue while the page is open" {
 
 test "once an order is placed, it's pale in the chart and the next one is due" {
   tab = open_orders()
-  tab.click("Mark 20.000 t of A, 15 mm as ordered")
-  tab.click("Save")
+  mark(tab, "20.000 t of A, 15 mm")
   expect tab.attribute(css(".slab.placed"), "data-tip") == "A, 15 mm: 20.000 t"
   expect tab.texts(css("#next-order dd")) == ["Tue 9 Mar 2027", "20.0 t due that week"]
 }

@@ -1,6 +1,6 @@
 import test_tabs { BrowserTab, css, open_tab, role }
-import ./driver { fill, open_barge, outline, select }
-import ./rules/plan { from_json }
+import ./driver { center, delete_piece, fill, open_barge, outline, saved_plan, select }
+import ./rules/plan
 
 with test_tabs
 
@@ -16,7 +16,7 @@ test "a new piece goes in the selected stage, and counts toward the hull" {
   ])
   expect outline(tab)[2..]
     == ["Fore block 30.0 t 27 Jan", "Deck 20.0 t 27 Jan", "선수 외판 10.0 t 27 Jan"]
-  expect tab.texts(css("#hull-center dd"))[0] == "12.00 m forward"
+  expect center(tab)[0] == "12.00 m forward"
 }
 
 test "a form with mistakes says what they are, and starts afresh once it's left" {
@@ -98,8 +98,7 @@ test "a piece that's deleted in another tab isn't brought back by an open form" 
   second = open_tab("/")
   for tab in [first, second] { select(tab, ["Fore block", "Deck"]) }
   first.click("Edit")
-  second.click("Delete this piece")
-  second.click("Delete")
+  delete_piece(second)
   expect outline(second) == ["Barge 20.0 t 3 Feb", "Aft block 20.0 t 3 Feb", "Fore block 0.0 t"]
   expect first.is_visible("It has been removed in another tab.")
 }
@@ -137,7 +136,7 @@ test "a stage can be given its first lift" {
 }
 
 fn saved_ids(tab: BrowserTab) -> List<Text> {
-  plan = from_json(tab.stored(:unsent, "plan") else panic("the plan is saved"))
+  plan = saved_plan(tab)
   parts = plan.hull.stages().map(stage => stage.id) + plan.hull.pieces().map(piece => piece.id)
   parts.map(id => "part {id}") + plan.cranes.map(crane => "crane {crane.id}")
 }

@@ -1,5 +1,5 @@
 import test_tabs { TabStorageArea, css, open_blank_tab, open_tab, role }
-import ./driver { open_barge, open_file, outline, start_empty }
+import ./driver { open_barge, open_file, outline, plan_on_screen, saved, start_empty, take_back }
 import ./navigation { Tab }
 import ./rules/barge { date, with_deck_ordered }
 import ./rules/cancellations { Batch, Cancellation }
@@ -9,10 +9,9 @@ with test_tabs
 
 test "a plan that's saved to a file can be opened again" {
   tab = open_barge()
-  tab.click("Plan")
-  tab.click("Save to a file")
+  file = plan_on_screen(tab)
   start_empty(tab)
-  open_file(tab, tab.downloads()[0].text())
+  open_file(tab, file)
   tab.click("Replace")
   expect outline(tab)
     == ["Barge 40.0 t 27 Jan", "Aft block 20.0 t 3 Feb", "Fore block 20.0 t 27 Jan"]
@@ -61,10 +60,10 @@ test "a change is kept where it outlasts a crash, even if the plan was saved by 
   tab.visit("/")
   expect tab.count(css(".hint")) == 0
   tab.click(role(:tab, "Steel orders"))
-  tab.click("Mark 20.000 t of A, 15 mm as not ordered")
+  take_back(tab, "20.000 t of A, 15 mm")
   batch = Batch { grade: :a, thickness: 15, ordered_on: date("2026-12-20") }
   line = Cancellation { batch, names: ["Deck"], kilograms: 20_000 }
-  expect tab.stored(:unsent, "plan") == to_json(Plan { ..barge.plan(), to_cancel: [line] })
+  expect saved(tab) == to_json(Plan { ..barge.plan(), to_cancel: [line] })
 
   tab.reload()
   expect tab.is_visible("3 orders overdue or late")

@@ -1,13 +1,14 @@
 // The planner's file is previewed, and then applied or canceled.
 import test_tabs { BrowserTab, css, open_tab, role, wait }
 import ./driver {
-  download_outline, drag, fill, import_outline, mark, open, open_orders, rows, save_unheard, select,
+  center, download_outline, drag, fill, heading, hull, import_outline, lines_to_cancel, mark, open,
+  open_orders, preview_weights, rows, save_unheard, saved, saved_plan, select, set_lead_time_for_a,
   start_empty,
 }
 import ./preview { Topic }
 import ./rules/barge { date, file, file_with, with_orders }
 import ./rules/outline { Form, Piece }
-import ./rules/plan { from_json, to_json }
+import ./rules/plan { to_json }
 import ./rules/sample
 
 with test_tabs
@@ -21,11 +22,6 @@ fn named(tab: BrowserTab) -> List<Text> {
   })
 }
 
-fn weights(tab: BrowserTab) -> List<Text> { tab.texts(css(".weights dd")) }
-fn lines(tab: BrowserTab) -> List<Text> { tab.texts(css(".to-cancel li > div")) }
-fn heading(tab: BrowserTab) -> Text { tab.texts(css(".weekly h2"))[0] }
-fn saved(tab: BrowserTab) -> Text? { tab.stored(:unsent, "plan") }
-
 fn changes_nothing(tab: BrowserTab) -> Bool {
   tab.count(css("dialog[open]")) == 0 and tab.has_text(css(".toast"), "nothing changes")
 }
@@ -35,10 +31,7 @@ test "a revision keeps the orders that will do, lists the rest to cancel, and is
   tab = open_orders()
   mark(tab, sixteen_tonnes)
   mark(tab, deck_order)
-  tab.click(role(:tab, "Yard"))
-  tab.type("Lead time for A", "45")
-  tab.press_in("Lead time for A", "enter")
-  tab.click(role(:tab, "Steel orders"))
+  set_lead_time_for_a(tab, "45")
   before = saved(tab)
 
   text = file_with([
@@ -52,16 +45,16 @@ test "a revision keeps the orders that will do, lists the rest to cancel, and is
     "overdue Hatch",
   ]
   expect tab.texts(css(".counts b")) == ["1", "1", "0", "2", "0", "2", "0"]
-  expect weights(tab) == ["40.0 t → 21.4 t", "26.200 t"] and saved(tab) == before
+  expect preview_weights(tab) == ["40.0 t → 21.4 t", "26.200 t"] and saved(tab) == before
 
   tab.click("Apply")
   expect rows(tab).has("A 12 mm Keel 10 Mar 9 Apr 9.800 t Ordered Lead time 30 days")
   expect rows(tab).has("A 12 mm Bilge 23 Feb 9 Apr 6.100 t Overdue")
   expect rows(tab).has("A 15 mm Hatch 16 Feb 2 Apr 1.500 t Overdue")
   expect heading(tab) == "11.600 t still to order, of 21.400 t"
-  expect lines(tab) == [
-    "A, 12 mm, 6.200 t, ordered on Mon 1 Mar 2027 Keel (surplus), Bilge",
-    "A, 15 mm, 20.000 t, ordered on Mon 1 Mar 2027 Deck",
+  expect lines_to_cancel(tab) == [
+    "A, 12 mm, 6.200 t, ordered on Mon 1 Mar 2027 Keel (surplus), Bilge Done",
+    "A, 15 mm, 20.000 t, ordered on Mon 1 Mar 2027 Deck Done",
   ]
 
   import_outline(tab, text)
@@ -71,7 +64,7 @@ test "a revision keeps the orders that will do, lists the rest to cancel, and is
   expect tab.has_text(css("dialog"), "2 lines to cancel")
   tab.click("Cancel")
   tab.click("Undo")
-  expect saved(tab) == before and lines(tab).is_empty()
+  expect saved(tab) == before and lines_to_cancel(tab).is_empty()
 }
 
 test "a file that's canceled or refused changes nothing" {
@@ -128,12 +121,12 @@ test "an empty hull takes the file's name and parts" {
   import_outline(tab, each(file, untidy_file))
   tab.click("Apply")
   expect driver.outline(tab)[0].starts_with("Barge 40.0 t")
-  expect tab.texts(css("#hull-weight dd")) == ["40.0 t", "4 pieces in 4 stages"]
-  expect tab.texts(css("#hull-center dd")) == ["9.90 m forward", "2.45 m up, 0.20 m to port"]
+  expect hull(tab) == ["40.0 t", "4 pieces in 4 stages"]
+  expect center(tab) == ["9.90 m forward", "2.45 m up, 0.20 m to port"]
   expect tab.texts(css("#lift-count dd")) == ["None yet"]
 
   form = Form { length: 10, breadth: 3, height: 0 }
-  pieces = from_json(saved(tab) else "").hull.pieces()
+  pieces = saved_plan(tab).hull.pieces()
   expect pieces.map(it => Piece { ..it, id: 0 })
     == barge.hull().pieces().map(it => Piece { ..it, id: 0, form })
 }
@@ -184,7 +177,7 @@ test "ordered steel that moves stays on order, and may become late" {
   ]))
   expect named(tab)
     == ["moved Aft block", "changed Bilge", "overdue Bulkhead", "late Keel", "late Bilge"]
-  expect weights(tab) == ["40.0 t → 40.0 t", "Nothing"]
+  expect preview_weights(tab) == ["40.0 t → 40.0 t", "Nothing"]
 
   tab.click("Apply")
   expect rows(tab).has("A 12 mm Keel, Bilge 24 Feb 26 Mar 16.000 t Arrives late Lead time 30 days")
@@ -217,8 +210,8 @@ test "the file wins over a move, unless it's canceled or another tab changes the
   import_outline(tab, text)
   tab.click("Apply")
   expect heading(other) == "24.000 t still to order, of 40.000 t"
-  expect tab.texts(css("#hull-weight dd"))[0] == "40.0 t"
-  expect tab.texts(css("#hull-center dd"))[0] == "9.90 m forward"
+  expect hull(tab)[0] == "40.0 t"
+  expect center(tab)[0] == "9.90 m forward"
   other.click(role(:tab, "Lifts"))
   expect rows(other)[0].contains("40.1")
 }
@@ -248,15 +241,15 @@ test "a renamed piece is removed and added, and a stage's lift goes with it" {
     "changed Deck", "lifts Aft block",
   ]
   expect tab.texts(css("#import-lifts small")) == ["Passes → No lift, as its stage is removed"]
-  expect weights(tab) == ["40.0 t → 39.0 t", "30.000 t"]
+  expect preview_weights(tab) == ["40.0 t → 39.0 t", "30.000 t"]
 
   tab.click("Apply")
   expect rows(tab).filter(row => row.contains("Ordered"))
     == ["A 12 mm Bilge 15 Mar 14 Apr 6.000 t Ordered Lead time 30 days"]
   expect heading(tab) == "33.000 t still to order, of 39.000 t"
-  expect lines(tab) == [
-    "A, 12 mm, 10.000 t, ordered on Mon 1 Mar 2027 Keel",
-    "A, 15 mm, 20.000 t, ordered on Mon 1 Mar 2027 Deck",
+  expect lines_to_cancel(tab) == [
+    "A, 12 mm, 10.000 t, ordered on Mon 1 Mar 2027 Keel Done",
+    "A, 15 mm, 20.000 t, ordered on Mon 1 Mar 2027 Deck Done",
   ]
 }
 

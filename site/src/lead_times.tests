@@ -1,18 +1,14 @@
 // An order keeps the lead time that it was placed with.
 import test_tabs { BrowserTab, TabStorageArea, css, open_blank_tab, role }
-import ./driver { drag, fill, mark, open_barge, open_file, open_orders, rows, select, start_empty }
+import ./driver {
+  drag, fill, mark, open_barge, open_file, open_orders, plan_on_screen, rows, select,
+  set_lead_time_for_a, start_empty,
+}
 
 with test_tabs
 
 // An earlier version saved this, with the Keel and the Bilge ordered on 1 March.
 const older_plan: Str = embed "barge_before_kept_lead_times.json"
-
-fn set_lead_time_for_a(tab: BrowserTab, days: Str) {
-  tab.click(role(:tab, "Yard"))
-  tab.type("Lead time for A", days)
-  tab.press("enter")
-  tab.click(role(:tab, "Steel orders"))
-}
 
 fn rows_for(tab: BrowserTab, name: Str) -> List<Text> {
   rows(tab).filter(row => row.contains(name))
@@ -38,10 +34,9 @@ test "a longer lead time leaves a placed order alone, even after a reload or in 
   tab.click(role(:tab, "Steel orders"))
   expect rows(tab) == after_45
 
-  tab.click("Plan")
-  tab.click("Save to a file")
+  file = plan_on_screen(tab)
   start_empty(tab)
-  open_file(tab, tab.downloads()[0].text())
+  open_file(tab, file)
   tab.click("Replace")
   expect rows(tab) == after_45
 }

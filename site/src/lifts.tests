@@ -1,6 +1,6 @@
 import test_tabs { BrowserTab, css, role }
 import ./drawing/lift_scene
-import ./driver { drag, open, open_barge, outline, rows, select }
+import ./driver { drag, hooks, open, open_barge, outline, rows, select }
 import ./rules/barge
 import ./rules/lifting { Limit }
 
@@ -10,8 +10,6 @@ const as_planned: List<Text> = [
   "Hook A, at 0.00 m 10.9 t of 12.0 t",
   "Hook B, at 10.00 m 10.1 t of 11.0 t",
 ]
-
-fn hooks(tab: BrowserTab) -> List<Text> { tab.texts(css(".hooks > div")) }
 
 // Where something is across the lift's picture, in the picture's own units.
 fn middle(tab: BrowserTab, selector: Str) -> F64 {

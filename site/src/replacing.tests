@@ -1,29 +1,14 @@
 // One tab has a form open while another replaces the whole plan.
 import test_tabs { BrowserTab, css, open_tab, role, wait }
-import ./driver { open, open_barge, open_file, select }
+import ./driver { hull, load_tanker, open, open_barge, open_file, saved, select, start_bracket }
 import ./rules/barge
 import ./rules/plan { to_json }
 
 with test_tabs
 
-fn start_bracket(tab: BrowserTab) {
-  tab.click("Add piece")
-  tab.type("Name", "Bracket")
-  tab.type("Weight (kg)", "100")
-  tab.type("Thickness (mm)", "8")
-}
-
-fn load_tanker(tab: BrowserTab) {
-  tab.click("Plan")
-  tab.click("Load the sample tanker")
-  tab.click("Replace")
-}
-
 fn was_closed(tab: BrowserTab) -> Bool {
   tab.count(css("dialog[open]")) == 0 and tab.count(css(".toast"), showing: "whole plan") == 1
 }
-
-fn hull(tab: BrowserTab) -> List<Text> { tab.texts(css("#hull-weight dd")) }
 
 test "a form closes with a message when another tab loads the sample" {
   set_time_limit(120s)
@@ -117,12 +102,12 @@ test "a tab that has missed a replacement closes its form when that's saved" {
   first = open_barge()
   elsewhere = open_tab("/", browser: "laptop")
   load_tanker(elsewhere)
-  theirs = elsewhere.stored(:unsent, "plan")
+  theirs = saved(elsewhere)
 
   start_bracket(first)
   first.store(:unsent, "plan", theirs, is_heard: false)
   first.click("Save")
-  expect was_closed(first) and first.stored(:unsent, "plan") == theirs
+  expect was_closed(first) and saved(first) == theirs
 }
 
 test "nothing is said of forms that have already been saved" {

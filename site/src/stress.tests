@@ -1,5 +1,7 @@
 import test_tabs { BrowserTab, css, open_tab, role }
-import ./driver { drag, fill, import_outline, mark, open, open_orders, select }
+import ./driver {
+  center, drag, fill, heading, hull, import_outline, mark, open, open_orders, select, take_back,
+}
 import ./rules/barge { date, plate }
 import ./rules/outline { Grade, Part, Piece, Position, Stage, Steel }
 import ./rules/plan { Plan }
@@ -37,7 +39,7 @@ test "a hull of 2,000 pieces can be regrouped and ordered" {
   expect tab.is_visible("Moved Block 3 to Block 4")
   tab.click(role(:tab, "Schedule"))
   tab.click(role(:tab, "Steel orders"))
-  expect tab.texts(css(".weekly h2")) == ["2,000.000 t still to order, of 2,000.000 t"]
+  expect heading(tab) == "2,000.000 t still to order, of 2,000.000 t"
 }
 
 test "an order of 2,000 pieces can be placed, corrected, downloaded and taken back" {
@@ -53,7 +55,7 @@ test "an order of 2,000 pieces can be placed, corrected, downloaded and taken ba
   tab.click("Download placed orders")
   expect tab.downloads()[0].text().contains("Plate 1999") and tab.is_visible("Arrives late")
 
-  tab.click("Mark {steel} as not ordered")
+  take_back(tab, steel)
   expect tab.texts(css(".to-cancel .steel")) == ["A, 12 mm, 2,000.000 t, ordered on Mon 1 Mar 2027"]
   tab.click("Done")
   expect tab.count(css(".to-cancel")) == 0
@@ -94,7 +96,7 @@ test "an outline of 10,000 pieces can be previewed, applied and reloaded" {
   expect is_in_sight(tab, css("#import-removed li span"), 720)
   tab.click("Apply")
   tab.reload()
-  expect tab.texts(css("#hull-weight dd")) == ["20,000.0 t", "10,000 pieces in 1,101 stages"]
+  expect hull(tab) == ["20,000.0 t", "10,000 pieces in 1,101 stages"]
 }
 
 test "a side of 10,000 pieces can be mirrored" {
@@ -113,8 +115,8 @@ test "a side of 10,000 pieces can be mirrored" {
   select(tab, ["Port side"])
   tab.click("Mirror")
   tab.reload()
-  expect tab.texts(css("#hull-weight dd")) == ["20,000.0 t", "20,000 pieces in 2,003 stages"]
-  expect tab.texts(css("#hull-center dd"))[1].ends_with("on the centerline")
+  expect hull(tab) == ["20,000.0 t", "20,000 pieces in 2,003 stages"]
+  expect center(tab)[1].ends_with("on the centerline")
 }
 
 // This fits in the browser, but wouldn't if its side were mirrored.
@@ -136,7 +138,7 @@ test "a plan that outgrows the browser is warned of until that's undone" {
   expect tab.count(css(".unsaved")) == 0
   tab.reload()
   tab.click(role(:tab, "Steel orders"))
-  expect tab.texts(css(".weekly h2")) == ["24,010.000 t still to order, of 24,010.000 t"]
+  expect heading(tab) == "24,010.000 t still to order, of 24,010.000 t"
 }
 
 test "of 10,000 problems, the first 20 are listed and the rest are counted" {

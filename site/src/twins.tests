@@ -1,12 +1,13 @@
 // "Mirror" adds a part's twin on the other side of the ship.
 import test_tabs { BrowserTab, css, open_tab, role }
 import ./driver {
-  download_outline, fill, import_outline, mark, open, open_orders, rows, save_unheard, select,
+  center, delete_piece, download_outline, fill, heading, hull, import_outline, mark, open,
+  open_orders, rows, save_unheard, saved, saved_plan, select, toasts,
 }
 import ./rules/barge { due_in_april, offset_barge }
 import ./rules/mirroring
 import ./rules/outline { Form }
-import ./rules/plan { from_json, to_json }
+import ./rules/plan { to_json }
 
 with test_tabs
 
@@ -14,8 +15,6 @@ const to_bilge: List<Str> = ["Aft block", "Bottom panel", "Bilge"]
 
 fn names(tab: BrowserTab) -> List<Text> { tab.texts(css(".outline .name")) }
 fn selected(tab: BrowserTab) -> Text { tab.texts(css(".part h2"))[0] }
-fn hull(tab: BrowserTab) -> List<Text> { tab.texts(css("#hull-weight dd, #hull-center dd")) }
-fn saved(tab: BrowserTab) -> Text { tab.stored(:unsent, "plan") else panic("the plan is saved") }
 
 fn lift(tab: BrowserTab) -> List<Text> { tab.texts(css(".lift header, .lift .hooks > div")) }
 
@@ -29,9 +28,9 @@ test "a piece's twin follows it, is selected, counts everywhere, and is one step
   expect selected(tab) == "Bilge (mirrored)"
   expect tab.texts(css(".part dd"))[..2]
     == ["6,000 kg of grade A, 12 mm", "6.00 m forward 1.00 m up, 2.00 m to starboard"]
-  expect from_json(saved(tab)).hull.pieces()[2].form == Form { length: 4, breadth: 2, height: 0 }
-  expect hull(tab)
-    == ["46.0 t", "5 pieces in 4 stages", "9.39 m forward", "2.26 m up, 0.09 m to starboard"]
+  expect saved_plan(tab).hull.pieces()[2].form == Form { length: 4, breadth: 2, height: 0 }
+  expect hull(tab) == ["46.0 t", "5 pieces in 4 stages"]
+  expect center(tab) == ["9.39 m forward", "2.26 m up, 0.09 m to starboard"]
   expect lift(tab) == [
     "Lift of Aft block Overweight",
     "Hook A, at 0.00 m 13.3 t of 12.0 t",
@@ -66,8 +65,7 @@ test "a twin is mirrored back only if its part has gone" {
   expect tab.has_text(css(".toast"), "the plan already has “Bilge”")
 
   select(tab, ["Bilge"])
-  tab.click("Delete this piece")
-  tab.click("Delete")
+  delete_piece(tab)
   select(tab, ["Bilge (mirrored)"])
   tab.click("Mirror")
   expect selected(tab) == "Bilge" and hull(tab)[0] == "46.0 t"
@@ -104,8 +102,8 @@ test "a block's twin has all that's in it, stands on its own, and outlasts a rel
   tab.click("Mirror")
   expect selected(tab) == "Aft block (mirrored)"
   expect tab.texts(css(".part dd"))[2].starts_with("3 working days")
-  expect hull(tab)
-    == ["60.0 t", "7 pieces in 6 stages", "8.20 m forward", "1.93 m up, on the centerline"]
+  expect hull(tab) == ["60.0 t", "7 pieces in 6 stages"]
+  expect center(tab) == ["8.20 m forward", "1.93 m up, on the centerline"]
   loads: List<Text> = ["Hook A, at 0.00 m 10.9 t of 12.0 t", "Hook B, at 10.00 m 10.1 t of 11.0 t"]
   expect original == ["Lift of Aft block Passes"] + loads
   expect lift(tab) == ["Lift of Aft block (mirrored) Passes"] + loads
@@ -169,8 +167,7 @@ test "mirroring brings back one of the tanker's pairs, just as the planner has i
 
   download_outline(tab)
   select(tab, ["H30 starboard deck"])
-  tab.click("Delete this piece")
-  tab.click("Delete")
+  delete_piece(tab)
   select(tab, ["H30 port deck"])
   tab.click("Mirror")
   expect hull(tab)[0] == "550.1 t"
@@ -188,8 +185,8 @@ test "the twin of ordered steel is in the file to order, and nothing is to cance
   tab.click(role(:tab, "Steel orders"))
   expect rows(tab).has("A 12 mm Keel, Bilge 10 Mar 9 Apr 16.000 t Ordered Lead time 30 days")
   expect rows(tab).has("A 12 mm Bilge (mirrored) 10 Mar 9 Apr 6.000 t To order")
-  expect tab.texts(css(".weekly h2")) == ["30.000 t still to order, of 46.000 t"]
-  expect from_json(saved(tab)).to_cancel.is_empty()
+  expect heading(tab) == "30.000 t still to order, of 46.000 t"
+  expect saved_plan(tab).to_cancel.is_empty()
   tab.click("Download CSV")
   expect tab.downloads()[0].text().contains("Bilge (mirrored)")
 }
@@ -203,7 +200,7 @@ test "two tabs that mirror the same part make one twin, even if one missed the o
   save_unheard(tab, theirs)
   for reason in ["another tab", "already has “Bilge (mirrored)”"] {
     tab.click("Mirror")
-    expect tab.texts(css(".toast")).any(toast => toast.contains(reason))
+    expect toasts(tab).any(toast => toast.contains(reason))
     expect saved(tab) == to_json(theirs) and selected(tab) == "Bilge"
   }
 }

@@ -1,6 +1,8 @@
 // One tab has a dialog open, or is asleep, while another changes the plan.
 import test_tabs { css, open_tab, role }
-import ./driver { fill, open_barge, outline, save_unheard, select }
+import ./driver {
+  delete_piece, fill, heading, hull, mark, open_barge, outline, save_unheard, saved, select,
+}
 import ./rules/barge { with_deck_ordered }
 
 with test_tabs
@@ -14,8 +16,7 @@ test "a delete that's confirmed late doesn't take a stage that has been added si
   first.click("Delete this piece")
 
   select(second, ["Bracket"])
-  second.click("Delete this piece")
-  second.click("Delete")
+  delete_piece(second)
   second.click("Add stage")
   fill(second, [("Name", "Bow")])
   select(second, ["Fore block"])
@@ -23,7 +24,7 @@ test "a delete that's confirmed late doesn't take a stage that has been added si
 
   first.click("Delete")
   expect first.has_text(css(".toast"), "changed or removed")
-  expect first.texts(css("#hull-weight dd")) == ["40.0 t", "4 pieces in 5 stages"]
+  expect hull(first) == ["40.0 t", "4 pieces in 5 stages"]
 }
 
 test "a stage's open form doesn't lose a piece that another tab has moved into it" {
@@ -36,7 +37,7 @@ test "a stage's open form doesn't lose a piece that another tab has moved into i
   second.type("Joined in", "Aft block")
 
   fill(first, [("Name", "Stern block")])
-  expect first.texts(css("#hull-weight dd")) == ["40.0 t", "4 pieces in 4 stages"]
+  expect hull(first) == ["40.0 t", "4 pieces in 4 stages"]
   expect outline(first)[1] == "Stern block Overweight 40.0 t 3 Feb"
 }
 
@@ -47,13 +48,12 @@ test "a piece's open form doesn't forget an order that another tab has placed" {
   first.click("Edit")
   first.type("Weight (kg)", "25000")
   second.click(role(:tab, "Steel orders"))
-  second.click("Mark 20.000 t of A, 15 mm as ordered")
-  second.click("Save")
+  mark(second, "20.000 t of A, 15 mm")
 
   first.click("Save")
   first.click("Save")
   expect first.has_text(css(".toast"), "on order")
-  expect second.texts(css(".weekly h2")) == ["20.000 t still to order, of 40.000 t"]
+  expect heading(second) == "20.000 t still to order, of 40.000 t"
 }
 
 test "an order's form closes if another tab changes its steel" {
@@ -78,13 +78,13 @@ test "a tab that has missed another's order doesn't save over it" {
   theirs = save_unheard(tab, with_deck_ordered())
 
   tab.click(each("Remove New Year", "Undo", "Redo"))
-  expect tab.stored(:unsent, "plan") == theirs
+  expect saved(tab) == theirs
   expect tab.has_text(css(".toast"), "another tab") and tab.is_disabled("Undo")
 
   tab.click("The yard works on Saturdays")
   expect tab.is_checked("The yard works on Saturdays")
   tab.click(role(:tab, "Steel orders"))
-  expect tab.texts(css(".weekly h2")) == ["20.000 t still to order, of 40.000 t"]
+  expect heading(tab) == "20.000 t still to order, of 40.000 t"
 }
 
 test "a tab that has missed another's order doesn't put that steel in a file for the mill" {
@@ -105,7 +105,7 @@ test "a tab that wakes up doesn't ask for steel that another has ordered" {
   tab.hide()
   save_unheard(tab, with_deck_ordered())
   tab.show()
-  expect tab.texts(css(".weekly h2")) == ["20.000 t still to order, of 40.000 t"]
+  expect heading(tab) == "20.000 t still to order, of 40.000 t"
 }
 
 test "a tab that crashed halfway through a save holds up another only until it's reloaded" {

@@ -1,14 +1,15 @@
 // The browser has no room for a change.
 import random
 import test_tabs { BrowserTab, css, open_tab, role, wait }
-import ./driver { download_outline, mark, open_orders, start_empty }
+import ./driver {
+  download_outline, heading, mark, open_orders, plan_on_screen, saved, saved_plan, start_empty,
+  take_back, toggle_saturdays,
+}
 import ./navigation { Tab }
 import ./rules/barge
-import ./rules/plan { from_json, to_json }
+import ./rules/plan { to_json }
 
 with test_tabs
-
-fn heading(tab: BrowserTab) -> Text { tab.texts(css(".weekly h2"))[0] }
 
 fn alerts(tab: BrowserTab, words: Str) -> Bool {
   tab.texts(role(:alert)).any(alert => alert.contains(words))
@@ -22,21 +23,9 @@ fn dismiss_all(tab: BrowserTab) {
   if tab.is_visible("Dismiss") { tab.click("Dismiss") }
 }
 
-fn toggle_saturdays(tab: BrowserTab) {
-  tab.click(role(:tab, "Yard"))
-  tab.click("The yard works on Saturdays")
-  tab.click(role(:tab, "Steel orders"))
-}
-
 fn reload(tab: BrowserTab) {
   tab.reload()
   tab.click(role(:tab, "Steel orders"))
-}
-
-fn plan_on_screen(tab: BrowserTab) -> Text {
-  tab.click("Plan")
-  tab.click("Save to a file")
-  tab.downloads().last()?.text() else panic("it has just been downloaded")
 }
 
 test "the warning that the plan isn't saved stays until a save succeeds" {
@@ -75,7 +64,7 @@ test "on a phone the warning stays in sight, and doesn't hide what a link scroll
   tab = open_orders()
   tab.set_storage_full(true)
   mark(tab, "20.000 t of A, 15 mm")
-  tab.click("Mark 20.000 t of A, 15 mm as not ordered")
+  take_back(tab, "20.000 t of A, 15 mm")
   tab.resize(320, 568)
   tab.click("See what to cancel")
   wait(1s)
@@ -96,7 +85,7 @@ test "a tab that couldn't save says when another has, and changes nothing until 
   first.set_storage_full(false)
   expect not alerts(first, changed_elsewhere)
   mark(second, "16.000 t of A, 12 mm")
-  theirs = second.stored(:unsent, "plan")
+  theirs = saved(second)
   expect alerts(first, changed_elsewhere) and alerts(first, "reload") and is_warned(first)
 
   first.click("Download CSV")
@@ -108,7 +97,7 @@ test "a tab that couldn't save says when another has, and changes nothing until 
   expect first.is_visible("Remove New Year") and first.is_checked("The yard works on Saturdays")
   var own = barge.due_in_april()
   own.calendar.works_saturdays = true
-  expect plan_on_screen(first) == to_json(own) and first.stored(:unsent, "plan") == theirs
+  expect plan_on_screen(first) == to_json(own) and saved(first) == theirs
 
   for tab in [first, second] {
     reload(tab)
@@ -123,7 +112,7 @@ test "it refuses even if it didn't hear the other's save, or that has since been
   set_time_limit(120s)
   tab = open_orders()
   mark(tab, "20.000 t of A, 15 mm")
-  before = tab.stored(:unsent, "plan")
+  before = saved(tab)
   tab.set_storage_full(true)
   toggle_saturdays(tab)
   toggle_saturdays(tab)
@@ -134,7 +123,7 @@ test "it refuses even if it didn't hear the other's save, or that has since been
   for text in [some(to_json(barge.plan())), before] {
     tab.store(:unsent, "plan", text, is_heard: false)
     for button in ["Redo", "Undo", "Download placed orders", "Download CSV"] { tab.click(button) }
-    expect tab.stored(:unsent, "plan") == text and alerts(tab, changed_elsewhere)
+    expect saved(tab) == text and alerts(tab, changed_elsewhere)
   }
 
   start_empty(tab)
@@ -183,16 +172,16 @@ test "whatever is done, the page says so if the plan on screen isn't saved" {
   set_time_limit(3m)
   tab = open_orders()
   for step in steps_from(each(1, 2, 3), 30) {
-    before = tab.stored(:unsent, "plan")
+    before = saved(tab)
     take_step(tab, step)
-    saved = tab.stored(:unsent, "plan")
-    expect saved == plan_on_screen(tab) or is_warned(tab)
-    expect saved == before or not is_warned(tab)
+    after = saved(tab)
+    expect after == plan_on_screen(tab) or is_warned(tab)
+    expect after == before or not is_warned(tab)
   }
 }
 
 fn saved_orders(tab: BrowserTab) -> List<Text> {
-  plan = from_json(tab.stored(:unsent, "plan") else "") catch _ { panic("a plan is saved") }
+  plan = saved_plan(tab)
   plan.hull.pieces().filter(piece => piece.ordered_on is not none).map(piece => Text(piece.name))
 }
 
@@ -207,13 +196,13 @@ test "whatever two tabs do, neither erases the other's order or sends it to the 
     take_step(tab, step)
     files = tab.downloads().size
     if tab.is_enabled("Download CSV") { tab.click("Download CSV") }
-    saved = saved_orders(tab)
+    ordered = saved_orders(tab)
     for name, orderer in ordered_by {
       if orderer == turn { continue }
-      expect saved.has(name)
+      expect ordered.has(name)
       expect not tab.downloads()[files..].any(file => file.text().contains(name))
     }
 
-    ordered_by = Map.of(saved, name => (name, ordered_by.get(name) else turn))
+    ordered_by = Map.of(ordered, name => (name, ordered_by.get(name) else turn))
   }
 }
