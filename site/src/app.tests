@@ -1,3 +1,4 @@
+// The outline, its moves and the cards beside it.
 import test_tabs { becomes_true, css, open_tab, role }
 import ./driver { center, drag, hull, open_barge, outline, select }
 import ./navigation
@@ -104,16 +105,6 @@ test "a stage can't be dragged into one of its own" {
   expect tab.is_disabled("Undo")
 }
 
-test "two tabs share the plan, and neither can undo the other's work" {
-  first = open_barge()
-  second = open_tab("/")
-  select(first, ["Aft block"])
-  drag(first, "Bulkhead", "Fore block")
-  select(second, ["Aft block"])
-  drag(second, "Bottom panel", "Fore block")
-  expect outline(first).has("Fore block 40.0 t 25 Jan") and first.is_disabled("Undo")
-}
-
 test "the picture lights up what's selected, and a click on a piece selects it" {
   tab = open_barge()
   select(tab, ["Aft block"])
@@ -159,20 +150,4 @@ test "on a phone, the link to a flagged lift scrolls to it" {
   tab.resize(390, 800)
   tab.click("See H40 cargo block")
   expect becomes_true(2s, () => tab.bounding_box(css(".lift")).y < 400.0)
-}
-
-test "if the browser can't save, the page says so and the move still shows" {
-  tab = open_barge()
-  tab.set_storage_full(true)
-  drag(tab, "Fore block", "Aft block")
-  expect tab.has_text(css(".unsaved"), "save") and tab.is_visible("1 of 1 flagged")
-
-  // The older plan that's still in storage mustn't be taken for another tab's work.
-  tab.hide()
-  tab.show()
-  tab.set_storage_full(false)
-  tab.click(role(:tab, "Yard"))
-  tab.click("The yard works on Saturdays")
-  tab.reload()
-  expect tab.is_visible("1 of 1 flagged")
 }

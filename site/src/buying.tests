@@ -1,3 +1,4 @@
+// The steel orders: their totals, their chart, and marking them as placed.
 import csv
 import test_tabs { BrowserTab, css, role, wait }
 import ./driver { drag, heading, mark, open, open_orders, rows, select, take_back }

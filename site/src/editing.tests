@@ -1,5 +1,6 @@
-import test_tabs { BrowserTab, css, open_tab, role }
-import ./driver { center, delete_piece, fill, open_barge, outline, saved_plan, select }
+// The forms that add and edit a piece or a stage.
+import test_tabs { BrowserTab, css, role }
+import ./driver { center, fill, open_barge, outline, saved_plan, select }
 import ./rules/plan
 
 with test_tabs
@@ -91,33 +92,6 @@ test "a stage can be added, and ungrouping one keeps its pieces, even at a doubl
     "Fore block 20.0 t 27 Jan",
     "Mast 0.0 t",
   ]
-}
-
-test "a piece that's deleted in another tab isn't brought back by an open form" {
-  first = open_barge()
-  second = open_tab("/")
-  for tab in [first, second] { select(tab, ["Fore block", "Deck"]) }
-  first.click("Edit")
-  delete_piece(second)
-  expect outline(second) == ["Barge 20.0 t 3 Feb", "Aft block 20.0 t 3 Feb", "Fore block 0.0 t"]
-  expect first.is_visible("It has been removed in another tab.")
-}
-
-test "an open form doesn't undo what another tab has changed" {
-  first = open_barge()
-  second = open_tab("/")
-  for tab in [first, second] {
-    select(tab, ["Fore block", "Deck"])
-    tab.click("Edit")
-  }
-
-  first.type("Name", "Main deck")
-  fill(second, [("Weight (kg)", "25000")])
-
-  // The first press only points out the other tab's change.
-  first.click("Save")
-  first.click("Save")
-  expect outline(second)[3] == "Main deck 25.0 t 27 Jan"
 }
 
 test "a stage can be given its first lift" {

@@ -1,3 +1,4 @@
+// A plan is kept in the browser, saved to a file and opened again.
 import test_tabs { TabStorageArea, css, open_blank_tab, open_tab, role }
 import ./driver { open_barge, open_file, outline, plan_on_screen, saved, start_empty, take_back }
 import ./navigation { Tab }

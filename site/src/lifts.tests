@@ -1,3 +1,4 @@
+// A lift's loads, its hooks, and the ways that are offered to put it right.
 import test_tabs { BrowserTab, css, role }
 import ./drawing/lift_scene
 import ./driver { drag, hooks, open, open_barge, outline, rows, select }

@@ -1,3 +1,4 @@
+// Plans of a real ship's size, and steps at random.
 import test_tabs { BrowserTab, css, open_tab, role }
 import ./driver {
   center, drag, fill, heading, hull, import_outline, mark, open, open_orders, select, take_back,

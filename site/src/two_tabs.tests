@@ -1,11 +1,49 @@
-// One tab has a dialog open, or is asleep, while another changes the plan.
+// Two tabs share a plan, and one has a dialog open, or is asleep, while the other changes it.
+// replacing.tests has a whole plan that's replaced, and unsaved.tests a tab that couldn't save.
 import test_tabs { css, open_tab, role }
 import ./driver {
-  delete_piece, fill, heading, hull, mark, open_barge, outline, save_unheard, saved, select,
+  delete_piece, drag, fill, heading, hull, mark, open_barge, outline, save_unheard, saved, select,
 }
 import ./rules/barge { with_deck_ordered }
 
 with test_tabs
+
+test "two tabs share the plan, and neither can undo the other's work" {
+  first = open_barge()
+  second = open_tab("/")
+  select(first, ["Aft block"])
+  drag(first, "Bulkhead", "Fore block")
+  select(second, ["Aft block"])
+  drag(second, "Bottom panel", "Fore block")
+  expect outline(first).has("Fore block 40.0 t 25 Jan") and first.is_disabled("Undo")
+}
+
+test "a piece that's deleted in another tab isn't brought back by an open form" {
+  first = open_barge()
+  second = open_tab("/")
+  for tab in [first, second] { select(tab, ["Fore block", "Deck"]) }
+  first.click("Edit")
+  delete_piece(second)
+  expect outline(second) == ["Barge 20.0 t 3 Feb", "Aft block 20.0 t 3 Feb", "Fore block 0.0 t"]
+  expect first.is_visible("It has been removed in another tab.")
+}
+
+test "an open form doesn't undo what another tab has changed" {
+  first = open_barge()
+  second = open_tab("/")
+  for tab in [first, second] {
+    select(tab, ["Fore block", "Deck"])
+    tab.click("Edit")
+  }
+
+  first.type("Name", "Main deck")
+  fill(second, [("Weight (kg)", "25000")])
+
+  // The first press only points out the other tab's change.
+  first.click("Save")
+  first.click("Save")
+  expect outline(second)[3] == "Main deck 25.0 t 27 Jan"
+}
 
 test "a delete that's confirmed late doesn't take a stage that has been added since" {
   set_time_limit(120s)

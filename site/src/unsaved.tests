@@ -2,8 +2,8 @@
 import random
 import test_tabs { BrowserTab, css, open_tab, role, wait }
 import ./driver {
-  download_outline, heading, mark, open_orders, plan_on_screen, saved, saved_plan, start_empty,
-  take_back, toggle_saturdays,
+  download_outline, drag, heading, mark, open_barge, open_orders, plan_on_screen, saved, saved_plan,
+  start_empty, take_back, toggle_saturdays,
 }
 import ./navigation { Tab }
 import ./rules/barge
@@ -26,6 +26,22 @@ fn dismiss_all(tab: BrowserTab) {
 fn reload(tab: BrowserTab) {
   tab.reload()
   tab.click(role(:tab, "Steel orders"))
+}
+
+test "if the browser can't save, the page says so and the move still shows" {
+  tab = open_barge()
+  tab.set_storage_full(true)
+  drag(tab, "Fore block", "Aft block")
+  expect tab.has_text(css(".unsaved"), "save") and tab.is_visible("1 of 1 flagged")
+
+  // The older plan that's still in storage mustn't be taken for another tab's work.
+  tab.hide()
+  tab.show()
+  tab.set_storage_full(false)
+  tab.click(role(:tab, "Yard"))
+  tab.click("The yard works on Saturdays")
+  tab.reload()
+  expect tab.is_visible("1 of 1 flagged")
 }
 
 test "the warning that the plan isn't saved stays until a save succeeds" {

@@ -1,3 +1,4 @@
+// The Yard tab: the due date, cranes, lead times and holidays.
 import test_tabs { BrowserTab, css, role }
 import ./driver { fill, open_barge, outline, select }
 

@@ -1,3 +1,4 @@
+// The Schedule tab's chart.
 import test_tabs { BrowserTab, css, role }
 import ./driver { fill, open, open_barge }
 import ./rules/barge { date }
