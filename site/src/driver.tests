@@ -145,4 +145,7 @@ pub fn lines_to_cancel(tab: BrowserTab) -> List<Text> { tab.texts(css(".to-cance
 // The hull's weight before and after an import, and the weight to cancel.
 pub fn preview_weights(tab: BrowserTab) -> List<Text> { tab.texts(css(".weights dd")) }
 
-pub fn toasts(tab: BrowserTab) -> List<Text> { tab.texts(css(".toast")) }
+// The messages that are showing, each without the button that closes it.
+pub fn toasts(tab: BrowserTab) -> List<Text> {
+  tab.texts(css(".toast")).map(text => Text(text.strip_suffix(" ×") else text))
+}

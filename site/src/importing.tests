@@ -3,7 +3,7 @@ import test_tabs { BrowserTab, css, open_tab, role, wait }
 import ./driver {
   center, download_outline, drag, fill, heading, hull, import_outline, lines_to_cancel, mark, open,
   open_orders, preview_weights, rows, save_unheard, saved, saved_plan, select, set_lead_time_for_a,
-  start_empty,
+  start_empty, toasts,
 }
 import ./preview { Topic }
 import ./rules/barge { date, file, file_with, with_orders }
@@ -67,6 +67,25 @@ test "a revision keeps the orders that will do, lists the rest to cancel, and is
   expect saved(tab) == before and lines_to_cancel(tab).is_empty()
 }
 
+test "steel that was ordered on one day shares a line to cancel, whatever its lead times" {
+  set_time_limit(120s)
+  tab = open(barge.due_in_april())
+  select(tab, ["Aft block", "Bottom panel", "Keel"])
+  tab.click("Edit")
+  fill(tab, [("Ordered on", "2027-03-01")])
+  set_lead_time_for_a(tab, "31")
+  mark(tab, "6.000 t of A, 12 mm")
+  import_outline(tab, file_with([("10000", "9000"), ("6000,A", "6000,B")]))
+  expect preview_weights(tab) == ["40.0 t → 39.0 t", "7.000 t"]
+
+  tab.click("Apply")
+  expect rows(tab).has("A 12 mm Keel 10 Mar 9 Apr 9.000 t Ordered Lead time 30 days")
+  expect rows(tab).has("B 12 mm Bilge 5 Mar 9 Apr 6.000 t This week")
+  expect lines_to_cancel(tab)
+    == ["A, 12 mm, 7.000 t, ordered on Mon 1 Mar 2027 Keel (surplus), Bilge Done"]
+  expect toasts(tab).is_empty()
+}
+
 test "a file that's canceled or refused changes nothing" {
   tab = open(barge.due_in_april())
   import_outline(tab, file_with([("10000", "9800")]))
@@ -91,6 +110,21 @@ test "a row with more cells than the heading row is refused, whatever they hold"
   expect tab.has_text(css(".problems"), "a cell with a comma needs quotes")
   tab.click("Close")
   expect saved(tab) == to_json(barge.due_in_april()) and tab.is_disabled("Undo")
+}
+
+test "a row that's too long is listed among the other problems, and causes none of its own" {
+  tab = open(barge.due_in_april())
+  import_outline(tab, file_with([
+    ("Aft block,Barge,3", "Aft block,Barge,3,5"),
+    ("6000,A", "6000,Q"),
+    ("Deck", "Deck, main"),
+  ]))
+  too_long = "It has more cells than the heading row. Decimals take a point, and a cell with a comma needs quotes."
+  expect tab.texts(css(".problems li")) == [
+    "Row 3: {too_long}",
+    "Row 6: Grade is “Q”. Enter one of A, B, D, E, AH32, DH32, EH32, AH36, DH36, EH36.",
+    "Row 9: {too_long}",
+  ]
 }
 
 test "a blank heading counts as a cell, and a blank row can be any length" {

@@ -70,6 +70,18 @@ test "the arrow keys move a hook, and an undo during a drag ends the drag" {
   expect hooks(tab) == as_planned
 }
 
+test "undo goes back 200 steps, and no further" {
+  set_time_limit(5m)
+  tab = open(barge.due_in_april())
+  select(tab, ["Aft block"])
+  for _ in 0..201 { tab.press_in("Hook B", "right") }
+  expect hooks(tab) == ["Hook A, at 0.00 m 17.4 t of 12.0 t", "Hook B, at 30.10 m 3.7 t of 11.0 t"]
+
+  for _ in 0..200 { tab.press("ctrl+z") }
+  expect hooks(tab) == ["Hook A, at 0.00 m 11.0 t of 12.0 t", "Hook B, at 10.10 m 10.1 t of 11.0 t"]
+  expect tab.is_disabled("Undo")
+}
+
 fn open_with_limits(a: Limit, b: Limit) -> BrowserTab {
   var plan = barge.plan()
   plan.cranes[0].limit_a = a

@@ -1,6 +1,9 @@
 // One tab has a form open while another replaces the whole plan.
 import test_tabs { BrowserTab, css, open_tab, role, wait }
-import ./driver { hull, load_tanker, open, open_barge, open_file, saved, select, start_bracket }
+import ./driver {
+  hull, import_outline, load_tanker, open, open_barge, open_file, saved, select, start_bracket,
+  toasts,
+}
 import ./rules/barge
 import ./rules/plan { to_json }
 
@@ -37,6 +40,32 @@ test "a form stays open, and can be saved, if another tab only moves a piece" {
   second.type("Joined in", "Barge")
   first.click("Save")
   expect hull(second) == ["40.1 t", "5 pieces in 4 stages"] and first.count(css(".toast")) == 0
+}
+
+test "it stays open if another tab imports an outline, which isn't a replacement" {
+  set_time_limit(120s)
+  first = open(barge.due_in_april())
+  second = open_tab("/")
+  start_bracket(first)
+  import_outline(second, barge.file_with([("10000", "9800")]))
+  second.click("Apply")
+  expect first.count(css("dialog[open]")) == 1 and toasts(first).is_empty()
+
+  first.click("Save")
+  for tab in [first, second] { expect hull(tab) == ["39.9 t", "5 pieces in 4 stages"] }
+}
+
+test "an import's preview closes with its own message, and no other" {
+  set_time_limit(120s)
+  first = open(barge.due_in_april())
+  second = open_tab("/")
+  import_outline(first, barge.file_with([("10000", "9800")]))
+  expect first.count(css("dialog[open]")) == 1
+  load_tanker(second)
+  wait(1m)
+  expect first.count(css("dialog[open]")) == 0 and hull(first)[0] == "550.1 t"
+  expect toasts(first)
+    == ["The plan has changed in another tab, so the preview was closed and nothing was imported."]
 }
 
 // The plan is replaced by a copy of itself, so every id and every piece still matches.

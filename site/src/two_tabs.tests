@@ -2,7 +2,8 @@
 // replacing.tests has a whole plan that's replaced, and unsaved.tests a tab that couldn't save.
 import test_tabs { css, open_tab, role }
 import ./driver {
-  delete_piece, drag, fill, heading, hull, mark, open_barge, outline, save_unheard, saved, select,
+  delete_piece, drag, fill, heading, hull, mark, open_barge, open_orders, outline, rows,
+  save_unheard, saved, select, toasts, toggle_saturdays,
 }
 import ./rules/barge { with_deck_ordered }
 
@@ -104,6 +105,18 @@ test "an order's form closes if another tab changes its steel" {
   second.click("Edit")
   fill(second, [("Grade", "AH36")])
   expect first.count(css("dialog form")) == 0
+}
+
+test "so does its lead time's form, with no message, whatever the other tab changes" {
+  set_time_limit(120s)
+  first = open_orders()
+  second = open_tab("/")
+  mark(first, "16.000 t of A, 12 mm")
+  first.click("Lead time 30 days, for 16.000 t of A, 12 mm")
+  first.type("Lead time (calendar days)", "10")
+  toggle_saturdays(second)
+  expect first.count(css("dialog[open]")) == 0 and toasts(first).is_empty()
+  expect rows(first).has("A 12 mm Keel, Bilge 13 Mar 12 Apr 16.000 t Ordered Lead time 30 days")
 }
 
 test "a tab that has missed another's order doesn't save over it" {

@@ -2,8 +2,9 @@
 import random
 import test_tabs { BrowserTab, css, open_tab, role, wait }
 import ./driver {
-  download_outline, drag, heading, mark, open_barge, open_orders, plan_on_screen, saved, saved_plan,
-  start_empty, take_back, toggle_saturdays,
+  download_outline, drag, heading, import_outline, lines_to_cancel, mark, open_barge, open_orders,
+  plan_on_screen, save_unheard, saved, saved_plan, select, start_empty, take_back, toasts,
+  toggle_saturdays,
 }
 import ./navigation { Tab }
 import ./rules/barge
@@ -146,6 +147,81 @@ test "it refuses even if it didn't hear the other's save, or that has since been
   expect tab.downloads().size == 1 and plan_on_screen(tab) == own
   download_outline(tab)
   expect tab.downloads()[2].text().contains("Keel")
+}
+
+const reload_first = "The plan has changed in another tab, so reload this page first."
+
+test "it refuses Done, a move, an ungrouping, a mirroring and an import" {
+  set_time_limit(180s)
+  first = open_orders()
+  mark(first, "20.000 t of A, 15 mm")
+  take_back(first, "20.000 t of A, 15 mm")
+  second = open_tab("/")
+  second.click(role(:tab, "Steel orders"))
+  first.set_storage_full(true)
+  toggle_saturdays(first)
+  first.set_storage_full(false)
+  mark(second, "16.000 t of A, 12 mm")
+  (own, theirs) = (plan_on_screen(first), saved(second))
+
+  for (place, part, deed) in [
+    ("Steel orders", "Aft block", "Done"),
+    ("Assembly", "Bulkhead", "drag"),
+    ("Assembly", "Aft block", "Ungroup"),
+    ("Assembly", "Bulkhead", "Mirror"),
+    ("Assembly", "Bulkhead", "import"),
+  ] {
+    first.click(role(:tab, place))
+    select(first, [part])
+    dismiss_all(first)
+    expect toasts(first).is_empty()
+    match deed {
+      "drag" => drag(first, part, "Fore block")
+      "import" => import_outline(first, barge.file_with([("10000", "9800")]))
+      else => first.click(deed)
+    }
+
+    expect toasts(first) == [reload_first]
+    expect first.count(css(".impact, dialog[open]")) == 0
+    expect first.texts(css(".outline [aria-selected=true] .name")) == [Text(part)]
+    expect plan_on_screen(first) == own and saved(first) == theirs
+  }
+
+  reload(first)
+  expect heading(first) == "24.000 t still to order, of 40.000 t"
+  expect lines_to_cancel(first) == ["A, 15 mm, 20.000 t, ordered on Mon 1 Mar 2027 Deck Done"]
+}
+
+test "it downloads the outline on screen, once it has said that it has to be reloaded" {
+  set_time_limit(120s)
+  tab = open_orders()
+  tab.set_storage_full(true)
+  toggle_saturdays(tab)
+  tab.set_storage_full(false)
+  save_unheard(tab, barge.offset_barge())
+  download_outline(tab)
+  expect tab.downloads().is_empty() and toasts(tab) == [reload_first]
+  download_outline(tab)
+  expect tab.downloads()[0].text().contains("Keel,Bottom panel,,10000,A,12.0,2.00,0.00")
+}
+
+test "a tab that saves before any other has goes back to sharing the plan" {
+  set_time_limit(120s)
+  first = open_orders()
+  first.set_storage_full(true)
+  toggle_saturdays(first)
+  second = open_tab("/")
+  for tab in [first, second] { tab.click(role(:tab, "Yard")) }
+  expect is_warned(first) and not second.is_checked("The yard works on Saturdays")
+
+  first.set_storage_full(false)
+  first.click("Remove New Year")
+  expect not is_warned(first) and second.is_checked("The yard works on Saturdays")
+  expect second.is_visible("Remove Seollal") and not second.is_visible("Remove New Year")
+
+  second.click("Remove Seollal")
+  expect not first.is_visible("Remove Seollal") and first.is_disabled("Undo")
+  expect not is_warned(first) and toasts(first).is_empty()
 }
 
 table Steel | label: Str {
