@@ -1,9 +1,8 @@
 // The page's state. The plan is saved in the browser, and every change to it goes through `apply`.
-import locale
 import storage
-import time
-import extra/undo
 import widgets/toasts
+import ./history
+import ./move_report { Report }
 import ./rules/cancellations { keeps_track }
 import ./rules/impact { Impact }
 import ./rules/lifting { Lift }
@@ -13,11 +12,9 @@ import ./rules/sample
 import ./rules/survey { Survey }
 import ./rules/units { Id }
 import ./stamps
+import ./today
 
-pub var date_today = local_date()
-pub live today = Int(@date_today.day_number())
-
-var first_plan = sample.tanker(local_date())
+var first_plan = sample.tanker(today.date)
 
 // Earlier versions kept the plan in :local, where a crash can undo a save. That stands in until the
 // next change.
@@ -41,13 +38,6 @@ live other_tabs = storage.watch("plan", on.outside_change: catch_up())
 // Whether another tab has saved while this one had unsaved changes. Only a reload ends that.
 pub var must_reload = false
 
-var history = undo.History<Plan>.new(max_steps: 200)
-pub live can_undo = @history.can_undo()
-pub live can_redo = @history.can_redo()
-
-// The latest change and what came of it, if that was a regrouping.
-pub var last_move: (Text, Impact)? = none
-
 pub live current = @saved.value
 pub live is_unsaved = @saved.has_failed
 pub live is_untouched = @saved.found is none and @earlier.found is none
@@ -66,14 +56,6 @@ pub live selected = if @chosen is some(id) and @results.parent(id) is not none {
 // The selected stage, or the one that the selected piece is joined in.
 pub live selected_stage = @results.need(@selected)?.stage else @selected
 
-// A page that's left open overnight has to notice that an order has fallen due.
-task follow_the_date {
-  loop {
-    await sleep(1m)
-    @date_today = local_date()
-  }
-}
-
 // A browser may freeze a tab that's out of sight, which then misses what the others save.
 task catch_up_on_waking {
   loop {
@@ -86,8 +68,6 @@ fn catch_up() {
   @saved.read_again()
   if @is_unsaved and saved_text() != @left_in_storage { @must_reload = true }
 }
-
-fn local_date() -> time.Date { locale.local_date(Clock.now()) else time.date(Clock.now()) }
 
 fn read_saved(text: Str) -> Plan? {
   claim if result is some(plan) { is_sound(plan) }
@@ -170,7 +150,7 @@ fn check_not_behind() -> Bool {
 fn accept(was: Plan, now: Plan) -> Bool {
   claim before save(plan) { identical(plan, now) }
 
-  @history.record(was)
+  history.record(was)
   save(now)
 }
 
@@ -190,7 +170,7 @@ fn save(plan: Plan) -> ignorable Bool {
   })
 
   @left_in_storage = if @is_unsaved { saved_text() } else { none }
-  forget_move()
+  move_report.close()
   true
 }
 
@@ -206,8 +186,8 @@ pub fn move(id: Id, place: Place) {
   })
 
   if was_moved and before.parent(id) != place.into {
-    @last_move =
-      ("Moved {before.name(id)} to {before.name(place.into)}", Impact.between(before, @results))
+    title = "Moved {before.name(id)} to {before.name(place.into)}"
+    move_report.show(Report { title, impact: Impact.between(before, @results) })
   }
 }
 
@@ -218,7 +198,8 @@ pub fn ungroup(stage: Id) {
   before = copy @results
   select(before.parent(stage) else return)
   if apply_regrouping(plan => { _ = regroup.ungroup(edit plan.hull, stage) }) {
-    @last_move = ("Ungrouped {before.name(stage)}", Impact.between(before, @results))
+    title = "Ungrouped {before.name(stage)}"
+    move_report.show(Report { title, impact: Impact.between(before, @results) })
   }
 }
 
@@ -241,22 +222,20 @@ pub fn set_lift(stage: Id, lift: Lift) {
   change(plan => plan.hull.edit_stage(stage, it => it.lift = lift))
 }
 
-pub fn forget_move() { @last_move = none }
-
 pub fn step_back() {
   if not check_up_to_date() { return }
   var plan = copy @current
-  if @history.undo(edit plan) { save(plan) }
+  if history.step_back(edit plan) { save(plan) }
 }
 
 pub fn step_forward() {
   if not check_up_to_date() { return }
   var plan = copy @current
-  if @history.redo(edit plan) { save(plan) }
+  if history.step_forward(edit plan) { save(plan) }
 }
 
 // Once another tab has changed the plan, an undo here would erase that tab's work.
 fn forget_history() {
-  @history.clear()
-  forget_move()
+  history.clear()
+  move_report.close()
 }

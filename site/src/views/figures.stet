@@ -1,6 +1,7 @@
 // The figures for the whole hull, which stay in sight.
 import ../navigation
 import ../store
+import ../today
 import ../words
 
 pub view Figures() {
@@ -50,7 +51,7 @@ view LiftFigure() {
 view OrderFigure() {
   live unplaced = store.results.orders.filter(order => not order.is_placed())
   live next = @unplaced.min_by(order => order.order_by())
-  live problems = store.results.orders.count(order => order.status(store.today).is_problem)
+  live problems = store.results.orders.count(order => order.status(today.day).is_problem)
 
   <div id="next-order" class.alarm={@problems > 0}>
     <dt>"Next steel order"</dt>

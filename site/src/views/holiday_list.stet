@@ -4,6 +4,7 @@ import ../rules/plan { Refusal }
 import ../rules/units { Name, PlanDate }
 import ../drawing/timeline
 import ../store
+import ../today
 import ../words
 import ./form_dialog { CloseIfReplaced }
 
@@ -69,7 +70,7 @@ pub view HolidayList() {
 // A year whose holidays are missing would have its steel come too late, with nothing else to show
 // it.
 pub view MissingHolidays() {
-  live first_year = date_of(max(timeline.whole(store.results).first, store.today)).year
+  live first_year = date_of(max(timeline.whole(store.results).first, today.day)).year
   live holidays = store.current.calendar.holidays
 
   for year in @first_year..=store.current.due.year

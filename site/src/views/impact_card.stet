@@ -1,23 +1,24 @@
 // Says what the last regrouping changed, so that nobody has to remember the old figures.
 import icons { Icon }
+import ../move_report { Report }
 import ../rules/impact { DateChange, LiftChange }
 import ../rules/lifting { Hook }
 import ../rules/orders { status_of }
-import ../store
+import ../today
 import ../words
 import ./badges { StatusBadge, VerdictBadge }
 import ./bare_hooks { BareHooks }
 
 pub view ImpactCard() {
   <div role="status">
-    if store.last_move is some((title, impact)) {
+    if move_report.shown is some(Report { title, impact }) {
       <section class="impact">
         <header>
           <h2>{title}</h2>
           <button
             class="ghost icon small"
             aria-label="Close this report"
-            on.click={store.forget_move()}
+            on.click={move_report.close()}
           >
             <Icon name={icons.x}/>
           </button>
@@ -50,7 +51,7 @@ view LiftLine(change: LiftChange) {
 }
 
 view DateLine(change: DateChange) {
-  live status = status_of(change.after, store.today)
+  live status = status_of(change.after, today.day)
 
   <li>
     <div>

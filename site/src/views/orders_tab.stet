@@ -6,6 +6,7 @@ import ../order_sheet { Sheet }
 import ../rules/calendar { Day, date_of }
 import ../rules/orders { Order }
 import ../store
+import ../today
 import ../words
 import ./badges { StatusBadge }
 import ./cancel_list { CancelList }
@@ -36,7 +37,7 @@ table Grouping | label: Str {
 
 var grouping = Grouping.week
 
-fn row_for(index: Int, order: Order, today: Int) -> OrderRow {
+fn row_for(index: Int, order: Order) -> OrderRow {
   OrderRow {
     index,
     week: words.week(order.heading.week),
@@ -46,7 +47,7 @@ fn row_for(index: Int, order: Order, today: Int) -> OrderRow {
     order_by: order.order_by(),
     arrive_by: order.arrive_by(),
     kilograms: order.kilograms(),
-    status: order.status(today).label,
+    status: order.status(today.day).label,
   }
 }
 
@@ -63,7 +64,7 @@ pub view OrdersTab() {
     data_table.actions_column("Mark as ordered"),
   ]
   live all = store.results.orders
-  live rows = List.filled_by(@all.size, index => row_for(index, @all[index], store.today))
+  live rows = List.filled_by(@all.size, index => row_for(index, @all[index]))
   live table = data_table.table(@rows, row => "{row.index}", @columns, is_paged: false)
 
   // This leaves out what the filters hide, so a buyer can send just one grade or this week's
@@ -112,7 +113,7 @@ pub view OrdersTab() {
         "arrive_by" => <OrderDate day={row.arrive_by}/>
         "kilograms" => "{words.exact_tonnes(row.kilograms)}"
         "status" => <div>
-          <StatusBadge status={order.status(store.today)}/>
+          <StatusBadge status={order.status(today.day)}/>
           <LeadTimeButton order={order}/>
         </div>
         "actions" => <OrderButton order={order}/>

@@ -11,6 +11,7 @@ import ../rules/revision
 import ../rules/sheet_lines { BadFile, Problem }
 import ../rules/survey { Survey }
 import ../store
+import ../today
 import ./import_preview { ImportPreview }
 
 const most_problems_listed = 20
@@ -51,7 +52,7 @@ fn propose(text: Str?) {
     return toasts.show("That file matches the plan, so nothing changes.")
   }
 
-  preview = Preview.between(store.results, Survey(now), store.today)
+  preview = Preview.between(store.results, Survey(now), today.day)
   @proposal = Proposal { was, hull: now.hull, preview }
 }
 

@@ -7,6 +7,7 @@ import ../rules/schedule { Need }
 import ../rules/survey { Job }
 import ../rules/units { Id }
 import ../store
+import ../today
 import ../words
 import ./badges { StatusBadge }
 import ./part_editor { PartButtons }
@@ -52,7 +53,7 @@ view PieceFacts(need: Need) {
     <JoinedIn part={need.piece.id} stage={need.stage}/>
   </dl>
   <header>
-    <h3>"From the mill to the hull"</h3><StatusBadge status={status_of(need, store.today)}/>
+    <h3>"From the mill to the hull"</h3><StatusBadge status={status_of(need, today.day)}/>
   </header>
   <Journey need={need}/>
 }

@@ -4,6 +4,7 @@ import form_state
 import ../rules/outline { Contour, Form, Grade, Piece, Position, Steel, usual_form }
 import ../rules/units { Name, PlanDate }
 import ../store
+import ../today
 import ./form_dialog { Buttons }
 
 data PieceEntry { name: Name, steel: Steel, position: Position, form: Form, ordered_on: PlanDate? }
@@ -39,7 +40,7 @@ pub view PieceForm(piece: Piece?, on.save: Piece, on.cancel) {
     <div class="fields">
       <label class="double">"Name" <input value={edit @draft.name}/></label>
       <label>
-        "Ordered on" <input type="date" max="{store.date_today}" value={edit @draft.ordered_on}/>
+        "Ordered on" <input type="date" max="{today.date}" value={edit @draft.ordered_on}/>
       </label>
     </div>
     <div class="fields">

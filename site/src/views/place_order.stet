@@ -4,6 +4,7 @@ import widgets/toasts
 import ../rules/orders { Order }
 import ../rules/units { LeadTime, PlanDate }
 import ../store
+import ../today
 import ../words
 import ./form_dialog { Buttons, FormDialog }
 
@@ -98,7 +99,7 @@ view DateForm(order: Order) {
   <form on.submit={place(order, form)}>
     <label>
       "Ordered on"
-      <input name="date" type="date" value="{store.date_today}" max="{store.date_today}" required/>
+      <input name="date" type="date" value="{today.date}" max="{today.date}" required/>
     </label>
     <small class="muted">"The last day to order is {words.long_day(order.order_by())}."</small>
     <Buttons on.cancel={@subject = none}/>

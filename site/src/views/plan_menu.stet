@@ -9,6 +9,7 @@ import ../rules/outline_sheet
 import ../rules/plan { Plan, from_file, to_json }
 import ../rules/sample
 import ../store
+import ../today
 import ./form_dialog { CloseIfReplaced }
 import ./outline_import { choose_outline }
 
@@ -53,7 +54,7 @@ action open_file(file: File) {
 
   // A file that isn't text is no more a plan than an empty one is.
   text = (await Files.read_text(file)) else ""
-  opened = from_file(text, store.today) catch refusal {
+  opened = from_file(text, today.day) catch refusal {
     toasts.show(refusal.reason, kind: :error)
     return
   }
@@ -77,10 +78,10 @@ pub view PlanMenu() {
     <menus.MenuItem on.click={download()}>"Save to a file"</menus.MenuItem>
     <menus.MenuItem on.click={choose_outline()}>"Import outline"</menus.MenuItem>
     <menus.MenuItem on.click={download_outline()}>"Download outline"</menus.MenuItem>
-    <menus.MenuItem on.click={replace_with(sample.empty(store.date_today))}>
+    <menus.MenuItem on.click={replace_with(sample.empty(today.date))}>
       "Start an empty hull"
     </menus.MenuItem>
-    <menus.MenuItem on.click={replace_with(sample.tanker(store.date_today))}>
+    <menus.MenuItem on.click={replace_with(sample.tanker(today.date))}>
       "Load the sample tanker"
     </menus.MenuItem>
   </menus.Menu>

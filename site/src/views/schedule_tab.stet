@@ -3,6 +3,7 @@ import ../drawing/timeline { Span }
 import ../rules/calendar { Day }
 import ../rules/survey { Job }
 import ../store
+import ../today
 import ../words
 
 pub view ScheduleTab() {
@@ -42,8 +43,8 @@ view Backdrop(range: Span) {
         {words.short_day(day)}
       </span>
     }
-    if range.first <= store.today <= range.last {
-      <span class="today" style.left="{range.percent(store.today - range.first)}%">"Today"</span>
+    if range.first <= today.day <= range.last {
+      <span class="today" style.left="{range.percent(today.day - range.first)}%">"Today"</span>
     }
   </div>
 }

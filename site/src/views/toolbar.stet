@@ -1,5 +1,6 @@
 // The buttons that act on the whole plan.
 import icons { Icon }
+import ../history
 import ../store
 import ./plan_menu { PlanMenu }
 
@@ -9,7 +10,7 @@ pub view Toolbar() {
       class="ghost icon"
       aria-label="Undo"
       data-tip="Undo"
-      disabled={not store.can_undo}
+      disabled={not history.can_undo}
       on.click={store.step_back()}
     >
       <Icon name={icons.undo_2}/>
@@ -18,7 +19,7 @@ pub view Toolbar() {
       class="ghost icon"
       aria-label="Redo"
       data-tip="Redo"
-      disabled={not store.can_redo}
+      disabled={not history.can_redo}
       on.click={store.step_forward()}
     >
       <Icon name={icons.redo_2}/>

@@ -3,6 +3,7 @@ import ../drawing/bars
 import ../rules/calendar { Day, week_of }
 import ../rules/orders { Order }
 import ../store
+import ../today
 import ../words
 import ./marks { GradeKey }
 
@@ -44,7 +45,7 @@ pub view WeekChart() {
 view Bar(week: Week, heaviest: Int) {
   live heights = bars.slab_heights(week.orders.map(order => order.kilograms()), heaviest)
 
-  <li class.now={week.monday == week_of(store.today)}>
+  <li class.now={week.monday == week_of(today.day)}>
     if week.kilograms() > 0 { <b>{words.weight(week.kilograms())}</b> }
     for index, order in week.orders key index {
       heading = order.heading
