@@ -4,10 +4,13 @@ import widgets/dialog
 import widgets/shortcuts
 import widgets/toasts
 import widgets/tooltips
+import ./changes
 import ./order_sheet
+import ./other_tabs
+import ./rules/outline_sheet
 import ./rules/plan { is_sound }
+import ./rules/revision
 import ./stamps
-import ./store
 import ./views/figures { Figures }
 import ./views/outline_import { OutlineImport }
 import ./views/part_editor { PartDialog }
@@ -16,27 +19,37 @@ import ./views/toolbar { Toolbar }
 import ./views/workspace { Workspace }
 
 // No handler saves a plan that hasn't been validated. Undo and redo only bring back earlier ones.
-claim before store.accept(_, plan) { is_sound(plan) }
-claim never uses store.save except [store.accept, store.step_back, store.step_forward]
-claim never uses Storage.set except [store.save]
+claim before changes.save_as_step(_, _, plan) { is_sound(plan) }
+
+claim never uses changes.save_unless_behind except [
+  changes.save_as_step,
+  changes.undo,
+  changes.redo,
+]
+
+claim never uses Storage.set except [changes.save_unless_behind]
 
 // Within a plan, ordered steel stays on order or on the list to cancel, until the buyer clicks
 // "Done".
-claim never uses store.accept except [
-  store.apply_edit,
-  store.apply_regrouping,
-  store.replace_plan,
-  store.mark_canceled,
+claim never uses changes.save_as_step except [
+  changes.edit_plan,
+  changes.regroup_and_report,
+  changes.replace_plan,
+  changes.mark_canceled,
 ]
 
 // Nothing is saved over a plan that this tab hasn't shown.
-claim before store.save(_) { store.check_up_to_date returned true }
+claim before changes.save_unless_behind(_) { other_tabs.catch_up_or_refuse returned true }
 
 // Nor is a list of orders written from a plan that another tab has since marked.
-claim before order_sheet.to_csv(_) { store.check_up_to_date returned true }
+claim before order_sheet.to_csv(_) { other_tabs.catch_up_or_refuse returned true }
 
 // Storage alone can't say that, since a busy window's copy of it is out of date.
 claim before order_sheet.to_csv(_) { stamps.is_behind returned false }
+
+// An import is worked out from the newest plan, and the outline isn't downloaded without a look.
+claim before revision.revised(_, _, _) { other_tabs.catch_up_or_refuse returned true }
+claim before outline_sheet.to_csv(_) { other_tabs.catch_up_for_copy returned true }
 
 type Shortcut = undo | redo
 
@@ -47,8 +60,8 @@ const commands = [
 
 fn run(shortcut: Shortcut) {
   match shortcut {
-    :undo => store.step_back()
-    :redo => store.step_forward()
+    :undo => changes.undo()
+    :redo => changes.redo()
   }
 }
 

@@ -1,13 +1,8 @@
-// The page's state. The plan is saved in the browser, and every change to it goes through `apply`.
+// The plan, which is kept in the browser, and its survey. Only changes.stet changes it.
 import storage
-import widgets/toasts
 import ./history
-import ./move_report { Report }
-import ./rules/cancellations { keeps_track }
-import ./rules/impact { Impact }
-import ./rules/lifting { Lift }
-import ./rules/plan { Plan, Refusal, from_json, is_regrouping, is_sound, to_json }
-import ./rules/regroup { Place }
+import ./move_report
+import ./rules/plan { Plan, from_json, is_sound, to_json }
 import ./rules/sample
 import ./rules/survey { Survey }
 import ./rules/units { Id }
@@ -30,13 +25,8 @@ live saved = storage.slot(
   on.outside_change: forget_history(),
 )
 
-// While a save has failed, the slot keeps this tab's plan and takes no other. So another tab's save
-// is found by comparing storage with what was left there.
+// What was in storage when this tab's latest save failed, if it did.
 var left_in_storage: Text? = none
-live other_tabs = storage.watch("plan", on.outside_change: catch_up())
-
-// Whether another tab has saved while this one had unsaved changes. Only a reload ends that.
-pub var must_reload = false
 
 pub live current = @saved.value
 pub live is_unsaved = @saved.has_failed
@@ -56,19 +46,6 @@ pub live selected = if @chosen is some(id) and @results.parent(id) is not none {
 // The selected stage, or the one that the selected piece is joined in.
 pub live selected_stage = @results.need(@selected)?.stage else @selected
 
-// A browser may freeze a tab that's out of sight, which then misses what the others save.
-task catch_up_on_waking {
-  loop {
-    await Window.wait_for(["visibilitychange", "pageshow"])
-    catch_up()
-  }
-}
-
-fn catch_up() {
-  @saved.read_again()
-  if @is_unsaved and saved_text() != @left_in_storage { @must_reload = true }
-}
-
 fn read_saved(text: Str) -> Plan? {
   claim if result is some(plan) { is_sound(plan) }
 
@@ -86,156 +63,24 @@ pub fn saved_text() -> Text? {
 
 pub fn select(id: Id) { @chosen = id }
 
-// Makes the whole change, or else none of it. Returns false, and says why, if it's refused. Any
-// steel that it takes off an order is added to the list to cancel.
-pub fn change(make: fn(edit Plan) fails Refusal) -> ignorable Bool {
-  check_up_to_date() and apply_edit(make)
-}
-
-// Callers of these two check for another tab's work first, since their claims can't be proved
-// across that check.
-fn apply_edit(make: fn(edit Plan) fails Refusal) -> Bool {
-  claim before accept(was, now) { keeps_track(now, was) }
-
-  apply(plan => {
-    was = copy plan
-    make(edit plan)
-    plan.to_cancel = was.to_cancel + cancellations.between(was.hull, plan.hull)
-  })
-}
-
-fn apply_regrouping(make: fn(edit Plan) fails Refusal) -> Bool {
-  claim before accept(was, now) { is_regrouping(now, was) }
-
-  apply(make)
-}
-
-fn apply(make: fn(edit Plan) fails Refusal) -> Bool {
-  was = @current
-  var changed = copy was
-  {
-    make(edit changed)
-    changed.validate()
-  } catch refusal {
-    toasts.show(refusal.reason, kind: :error)
-    return false
-  }
-
-  changed == was or accept(was, changed)
-}
-
-// A change that was chosen from an old plan may not suit the newest, so it has to be chosen again.
-pub fn check_up_to_date() -> Bool {
-  shown = copy @current
-  catch_up()
-  if @must_reload {
-    toasts.show("The plan has changed in another tab, so reload this page first.", kind: :error)
-    return false
-  }
-
-  if @current == shown { return check_not_behind() }
-  toasts.show("The plan has changed in another tab. Look at it, and try again.", kind: :error)
-  false
-}
-
-fn check_not_behind() -> Bool {
-  if not stamps.is_behind() { return true }
-  toasts.show(
-    "The plan has changed in another tab. Wait for that to show, or reload.",
-    kind: :error,
-  )
-  false
-}
-
-fn accept(was: Plan, now: Plan) -> Bool {
-  claim before save(plan) { identical(plan, now) }
-
-  history.record(was)
-  save(now)
-}
-
-// Returns false if it's refused. A plan that the browser has no room for is still shown.
-fn save(plan: Plan) -> ignorable Bool {
-  claim before Storage.set(_, _, _) { last stamps.is_behind returned false }
-
-  // A large change takes long enough to work out that another window may have saved meanwhile.
-  if not check_not_behind() {
-    forget_history()
-    return false
-  }
-
+// A plan that the browser has no room for is still shown.
+pub fn write(plan: Plan) {
   stamps.around(() => {
     @saved.set(plan)
     not @is_unsaved
   })
 
   @left_in_storage = if @is_unsaved { saved_text() } else { none }
-  move_report.close()
-  true
 }
 
-pub fn move(id: Id, place: Place) {
-  claim never uses save except [apply_regrouping]
+// This leaves the plan alone while it has unsaved changes.
+pub fn read_again() { @saved.read_again() }
 
-  if not check_up_to_date() { return }
-  before = copy @results
-  was_moved = apply_regrouping(plan => {
-    if not regroup.move(edit plan.hull, id, place) {
-      fail Refusal { reason: "It can't be moved there." }
-    }
-  })
-
-  if was_moved and before.parent(id) != place.into {
-    title = "Moved {before.name(id)} to {before.name(place.into)}"
-    move_report.show(Report { title, impact: Impact.between(before, @results) })
-  }
-}
-
-pub fn ungroup(stage: Id) {
-  claim never uses save except [apply_regrouping]
-
-  if not check_up_to_date() { return }
-  before = copy @results
-  select(before.parent(stage) else return)
-  if apply_regrouping(plan => { _ = regroup.ungroup(edit plan.hull, stage) }) {
-    title = "Ungrouped {before.name(stage)}"
-    move_report.show(Report { title, impact: Impact.between(before, @results) })
-  }
-}
-
-// The old plan's orders go with it, and aren't listed to cancel.
-pub fn replace_plan(other: Plan) {
-  if not check_up_to_date() { return }
-  var id = @current.id
-  while id == @current.id { id = new_id() }
-  _ = apply(plan => plan = Plan { ..other, id })
-}
-
-// Removes a line from the list to cancel.
-pub fn mark_canceled(line: Int) {
-  if check_up_to_date() {
-    _ = apply(plan => { _ = plan.to_cancel.remove(line) })
-  }
-}
-
-pub fn set_lift(stage: Id, lift: Lift) {
-  change(plan => plan.hull.edit_stage(stage, it => it.lift = lift))
-}
-
-pub fn step_back() {
-  if not check_up_to_date() { return }
-  var plan = copy @current
-  if history.step_back(edit plan) { save(plan) }
-}
-
-pub fn step_forward() {
-  if not check_up_to_date() { return }
-  var plan = copy @current
-  if history.step_forward(edit plan) { save(plan) }
-}
+// Whether another tab has saved since this one failed to.
+pub fn is_saved_over() -> Bool { @is_unsaved and saved_text() != @left_in_storage }
 
 // Once another tab has changed the plan, an undo here would erase that tab's work.
-fn forget_history() {
+pub fn forget_history() {
   history.clear()
   move_report.close()
 }

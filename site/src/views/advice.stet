@@ -1,9 +1,9 @@
 // Says why a lift fails, and offers the single changes that would let it pass.
+import ../changes
 import ../rules/lifting { Hook }
 import ../rules/regroup { Place }
 import ../rules/remedies
 import ../rules/survey { Hoist, Job }
-import ../store
 import ../words
 
 const most_offloads = 2
@@ -22,7 +22,7 @@ pub view Advice(job: Job, hoist: Hoist) {
       }
     </p>
     if @slid is some(lift) {
-      <button class="small" on.click={store.set_lift(job.stage.id, lift)}>
+      <button class="small" on.click={changes.set_lift(job.stage.id, lift)}>
         "Slide the hooks to {lift.hook_a} m and {lift.hook_b} m"
       </button>
     }
@@ -30,7 +30,7 @@ pub view Advice(job: Job, hoist: Hoist) {
       <button
         class="small"
         data-tip="It's then joined in the next stage, after this lift"
-        on.click={store.move(offload.part, Place { into: job.next else return })}
+        on.click={changes.move(offload.part, Place { into: job.next else return })}
       >
         "Leave off {offload.name} ({words.weight(offload.kilograms)})"
       </button>

@@ -1,4 +1,5 @@
 // The steel that has been taken off an order, oldest first.
+import ../changes
 import ../store
 import ../words
 
@@ -22,7 +23,7 @@ pub view CancelList() {
             <button
               class="small"
               aria-describedby="to-cancel-{at}"
-              on.click={if event.click_count <= 1 { store.mark_canceled(at) }}
+              on.click={if event.click_count <= 1 { changes.mark_canceled(at) }}
             >
               "Done"
             </button>

@@ -2,6 +2,7 @@ import calls
 import editing { Draft }
 import form_state
 import icons { Icon }
+import ../changes
 import ../rules/lifting { Crane, Limit }
 import ../rules/units { Id, Name }
 import ../store
@@ -38,7 +39,7 @@ pub view Cranes() {
           <button
             class="ghost icon small"
             aria-label="Remove {crane.name}"
-            on.click={store.change(plan => plan.cranes.retain(other => other.id != crane.id))}
+            on.click={changes.edit_plan(plan => plan.cranes.retain(other => other.id != crane.id))}
           >
             <Icon name={icons.trash_2}/>
           </button>
@@ -69,7 +70,12 @@ view CraneForm(id: Id, crane: Crane?, on.close) {
   fn save(change: calls.Edit<CraneEntry?>) {
     entry = form_state.typed(change) else return
     CraneEntry { name, limit_a, limit_b } = entry
-    if store.change(plan => plan.put_crane(Crane { id, name: name.trim(), limit_a, limit_b })) {
+    if changes.edit_plan(plan => plan.put_crane(Crane {
+      id,
+      name: name.trim(),
+      limit_a,
+      limit_b,
+    })) {
       on.close()
     }
   }

@@ -1,4 +1,5 @@
 import icons { Icon }
+import ../changes
 import ../rules/calendar { Holiday, date_of }
 import ../rules/plan { Refusal }
 import ../rules/units { Name, PlanDate }
@@ -9,7 +10,7 @@ import ../words
 import ./form_dialog { CloseIfReplaced }
 
 fn add(name: Name, first: PlanDate, last: PlanDate?) -> Bool {
-  store.change(plan => {
+  changes.edit_plan(plan => {
     end = last else first
     if end < first {
       fail Refusal { reason: "A holiday's last day can't be before its first." }
@@ -55,7 +56,7 @@ pub view HolidayList() {
           <button
             class="ghost icon small"
             aria-label="Remove {holiday.name}"
-            on.click={store.change(
+            on.click={changes.edit_plan(
               plan => plan.calendar.holidays.retain(other => other != holiday)
             )}
           >

@@ -1,4 +1,5 @@
 // A stage's lift: the crane, the block, and the load on each hook. The hooks can be dragged.
+import ../changes
 import ../drawing/lift_scene { Scene }
 import ../drawing/shapes { center_of }
 import ../rules/lifting { Hook, Lift }
@@ -35,12 +36,12 @@ pub view LiftCard(job: Job, lift: Lift) {
   }
 
   fn let_go() {
-    if @drag.take() is some(ended) { store.set_lift(job.stage.id, ended.lift) }
+    if @drag.take() is some(ended) { changes.set_lift(job.stage.id, ended.lift) }
   }
 
   fn nudge(hook: Hook, step: Meters) {
     if lift.with_hook(hook, lift.position(hook) + step) is some(moved) {
-      store.set_lift(job.stage.id, moved)
+      changes.set_lift(job.stage.id, moved)
     }
   }
 

@@ -3,6 +3,7 @@ import fields
 import icons { Icon }
 import extra/data_table { column }
 import ../order_sheet { Sheet }
+import ../other_tabs
 import ../rules/calendar { Day, date_of }
 import ../rules/orders { Order }
 import ../store
@@ -88,7 +89,7 @@ pub view OrdersTab() {
       for sheet in Sheet.all {
         <button
           disabled={not @shown.any(order => sheet.holds(order))}
-          on.click={if store.check_up_to_date() { sheet.download(@shown) }}
+          on.click={if other_tabs.catch_up_or_refuse() { sheet.download(@shown) }}
         >
           <Icon name={icons.download}/>{sheet.button}
         </button>

@@ -3,6 +3,8 @@ import browser
 import uploads
 import widgets/dialog
 import widgets/toasts
+import ../changes
+import ../other_tabs
 import ../preview { Preview }
 import ../rules/outline { Stage }
 import ../rules/outline_reader
@@ -32,7 +34,7 @@ action open_outline(file: File) {
 
   text = await Files.read_text(file)
   close()
-  if not store.check_up_to_date() { return }
+  if not other_tabs.catch_up_or_refuse() { return }
   propose(text) catch error {
     @problems = match error {
       BadFile(bad) => bad.problems
@@ -58,7 +60,7 @@ fn propose(text: Str?) {
 
 fn apply() {
   Proposal { was, hull, .. } = @proposal else return
-  is_applied = store.change(plan => {
+  is_applied = changes.edit_plan(plan => {
     if plan != was {
       fail Refusal { reason: "The plan has changed since this preview was made." }
     }

@@ -2,6 +2,7 @@
 import extra/tree_view
 import extra/tree_view/movable
 import extra/viewers/trees
+import ../changes
 import ../rules/outline { Stage }
 import ../rules/regroup { Place }
 import ../rules/schedule { Need }
@@ -86,5 +87,5 @@ fn id_of(row_id: Str) -> Id { row_id.to_int() else panic("a row's id is its part
 fn drop(move: movable.Move) {
   into = move.parent.map(parent => id_of(parent)) else store.current.hull.id
   place = Place { into, before: move.before.map(next => id_of(next)) }
-  store.move(id_of(move.id), place)
+  changes.move(id_of(move.id), place)
 }

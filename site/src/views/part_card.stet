@@ -1,4 +1,5 @@
 // The facts about the piece or the stage that's selected.
+import ../changes
 import ../rules/calendar { Day }
 import ../rules/mass { Mass }
 import ../rules/orders { status_of }
@@ -73,7 +74,7 @@ view JoinedIn(part: Id, stage: Id) {
       aria-label="Joined in"
       key={part}
       value={stage}
-      on.change={store.move(part, Place { into: value })}
+      on.change={changes.move(part, Place { into: value })}
     >
       for job in store.results.jobs if not @inside.has(job.stage.id) key job.stage.id {
         <option value="{job.stage.id}">{job.stage.name}</option>

@@ -1,6 +1,7 @@
 // The buttons that add, edit, mirror and remove parts, and the dialog that they open.
 import icons { Icon }
 import widgets/dialog
+import ../changes
 import ../rules/edits
 import ../rules/mirroring
 import ../rules/outline { Part, Piece, Stage }
@@ -18,24 +19,24 @@ var subject: Subject? = none
 fn close() { @subject = none }
 
 fn add(part: Part, into: Id) {
-  if store.change(plan => edits.add(edit plan.hull, part, into)) {
+  if changes.edit_plan(plan => edits.add(edit plan.hull, part, into)) {
     store.select(part.id())
     close()
   }
 }
 
 fn save_piece(piece: Piece) {
-  if store.change(plan => edits.revise(edit plan, piece)) { close() }
+  if changes.edit_plan(plan => edits.revise(edit plan, piece)) { close() }
 }
 
 fn save_stage(stage: Stage) {
-  if store.change(plan => plan.hull.edit_stage(stage.id, it => it = copy stage)) { close() }
+  if changes.edit_plan(plan => plan.hull.edit_stage(stage.id, it => it = copy stage)) { close() }
 }
 
 fn mirror(id: Id) {
   least_id = store.new_id()
   var twin = id
-  if store.change(plan => twin = mirroring.mirror(edit plan, id, least_id).id()) {
+  if changes.edit_plan(plan => twin = mirroring.mirror(edit plan, id, least_id).id()) {
     store.select(twin)
   }
 }
@@ -57,7 +58,7 @@ action delete(piece: Piece) {
     is_destructive: true,
   ) {
     store.select(store.selected_stage)
-    store.change(plan => edits.delete(edit plan.hull, piece))
+    changes.edit_plan(plan => edits.delete(edit plan.hull, piece))
   }
 }
 
@@ -107,7 +108,7 @@ pub view PartButtons(id: Id) {
     <button
       class="small"
       data-tip="Removes the stage, and leaves its parts in the next one"
-      on.click={if event.click_count <= 1 { store.ungroup(id) }}
+      on.click={if event.click_count <= 1 { changes.ungroup(id) }}
     >
       <Icon name={icons.ungroup}/>"Ungroup"
     </button>

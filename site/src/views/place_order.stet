@@ -1,6 +1,7 @@
 // Records that an order has gone to the mill, corrects its lead time, or takes it back.
 import icons { Icon }
 import widgets/toasts
+import ../changes
 import ../rules/orders { Order }
 import ../rules/units { LeadTime, PlanDate }
 import ../store
@@ -16,17 +17,17 @@ fn describe(order: Order) -> Text {
 }
 
 fn place(order: Order, date: PlanDate) {
-  store.change(plan => orders.place(edit plan, order.piece_ids(), date))
+  changes.edit_plan(plan => orders.place(edit plan, order.piece_ids(), date))
   @subject = none
 }
 
 fn correct(order: Order, days: LeadTime) {
-  store.change(plan => orders.correct_lead_time(edit plan.hull, order.piece_ids(), days))
+  changes.edit_plan(plan => orders.correct_lead_time(edit plan.hull, order.piece_ids(), days))
   @subject = none
 }
 
 fn take_back(order: Order) {
-  if store.change(plan => orders.cancel(edit plan.hull, order.piece_ids())) {
+  if changes.edit_plan(plan => orders.cancel(edit plan.hull, order.piece_ids())) {
     toasts.show("{describe(order)} is back among the steel to order, and listed to cancel.")
   }
 }

@@ -5,6 +5,8 @@ import uploads
 import widgets/dialog
 import widgets/menus
 import widgets/toasts
+import ../changes
+import ../other_tabs
 import ../rules/outline_sheet
 import ../rules/plan { Plan, from_file, to_json }
 import ../rules/sample
@@ -18,8 +20,7 @@ fn download() {
 }
 
 fn download_outline() {
-  // A tab that has to be reloaded can still give up the plan that it shows.
-  if not (store.must_reload or store.check_up_to_date()) { return }
+  if not other_tabs.catch_up_for_copy() { return }
   text = outline_sheet.to_csv(store.current.hull) catch refusal {
     toasts.show(refusal.reason, kind: :error)
     return
@@ -39,7 +40,7 @@ action replace_with(other: Plan) {
     if store.current.to_cancel.size == lines { break }
   }
 
-  store.replace_plan(other)
+  changes.replace_plan(other)
   store.select(other.hull.id)
 }
 

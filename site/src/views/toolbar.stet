@@ -1,7 +1,7 @@
 // The buttons that act on the whole plan.
 import icons { Icon }
+import ../changes
 import ../history
-import ../store
 import ./plan_menu { PlanMenu }
 
 pub view Toolbar() {
@@ -11,7 +11,7 @@ pub view Toolbar() {
       aria-label="Undo"
       data-tip="Undo"
       disabled={not history.can_undo}
-      on.click={store.step_back()}
+      on.click={changes.undo()}
     >
       <Icon name={icons.undo_2}/>
     </button>
@@ -20,7 +20,7 @@ pub view Toolbar() {
       aria-label="Redo"
       data-tip="Redo"
       disabled={not history.can_redo}
-      on.click={store.step_forward()}
+      on.click={changes.redo()}
     >
       <Icon name={icons.redo_2}/>
     </button>

@@ -1,4 +1,5 @@
 // What the dates and the lifts are worked out from.
+import ../changes
 import ../rules/outline { Grade }
 import ../rules/units { PlanDate }
 import ../store
@@ -17,7 +18,7 @@ view Deadline() {
   var is_begun = false
 
   fn set_due(due: PlanDate) {
-    if store.change(plan => plan.due = due) { @is_begun = false }
+    if changes.edit_plan(plan => plan.due = due) { @is_begun = false }
   }
 
   if @is_begun { <CloseIfReplaced on.close={@is_begun = false}/> }
@@ -38,7 +39,7 @@ view Deadline() {
         type="checkbox"
         role="switch"
         checked={store.current.calendar.works_saturdays}
-        on.change={store.change(plan => plan.calendar.works_saturdays = checked)}
+        on.change={changes.edit_plan(plan => plan.calendar.works_saturdays = checked)}
       />
       "The yard works on Saturdays"
     </label>
@@ -64,7 +65,7 @@ view LeadTimes() {
             inputmode="numeric"
             aria-label="Lead time for {grade.label}"
             value={store.current.lead_time(grade)}
-            on.change={store.change(plan => plan.lead_times[grade] = value)}
+            on.change={changes.edit_plan(plan => plan.lead_times[grade] = value)}
           />
         </label>
       }
