@@ -11,6 +11,7 @@ import ./rules/plan { Plan, Refusal, is_regrouping }
 import ./rules/regroup { Place }
 import ./rules/survey { Survey }
 import ./rules/units { Id }
+import ./selection
 import ./stamps
 import ./store
 
@@ -63,7 +64,7 @@ pub fn ungroup(stage: Id) {
   parent = store.results.parent(stage) else return
   regroup_and_report(
     plan => {
-      store.select(parent)
+      selection.select(parent)
       _ = regroup.ungroup(edit plan.hull, stage)
     },
     before => "Ungrouped {before.name(stage)}",

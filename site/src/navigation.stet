@@ -1,6 +1,6 @@
 // Which tab is open beside the outline.
 import ./rules/units { Id }
-import ./store
+import ./selection
 
 pub table Tab | label: Str {
   assembly    | "Assembly"
@@ -21,6 +21,6 @@ pub fn jump_to(wanted: Tab) {
 }
 
 pub fn show_part(id: Id) {
-  store.select(id)
+  selection.select(id)
   jump_to(:assembly)
 }

@@ -34,18 +34,6 @@ pub live is_untouched = @saved.found is none and @earlier.found is none
 pub live is_unreadable = @saved.is_unreadable or (@saved.found is none and @earlier.is_unreadable)
 pub live results = Survey(@current)
 
-// The page opens at the first lift that fails. The hull stands in when there's no other selection.
-var chosen = @results.jobs.first_where(job => job.is_flagged())?.stage.id
-
-pub live selected = if @chosen is some(id) and @results.parent(id) is not none {
-  id
-} else {
-  @current.hull.id
-}
-
-// The selected stage, or the one that the selected piece is joined in.
-pub live selected_stage = @results.need(@selected)?.stage else @selected
-
 fn read_saved(text: Str) -> Plan? {
   claim if result is some(plan) { is_sound(plan) }
 
@@ -60,8 +48,6 @@ pub fn new_id() -> Id { @current.unused_id(Random.below(500_000_000)) }
 pub fn saved_text() -> Text? {
   Storage.get(:unsent, "plan") else Storage.get(:local, "plan")
 }
-
-pub fn select(id: Id) { @chosen = id }
 
 // A plan that the browser has no room for is still shown.
 pub fn write(plan: Plan) {

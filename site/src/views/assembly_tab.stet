@@ -1,3 +1,4 @@
+import ../selection
 import ../store
 import ./advice { Advice }
 import ./hull_picture { HullPicture }
@@ -6,7 +7,7 @@ import ./part_card { PartCard }
 
 pub view AssemblyTab() {
   // This is the first lift that carries whatever is selected.
-  live lifted = store.results.route(store.selected_stage).first_where(job => job.hoist is not none)
+  live lifted = store.results.route(selection.stage).first_where(job => job.hoist is not none)
 
   <HullPicture/>
   <div class="pair">

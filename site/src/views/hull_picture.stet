@@ -3,6 +3,7 @@ import extra/zoomable { Zoomable }
 import ../drawing/hull_scene { Camera, Scene }
 import ../drawing/shapes
 import ../rules/units { Id }
+import ../selection
 import ../store
 import ./marks { CenterMark, GradeKey, Plate }
 
@@ -11,7 +12,7 @@ var spread = 30
 
 pub view HullPicture() {
   live scene = Scene(store.current.hull, Camera { turn: @turn, spread: @spread })
-  live lit = pieces_in(store.selected)
+  live lit = pieces_in(selection.part)
 
   <section class="hull blueprint dark" aria-label="Hull">
     <Zoomable label="The hull">
@@ -22,7 +23,11 @@ pub view HullPicture() {
       >
         for face in shapes.lit_last(@scene.faces, piece => @lit.has(piece))
             key (face.piece, face.index) {
-          <Plate face={face} is_dim={not @lit.has(face.piece)} on.click={store.select(face.piece)}/>
+          <Plate
+            face={face}
+            is_dim={not @lit.has(face.piece)}
+            on.click={selection.select(face.piece)}
+          />
         }
         if @scene.center is some(center) {
           <CenterMark at={center}/>

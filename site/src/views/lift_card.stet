@@ -7,6 +7,7 @@ import ../rules/outline { Stage }
 import ../rules/remedies
 import ../rules/survey { Hoist, Job, hoist_for }
 import ../rules/units { Id, Meters }
+import ../selection
 import ../store
 import ./badges { VerdictBadge }
 import ./bare_hooks { BareHooks }
@@ -99,9 +100,7 @@ pub view LiftCard(job: Job, lift: Lift) {
 }
 
 // The whole block is lit, unless one of its pieces is selected.
-fn is_lit(piece: Id) -> Bool {
-  store.selected == store.selected_stage or store.selected == piece
-}
+fn is_lit(piece: Id) -> Bool { selection.part == selection.stage or selection.part == piece }
 
 view Gantry(name: Str) {
   <path

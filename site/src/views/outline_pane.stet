@@ -8,6 +8,7 @@ import ../rules/regroup { Place }
 import ../rules/schedule { Need }
 import ../rules/survey { Job }
 import ../rules/units { Id }
+import ../selection
 import ../store
 import ../words
 import ./badges { VerdictBadge }
@@ -18,9 +19,9 @@ pub view OutlinePane() {
   live content = trees.from_items([item_for(store.current.hull, is_open: true)])
   live tree = tree_view.tree(
     @content,
-    selected: "{store.selected}",
+    selected: "{selection.part}",
     selects_branches: true,
-    on.select: store.select(id_of(value)),
+    on.select: selection.select(id_of(value)),
   )
 
   <section class="outline" aria-label="Outline">
@@ -69,7 +70,7 @@ view PieceRow(need: Need) {
 fn item_for(stage: Stage, is_open: Bool = false) -> trees.Item {
   children = stage.parts.map(part => match part {
     :piece(piece) => trees.Item { id: "{piece.id}", label: piece.name }
-    :stage(inner) => item_for(inner, is_open: inner.id == store.selected)
+    :stage(inner) => item_for(inner, is_open: inner.id == selection.part)
   })
 
   trees.Item {

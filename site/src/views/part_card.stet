@@ -7,6 +7,7 @@ import ../rules/regroup { Place }
 import ../rules/schedule { Need }
 import ../rules/survey { Job }
 import ../rules/units { Id }
+import ../selection
 import ../store
 import ../today
 import ../words
@@ -15,8 +16,8 @@ import ./part_editor { PartButtons }
 
 pub view PartCard() {
   <section class="part card" aria-label="Selection">
-    if store.results.job(store.selected) is some(job) { <StageFacts job={job}/> }
-    if store.results.need(store.selected) is some(need) { <PieceFacts need={need}/> }
+    if store.results.job(selection.part) is some(job) { <StageFacts job={job}/> }
+    if store.results.need(selection.part) is some(need) { <PieceFacts need={need}/> }
   </section>
 }
 

@@ -6,6 +6,7 @@ import ../rules/edits
 import ../rules/mirroring
 import ../rules/outline { Part, Piece, Stage }
 import ../rules/units { Id }
+import ../selection
 import ../store
 import ../words
 import ./form_dialog { CloseIfReplaced, FormDialog }
@@ -20,7 +21,7 @@ fn close() { @subject = none }
 
 fn add(part: Part, into: Id) {
   if changes.edit_plan(plan => edits.add(edit plan.hull, part, into)) {
-    store.select(part.id())
+    selection.select(part.id())
     close()
   }
 }
@@ -37,7 +38,7 @@ fn mirror(id: Id) {
   least_id = store.new_id()
   var twin = id
   if changes.edit_plan(plan => twin = mirroring.mirror(edit plan, id, least_id).id()) {
-    store.select(twin)
+    selection.select(twin)
   }
 }
 
@@ -57,26 +58,18 @@ action delete(piece: Piece) {
     accept: "Delete",
     is_destructive: true,
   ) {
-    store.select(store.selected_stage)
+    selection.select(selection.stage)
     changes.edit_plan(plan => edits.delete(edit plan.hull, piece))
   }
 }
 
 pub view AddButtons() {
-  live tip = "Adds it to {store.results.name(store.selected_stage)}"
+  live tip = "Adds it to {store.results.name(selection.stage)}"
 
-  <button
-    class="ghost small"
-    data-tip={@tip}
-    on.click={@subject = :new_piece(store.selected_stage)}
-  >
+  <button class="ghost small" data-tip={@tip} on.click={@subject = :new_piece(selection.stage)}>
     <Icon name={icons.plus}/>"Add piece"
   </button>
-  <button
-    class="ghost small"
-    data-tip={@tip}
-    on.click={@subject = :new_stage(store.selected_stage)}
-  >
+  <button class="ghost small" data-tip={@tip} on.click={@subject = :new_stage(selection.stage)}>
     <Icon name={icons.plus}/>"Add stage"
   </button>
 }

@@ -10,6 +10,7 @@ import ../other_tabs
 import ../rules/outline_sheet
 import ../rules/plan { Plan, from_file, to_json }
 import ../rules/sample
+import ../selection
 import ../store
 import ../today
 import ./form_dialog { CloseIfReplaced }
@@ -41,7 +42,7 @@ action replace_with(other: Plan) {
   }
 
   changes.replace_plan(other)
-  store.select(other.hull.id)
+  selection.select(other.hull.id)
 }
 
 fn warning(lines: Int) -> Text {

@@ -2,6 +2,7 @@
 import ../drawing/timeline { Span }
 import ../rules/calendar { Day }
 import ../rules/survey { Job }
+import ../selection
 import ../store
 import ../today
 import ../words
@@ -57,11 +58,11 @@ view StageLine(job: Job, range: Span) {
   live needs = store.results.needs.filter(need => need.stage == job.stage.id)
   live lead = Span.around(@needs.flat_map(need => [need.order_by, need.arrive_by]))
 
-  <li class.selected={job.stage.id == store.selected}>
+  <li class.selected={job.stage.id == selection.part}>
     <button
       class="plain"
       style.padding-left="{0.5 + 0.75 * F64(job.depth)}rem"
-      on.click={store.select(job.stage.id)}
+      on.click={selection.select(job.stage.id)}
     >
       {job.stage.name}
     </button>
