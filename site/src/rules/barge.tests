@@ -11,7 +11,7 @@
 import time
 import ./calendar { Calendar, Holiday }
 import ./lifting { Crane, Lift }
-import ./orders
+import ./marking
 import ./outline { Form, Grade, Piece, Position, Stage, Steel }
 import ./outline_reader
 import ./plan { Plan }
@@ -82,7 +82,7 @@ pub fn with_orders(pieces: [Id], on: Str = "2027-03-01") -> Plan {
 pub fn with_deck_ordered(on: Str = "2026-12-20") -> Plan { ordered(plan(), [13], on) }
 
 fn ordered(take made: Plan, pieces: [Id], on: Str) -> Plan {
-  orders.place(edit made, pieces, date(on))
+  marking.mark_ordered(edit made, pieces, date(on))
   made
 }
 

@@ -1,23 +1,23 @@
 import ./barge { date }
 import ./edits
-import ./orders
+import ./marking
 import ./outline { Part, Steel }
 import ./plan { from_json, to_json }
 
 test "pieces share a line only if they're of one kind of steel, ordered on one day" {
   var plan = barge.plan()
-  orders.place(edit plan, [10, 13], date("2027-01-04"))
+  marking.mark_ordered(edit plan, [10, 13], date("2027-01-04"))
   (second, expected) = each(("2027-01-04", "Keel Bilge, Deck"), ("2027-01-05", "Keel, Bilge, Deck"))
-  orders.place(edit plan, [11], date(second))
+  marking.mark_ordered(edit plan, [11], date(second))
   expect between(plan.hull, barge.hull()).map(line => line.names.join(" ")).join(", ") == expected
 }
 
 test "marking a piece, or correcting its name, date or lead time, takes nothing off order" {
   var plan = barge.plan()
-  orders.place(edit plan, [10], date("2027-01-04"))
+  marking.mark_ordered(edit plan, [10], date("2027-01-04"))
   was = copy plan.hull
-  orders.place(edit plan, [11], date("2027-01-04"))
-  orders.correct_lead_time(edit plan.hull, [10], 5)
+  marking.mark_ordered(edit plan, [11], date("2027-01-04"))
+  marking.correct_lead_time(edit plan.hull, [10], 5)
   edits.revise(edit plan, Piece {
     ..was.pieces()[0],
     name: "Flat keel",
@@ -30,14 +30,14 @@ test "marking a piece, or correcting its name, date or lead time, takes nothing 
 test "a line that outweighs the heaviest piece can be saved and read back" {
   parts = List.filled_by(2, id => Part.piece(barge.plate(id, "Slab", 10_000_000, (0, 0, 0))))
   var plan = Plan { ..barge.plan(), hull: Stage { id: 9, name: "Hull", days: 1, parts } }
-  orders.place(edit plan, [0, 1], date("2027-01-04"))
+  marking.mark_ordered(edit plan, [0, 1], date("2027-01-04"))
   plan.to_cancel = between(plan.hull, barge.hull())
   expect from_json(to_json(plan)).to_cancel.map(line => line.kilograms) == [20_000_000]
 }
 
 test "a piece that stays on order has just its surplus listed, unless its steel won't do" {
   var plan = barge.plan()
-  orders.place(edit plan, [10], date("2027-01-04"))
+  marking.mark_ordered(edit plan, [10], date("2027-01-04"))
   keel = plan.hull.pieces()[0].steel
   (steel, expected) = each(
     (Steel { ..keel, kilograms: 9_999 }, "Keel (surplus) 1"),

@@ -1,4 +1,5 @@
 // Changes to what's in the outline. Unlike regrouping, these do change the hull.
+import ./marking { with_lead_time }
 import ./outline {
   Measure, Part, Piece, Stage, amount, has_same_frame, part_total, pieces_in, total,
 }
@@ -6,14 +7,28 @@ import ./plan { Plan, Refusal }
 import ./regroup { Place, has_stage, sits_at }
 import ./units { Id }
 
-pub fn add(edit hull: Stage, part: Part, into: Id) {
-  claim succeeds == has_stage(old hull, into, none)
-  claim if succeeds { sits_at(hull, part.id(), Place { into }) } else { hull == old hull }
-  claim every measure: Measure {
-    fails or total(hull, measure) == total(old hull, measure) + part_total(part, measure)
+// A piece that's added as ordered keeps its grade's lead time, as one that's revised does.
+pub fn add(edit plan: Plan, entered: Part, into: Id) {
+  spec before = old plan.hull
+  spec saved = match entered {
+    :piece(piece) => Part.piece(with_lead_time(old plan, piece))
+    :stage(_) => entered
   }
 
-  if not regroup.insert(edit hull, part, Place { into }) {
+  claim succeeds == has_stage(before, into, none)
+  claim identical(plan, Plan { ..old plan, hull: plan.hull })
+  claim if succeeds {
+    sits_at(plan.hull, entered.id(), Place { into })
+  } else {
+    plan.hull == before
+  }
+
+  claim every measure: Measure {
+    fails or total(plan.hull, measure) == total(before, measure) + part_total(saved, measure)
+  }
+
+  part: Part = if entered is :piece(piece) { :piece(with_lead_time(plan, piece)) } else { entered }
+  if not regroup.insert(edit plan.hull, part, Place { into }) {
     fail Refusal { reason: "That stage is no longer in the outline." }
   }
 }
@@ -43,7 +58,7 @@ pub fn revise(edit plan: Plan, entered: Piece) {
   claim succeeds or identical(plan, old plan)
 
   // Just that piece changes, and it stays where it is. Correcting its date keeps its lead time.
-  spec saved = (old plan).with_lead_time(Piece { ..entered, kept_lead_time: found?.kept_lead_time })
+  spec saved = with_lead_time(old plan, Piece { ..entered, kept_lead_time: found?.kept_lead_time })
   claim identical(plan, Plan { ..old plan, hull: plan.hull })
   claim if succeeds { has_same_frame(plan.hull, old plan.hull) }
   claim if succeeds {
@@ -63,7 +78,7 @@ pub fn revise(edit plan: Plan, entered: Piece) {
     }
   }
 
-  revised = plan.with_lead_time(Piece { ..entered, kept_lead_time: was.kept_lead_time })
+  revised = with_lead_time(plan, Piece { ..entered, kept_lead_time: was.kept_lead_time })
   plan.hull.edit_pieces(piece => if piece.id == revised.id { revised } else { piece })
 }
 

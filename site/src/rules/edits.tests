@@ -1,10 +1,10 @@
 import ./barge { date }
+import ./marking
 import ./outline { Steel }
-import ./orders
 
 test "no part of the steel can change under its order, but it can once that's taken back" {
   var plan = barge.plan()
-  orders.place(edit plan, [10], date("2027-01-04"))
+  marking.mark_ordered(edit plan, [10], date("2027-01-04"))
   keel = plan.hull.pieces()[0]
   steel = each(
     Steel { ..keel.steel, kilograms: 10_001 },
@@ -32,4 +32,12 @@ test "a piece that's given a new grade and a date at once keeps the new grade's 
   steel = Steel { ..keel.steel, grade: :ah36 }
   revise(edit plan, Piece { ..keel, steel, ordered_on: date("2027-01-04") })
   expect plan.hull.pieces().map(piece => piece.kept_lead_time) == [some(35), none, none, none]
+}
+
+test "a piece that's added keeps its grade's lead time only if it's on order" {
+  var plan = barge.plan()
+  mast = barge.plate(20, "Mast", 500, (0, 0, 0), grade: :ah36)
+  add(edit plan, :piece(Piece { ..mast, ordered_on: date("2027-01-04") }), 1)
+  add(edit plan, :piece(Piece { ..mast, id: 21 }), 1)
+  expect plan.hull.pieces()[4..].map(piece => piece.kept_lead_time) == [some(35), none]
 }

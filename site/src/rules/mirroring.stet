@@ -1,5 +1,6 @@
 // Adds a part's twin on the other side of the centerline.
 import ./lifting { Crane, Lift }
+import ./marking { off_order }
 import ./mass { Mass }
 import ./outline {
   Measure, Part, Piece, Position, Stage, Tally, part_tally, part_total, pieces_of, stages_of, tally,
@@ -81,12 +82,10 @@ fn twin_of(part: Part, edit ids: List<Id>) -> Part {
     // An order was for the original's steel alone. If the twin had its date, it would never be
     // bought.
     :piece(piece) => :piece(Piece {
-      ..piece,
+      ..off_order(piece),
       id,
       name,
       position: Position { ..piece.position, y: -piece.position.y },
-      ordered_on: none,
-      kept_lead_time: none,
     })
     :stage(stage) => {
       var parts = List<Part>()

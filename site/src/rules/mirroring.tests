@@ -1,6 +1,6 @@
 import ./barge { date, offset_barge, plate }
 import ./lifting { Direction }
-import ./orders
+import ./marking
 import ./survey { Survey }
 import ./units { Coordinate, Kilograms }
 import ./mass
@@ -77,7 +77,7 @@ test "a stage that holds both of a pair is refused, but one that has a name twic
 
 test "the twin of an ordered piece is still to order, with its grade's lead time" {
   var plan = offset_barge()
-  orders.place(edit plan, [10, 11], date("2027-03-01"))
+  marking.mark_ordered(edit plan, [10, 11], date("2027-03-01"))
   plan.lead_times[:a] = 45
   _ = mirror(edit plan, 3, 0)
   plan.validate()

@@ -1,7 +1,6 @@
 // Totals the pieces' needs into orders for the mill.
 import ./calendar { Day, week_of }
-import ./outline { Grade, Measure, Piece, Stage, amount, has_same_frame, pieces_in }
-import ./plan { Plan }
+import ./outline { Grade, Measure, amount }
 import ./schedule { Need, needed }
 import ./units { Id, LeadTime, PlanDate, Thickness }
 
@@ -185,68 +184,4 @@ pub fn status_of(need: Need, today: Day) -> Status {
   } else {
     :upcoming
   }
-}
-
-// Records that these pieces' steel was ordered, with the lead time that its grade has now. One
-// that's already on order keeps its first date and lead time.
-pub fn place(edit plan: Plan, pieces: [Id], date: PlanDate) {
-  claim identical(plan, Plan { ..old plan, hull: plan.hull })
-  claim has_same_frame(plan.hull, old plan.hull)
-  claim pieces_in(plan.hull).size == pieces_in(old plan.hull).size
-  claim every at, was in pieces_in(old plan.hull) {
-    marked = Piece {
-      ..was,
-      ordered_on: date,
-      kept_lead_time: (old plan).lead_time(was.steel.grade),
-    }
-
-    pieces_in(plan.hull)[at]
-      == if pieces.has(was.id) and was.ordered_on is none { marked } else { was }
-  }
-
-  var hull = copy plan.hull
-  hull.edit_pieces(piece => {
-    if pieces.has(piece.id) and piece.ordered_on is none {
-      Piece { ..piece, ordered_on: date, kept_lead_time: plan.lead_time(piece.steel.grade) }
-    } else {
-      piece
-    }
-  })
-
-  plan.hull = hull
-}
-
-// Steel that isn't on order goes on following its grade.
-pub fn correct_lead_time(edit hull: Stage, pieces: [Id], days: LeadTime) {
-  claim has_same_frame(hull, old hull) and pieces_in(hull).size == pieces_in(old hull).size
-  claim every at, was in pieces_in(old hull) {
-    is_corrected = pieces.has(was.id) and was.ordered_on is not none
-    pieces_in(hull)[at] == if is_corrected { Piece { ..was, kept_lead_time: days } } else { was }
-  }
-
-  hull.edit_pieces(piece => {
-    if pieces.has(piece.id) and piece.ordered_on is not none {
-      Piece { ..piece, kept_lead_time: days }
-    } else {
-      piece
-    }
-  })
-}
-
-pub fn cancel(edit hull: Stage, pieces: [Id]) {
-  claim has_same_frame(hull, old hull) and pieces_in(hull).size == pieces_in(old hull).size
-  claim every at, was in pieces_in(old hull) {
-    pieces_in(hull)[at]
-      == if pieces.has(was.id) {
-        Piece { ..was, ordered_on: none, kept_lead_time: none }
-      } else {
-        was
-      }
-  }
-
-  hull.edit_pieces(piece => if pieces.has(piece.id) {
-    Piece { ..piece, ordered_on: none, kept_lead_time: none }
-  } else {
-    piece
-  })
 }

@@ -1,5 +1,6 @@
 import ./barge { date, day }
 import ./calendar { date_of }
+import ./marking { mark_not_ordered, mark_ordered }
 import ./plan { Plan }
 import ./regroup { Place }
 
@@ -30,19 +31,19 @@ test "an order is due in its week, and overdue from the day after its date" {
   expect order.status(day("2027-01-05")) == :overdue
 }
 
-test "steel that's on order isn't ordered again, until that order is canceled" {
+test "steel that's on order isn't ordered again, until it's marked as not ordered" {
   var plan = barge.plan()
-  place(edit plan, [10], date("2027-01-04"))
-  place(edit plan, [10, 11], date("2027-01-05"))
+  mark_ordered(edit plan, [10], date("2027-01-04"))
+  mark_ordered(edit plan, [10, 11], date("2027-01-05"))
   expect orders_for(plan)[2..].map(order => order.status(day("2027-01-08"))) == [:placed, :late]
 
-  cancel(edit plan.hull, [10, 11])
+  mark_not_ordered(edit plan.hull, [10, 11])
   expect plan == barge.plan()
 }
 
 test "an ordered piece that's moved to an earlier stage arrives late" {
   var plan = barge.plan()
-  place(edit plan, [12], date("2026-12-31"))
+  mark_ordered(edit plan, [12], date("2026-12-31"))
   expect regroup.move(edit plan.hull, 12, Place { into: 4 })
   expect orders_for(plan)[0].status(day("2027-01-08")) == :late
 }
@@ -60,16 +61,8 @@ expect total_up([]).is_empty()
 
 test "an order that's in time for one of its pieces, but not for another, arrives late" {
   var plan = barge.plan()
-  place(edit plan, [10, 11], date("2027-01-05"))
+  mark_ordered(edit plan, [10, 11], date("2027-01-05"))
   expect regroup.move(edit plan.hull, each(10, 11), Place { into: 2, before: each(3, 12) })
   order = orders_for(plan)[2]
   expect order.needs.size == 2 and order.status(day("2027-01-08")) == :late
-}
-
-test "a corrected lead time is for just those pieces, and only if they're on order" {
-  var plan = barge.plan()
-  place(edit plan, [10, 11], date("2027-01-04"))
-  days: LeadTime = each(0, 730)
-  correct_lead_time(edit plan.hull, [10, 13], days)
-  expect schedule.needs(plan).map(need => need.lead_time) == [days, 30, 35, 30]
 }

@@ -34,7 +34,7 @@ pub const usual_form = Form { length: 10, breadth: 3, height: 0 }
 pub data Steel { kilograms: Kilograms, grade: Grade, thickness: Thickness }
 
 // `position` is the piece's own center of gravity, in the finished hull. While its steel is on
-// order, `kept_lead_time` is the one that it was ordered with.
+// order, `kept_lead_time` is the one that it was ordered with, which marking.stet sees to.
 pub data Piece {
   key id: Id,
   name: Name,

@@ -3,6 +3,7 @@ import json { Json }
 import ./calendar { Calendar, Day }
 import ./cancellations { Cancellation }
 import ./lifting { Crane }
+import ./marking { with_lead_time }
 import ./outline { Grade, Measure, Piece, Stage, pieces_in, stages_in, total }
 import ./units { Id, LeadTime, PlanDate }
 
@@ -38,19 +39,6 @@ pub fn Plan.lead_time(self, grade: Grade) -> LeadTime {
 
 pub fn Plan.lead_time_for(self, piece: Piece) -> LeadTime {
   piece.kept_lead_time else @lead_time(piece.steel.grade)
-}
-
-// A piece that has just been given "Ordered on" takes its grade's lead time, and keeps that until
-// the date is cleared.
-pub fn Plan.with_lead_time(self, piece: Piece) -> Piece {
-  claim result == Piece { ..piece, kept_lead_time: result.kept_lead_time }
-  claim result.kept_lead_time == match (piece.ordered_on, piece.kept_lead_time) {
-    (none, _) => none
-    (_, none) => some(@lead_time(piece.steel.grade))
-    (_, kept) => kept
-  }
-
-  Piece { ..piece, kept_lead_time: piece.ordered_on.map(_ => @lead_time_for(piece)) }
 }
 
 pub fn Plan.crane(self, id: Id) -> Crane? { @cranes.first_where(crane => crane.id == id) }
@@ -160,7 +148,7 @@ pub fn from_json(text: Str) -> Plan {
 
   // An older plan has no lead times on its orders.
   var plan = copy decoded
-  plan.hull.edit_pieces(piece => decoded.with_lead_time(piece))
+  plan.hull.edit_pieces(piece => with_lead_time(decoded, piece))
   plan.validate()
   plan
 }

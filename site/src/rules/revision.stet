@@ -1,6 +1,7 @@
 // Brings a plan into line with the planner's rows. The rows win, and the plan adds only what they
 // can't say: its ids, its lifts and its orders.
 import ./cancellations { Batch, adds_up, dropped, on_order }
+import ./marking { off_order }
 import ./outline { Part, Piece, Stage, pieces_in, pieces_of, stages_in, stages_of }
 import ./plan { Plan, Refusal, is_sound }
 import ./rows { Row, check_names, in_cell, matches }
@@ -120,7 +121,7 @@ fn carry_over(was: Piece, listed: Piece) -> Piece {
     and listed.steel.thickness == was.steel.thickness
     and listed.steel.kilograms <= was.steel.kilograms
   now = Piece { ..was, steel: listed.steel, position: listed.position, form: listed.form }
-  if will_do { now } else { Piece { ..now, ordered_on: none, kept_lead_time: none } }
+  if will_do { now } else { off_order(now) }
 }
 
 spec fn keeps_lifts(hull: Stage, earlier: Stage) -> Bool {

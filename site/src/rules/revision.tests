@@ -1,5 +1,5 @@
 import ./barge { date, file_with, imported, with_orders }
-import ./orders
+import ./marking
 import ./outline_reader
 import ./outline_sheet { to_csv }
 import ./rows { rows_of }
@@ -75,7 +75,7 @@ test "any revision has just the file's rows, and keeps the lifts and the orders 
 ) {
   var was = with_orders([10, 11])
   was.lead_times[:a] = 45
-  orders.place(edit was, [13], date("2027-02-01"))
+  marking.mark_ordered(edit was, [13], date("2027-02-01"))
   text = file_of(picks)
   now = imported(was, text)
 

@@ -4,7 +4,7 @@ import time
 import ./calendar { Calendar, date_of, week_of }
 import ./holidays
 import ./lifting { Crane, Direction, Lift }
-import ./orders
+import ./marking
 import ./outline { Contour, Form, Grade, Part, Piece, Position, Stage, Steel }
 import ./plan { Plan }
 import ./schedule
@@ -23,7 +23,7 @@ pub fn tanker(today: time.Date) -> Plan {
   var plan = Plan { ..empty(today), hull: hull() }
   for need in schedule.needs(plan) {
     if need.order_by < today.day_number() {
-      orders.place(edit plan, [need.piece.id], date_of(week_of(need.order_by)))
+      marking.mark_ordered(edit plan, [need.piece.id], date_of(week_of(need.order_by)))
     }
   }
 

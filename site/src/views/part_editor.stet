@@ -20,7 +20,7 @@ var subject: Subject? = none
 fn close() { @subject = none }
 
 fn add(part: Part, into: Id) {
-  if changes.edit_plan(plan => edits.add(edit plan.hull, part, into)) {
+  if changes.edit_plan(plan => edits.add(edit plan, part, into)) {
     selection.select(part.id())
     close()
   }
@@ -116,7 +116,7 @@ pub view PartDialog() {
         :new_piece(into) => <PieceForm
           key={into}
           piece={none}
-          on.save={add(:piece(store.current.with_lead_time(value)), into)}
+          on.save={add(:piece(value), into)}
           on.cancel={close()}
         />
         :new_stage(into) => <StageForm

@@ -2,6 +2,7 @@
 import icons { Icon }
 import widgets/toasts
 import ../changes
+import ../rules/marking
 import ../rules/orders { Order }
 import ../rules/units { LeadTime, PlanDate }
 import ../store
@@ -17,17 +18,17 @@ fn describe(order: Order) -> Text {
 }
 
 fn place(order: Order, date: PlanDate) {
-  changes.edit_plan(plan => orders.place(edit plan, order.piece_ids(), date))
+  changes.edit_plan(plan => marking.mark_ordered(edit plan, order.piece_ids(), date))
   @subject = none
 }
 
 fn correct(order: Order, days: LeadTime) {
-  changes.edit_plan(plan => orders.correct_lead_time(edit plan.hull, order.piece_ids(), days))
+  changes.edit_plan(plan => marking.correct_lead_time(edit plan.hull, order.piece_ids(), days))
   @subject = none
 }
 
 fn take_back(order: Order) {
-  if changes.edit_plan(plan => orders.cancel(edit plan.hull, order.piece_ids())) {
+  if changes.edit_plan(plan => marking.mark_not_ordered(edit plan.hull, order.piece_ids())) {
     toasts.show("{describe(order)} is back among the steel to order, and listed to cancel.")
   }
 }
