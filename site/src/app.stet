@@ -7,7 +7,7 @@ import widgets/tooltips
 import ./changes
 import ./order_sheet
 import ./other_tabs
-import ./rules/outline_sheet
+import ./rules/outline_writer
 import ./rules/plan { is_sound }
 import ./rules/revision
 import ./stamps
@@ -49,7 +49,7 @@ claim before order_sheet.to_csv(_) { stamps.is_behind returned false }
 
 // An import is worked out from the newest plan, and the outline isn't downloaded without a look.
 claim before revision.revised(_, _, _) { other_tabs.catch_up_or_refuse returned true }
-claim before outline_sheet.to_csv(_) { other_tabs.catch_up_for_copy returned true }
+claim before outline_writer.to_csv(_) { other_tabs.catch_up_for_copy returned true }
 
 type Shortcut = undo | redo
 

@@ -2,6 +2,7 @@
 import browser
 import csv
 import ./rules/calendar { date_of }
+import ./rules/csv_file
 import ./rules/orders { Order }
 
 // The first is the one that goes to the mill.
@@ -45,6 +46,5 @@ fn to_csv(orders: [Order]) -> Text {
     ])
   }
 
-  // Without this mark, Excel garbles names in Korean.
-  "\u{feff}{sheet.take_text()}"
+  csv_file.for_excel(sheet.take_text())
 }

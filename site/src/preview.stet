@@ -2,8 +2,7 @@
 import ./rules/calendar { Day }
 import ./rules/cancellations
 import ./rules/orders { status_of }
-import ./rules/outline_sheet { Column, cell }
-import ./rules/rows { Row, rows_of }
+import ./rules/outline_rows { Column, Row, cell, rows_of }
 import ./rules/survey { Survey }
 import ./words
 

@@ -2,13 +2,13 @@
 import ./lifting { Crane, Lift }
 import ./marking { off_order }
 import ./mass { Mass }
+import ./names { comparable }
 import ./outline {
   Measure, Part, Piece, Position, Stage, Tally, part_tally, part_total, pieces_of, stages_of, tally,
   total,
 }
 import ./plan { Plan, Refusal }
 import ./regroup { sits_at }
-import ./rows { in_cell }
 import ./twin_names { twin_name }
 import ./units { Id, Name }
 
@@ -48,8 +48,8 @@ pub fn mirror(edit plan: Plan, id: Id, least_id: Id) -> Part {
   }
 
   names = names_in(part).map(name => twin_name(name))
-  taken = Set.of(names_in(:stage(plan.hull)).map(name => Text(in_cell(name))))
-  if names.first_where(name => taken.has(in_cell(name))) is some(name) {
+  taken = Set.of(names_in(:stage(plan.hull)).map(name => Text(comparable(name))))
+  if names.first_where(name => taken.has(comparable(name))) is some(name) {
     fail Refusal { reason: "Nothing was mirrored, since the plan already has “{name}”." }
   }
 
@@ -118,7 +118,7 @@ fn turned(lift: Lift) -> Lift {
 
 spec fn can_mirror(part: Part, hull: Stage) -> Bool {
   (every piece in pieces_of(part) { piece.position.y != 0 }) and every name in names_in(part) {
-    every taken in names_in(:stage(hull)) { in_cell(taken) != in_cell(twin_name(name)) }
+    every taken in names_in(:stage(hull)) { comparable(taken) != comparable(twin_name(name)) }
   }
 }
 

@@ -1,8 +1,9 @@
 // Reads the planner's file, and checks that its rows make one outline.
+import ./names { comparable }
 import ./outline { Stage, usual_form }
+import ./outline_rows { Row }
 import ./plan { max_levels }
-import ./rows { Row, in_cell }
-import ./sheet_lines { BadFile, Line, Problem, fits_headings, lines_of }
+import ./row_reader { BadFile, Line, Problem, fits_headings, lines_of }
 
 // Fails with all of the file's problems, in the order of their rows. Where the file leaves out a
 // size, a piece that's in `known` keeps its own.
@@ -11,7 +12,7 @@ pub fn read(text: Str, known: Stage) -> List<Row> {
   claim if succeeds { fits_headings(text) }
 
   lines = lines_of(text)
-  forms = Map.of(known.pieces(), piece => (in_cell(piece.name), piece.form))
+  forms = Map.of(known.pieces(), piece => (comparable(piece.name), piece.form))
   var found = List<Row>(), problems = outline_problems(lines)
   for at, line in lines {
     invariant problems.size > 0 or every done in 0..at { not lines[done].is_too_long }

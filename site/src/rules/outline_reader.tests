@@ -1,7 +1,7 @@
 import ./barge { date, file_with }
 import ./outline { Form, Piece }
-import ./outline_sheet { to_csv }
-import ./rows { rows_of }
+import ./outline_rows { rows_of }
+import ./outline_writer { to_csv }
 import ./sample
 
 fn problems(text: Str) -> List<Problem> {

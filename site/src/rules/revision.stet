@@ -2,9 +2,10 @@
 // can't say: its ids, its lifts and its orders.
 import ./cancellations { Batch, adds_up, dropped, on_order }
 import ./marking { off_order }
+import ./names { comparable }
 import ./outline { Part, Piece, Stage, pieces_in, pieces_of, stages_in, stages_of }
+import ./outline_rows { Row, check_names, matches }
 import ./plan { Plan, Refusal, is_sound }
-import ./rows { Row, check_names, in_cell, matches }
 import ./units { Id }
 
 // The old outline's parts, by their names in a file.
@@ -16,7 +17,7 @@ type Waiting = Map<Text?, List<Row>>
 // The rows have to make one outline, as those from outline_reader do. New parts get ids from
 // `least_id` up. The list to cancel is left for whoever saves the plan, as it is for any edit.
 pub fn revised(plan: Plan, rows: [Row], least_id: Id) -> Plan {
-  require rows.all(row => in_cell(row.name) == row.name)
+  require rows.all(row => comparable(row.name) == row.name)
 
   // The outline has each row exactly once, and nothing else. Nothing but the outline changes.
   claim every row: Row {
@@ -34,7 +35,7 @@ pub fn revised(plan: Plan, rows: [Row], least_id: Id) -> Plan {
 
   check_names(plan.hull)
   hull = assemble(rows, plan.hull, plan.unused_ids(least_id, rows.size))
-  if in_cell(hull.name) != in_cell(plan.hull.name) and not plan.hull.pieces().is_empty() {
+  if comparable(hull.name) != comparable(plan.hull.name) and not plan.hull.pieces().is_empty() {
     fail Refusal {
       reason: "That file is the outline of “{hull.name}”, and this plan is for “{plan.hull.name}”. To import it, start an empty hull first.",
     }
@@ -47,7 +48,7 @@ pub fn revised(plan: Plan, rows: [Row], least_id: Id) -> Plan {
 }
 
 fn assemble(rows: [Row], was: Stage, take ids: List<Id>) -> Stage {
-  proved require rows.all(row => in_cell(row.name) == row.name)
+  proved require rows.all(row => comparable(row.name) == row.name)
   claim every row: Row { matches(:stage(result), none, row) == rows.count_of(row) }
   claim keeps_lifts(result, was)
   claim keeps_orders(result, was)
@@ -66,12 +67,12 @@ fn by_name(hull: Stage) -> Known {
   claim is_by_name(result)
   claim every _, piece in result.pieces { pieces_in(hull).has(piece) }
   claim every _, stage in result.stages { stages_in(hull).has(stage) }
-  claim every piece in pieces_in(hull) { result.pieces.has(in_cell(piece.name)) }
-  claim every stage in stages_in(hull) { result.stages.has(in_cell(stage.name)) }
+  claim every piece in pieces_in(hull) { result.pieces.has(comparable(piece.name)) }
+  claim every stage in stages_in(hull) { result.stages.has(comparable(stage.name)) }
 
   Known {
-    pieces: Map.of(hull.pieces(), piece => (Text(in_cell(piece.name)), piece)),
-    stages: Map.of(hull.stages(), stage => (Text(in_cell(stage.name)), stage)),
+    pieces: Map.of(hull.pieces(), piece => (Text(comparable(piece.name)), piece)),
+    stages: Map.of(hull.stages(), stage => (Text(comparable(stage.name)), stage)),
   }
 }
 
@@ -126,7 +127,7 @@ fn carry_over(was: Piece, listed: Piece) -> Piece {
 
 spec fn keeps_lifts(hull: Stage, earlier: Stage) -> Bool {
   every now in stages_in(hull) {
-    if any was in stages_in(earlier) { in_cell(was.name) == in_cell(now.name) } {
+    if any was in stages_in(earlier) { comparable(was.name) == comparable(now.name) } {
       any was in stages_in(earlier) { is_same_stage(now, was) }
     } else {
       now.lift is none
@@ -140,7 +141,7 @@ spec fn is_same_stage(now: Stage, was: Stage) -> Bool {
 
 spec fn keeps_orders(hull: Stage, earlier: Stage) -> Bool {
   every now in pieces_in(hull) {
-    if any was in pieces_in(earlier) { in_cell(was.name) == in_cell(now.name) } {
+    if any was in pieces_in(earlier) { comparable(was.name) == comparable(now.name) } {
       any was in pieces_in(earlier) { is_same_piece(now, was) }
     } else {
       now.ordered_on is none
@@ -180,14 +181,14 @@ proof fn no_steel_is_lost(now: Plan, was: Plan) {
 
 spec fn is_carried_over(part: Part, known: Known) -> Bool {
   (every now in pieces_of(part) {
-    if known.pieces.get(in_cell(now.name)) is some(was) {
+    if known.pieces.get(comparable(now.name)) is some(was) {
       is_same_piece(now, was)
     } else {
       now.ordered_on is none
     }
   })
     and every now in stages_of(part) {
-      if known.stages.get(in_cell(now.name)) is some(was) {
+      if known.stages.get(comparable(now.name)) is some(was) {
         is_same_stage(now, was)
       } else {
         now.lift is none
@@ -201,11 +202,11 @@ spec fn left(waiting: Waiting, row: Row) -> Int {
 
 spec fn is_sorted_out(waiting: Waiting) -> Bool {
   every stage, group in waiting {
-    every row in group { row.joined_in == stage and in_cell(row.name) == row.name }
+    every row in group { row.joined_in == stage and comparable(row.name) == row.name }
   }
 }
 
 spec fn is_by_name(known: Known) -> Bool {
-  (every name, piece in known.pieces { in_cell(piece.name) == name })
-    and every name, stage in known.stages { in_cell(stage.name) == name }
+  (every name, piece in known.pieces { comparable(piece.name) == name })
+    and every name, stage in known.stages { comparable(stage.name) == name }
 }

@@ -1,8 +1,8 @@
 import ./barge { date, file_with, imported, with_orders }
 import ./marking
 import ./outline_reader
-import ./outline_sheet { to_csv }
-import ./rows { rows_of }
+import ./outline_rows { rows_of }
+import ./outline_writer { to_csv }
 import ./sample
 
 fn refusal_of(plan: Plan, text: Str) -> Text {

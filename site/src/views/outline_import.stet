@@ -10,7 +10,7 @@ import ../rules/outline { Stage }
 import ../rules/outline_reader
 import ../rules/plan { Plan, Refusal }
 import ../rules/revision
-import ../rules/sheet_lines { BadFile, Problem }
+import ../rules/row_reader { BadFile, Problem }
 import ../rules/survey { Survey }
 import ../store
 import ../today

@@ -7,7 +7,7 @@ import widgets/menus
 import widgets/toasts
 import ../changes
 import ../other_tabs
-import ../rules/outline_sheet
+import ../rules/outline_writer
 import ../rules/plan { Plan, from_file, to_json }
 import ../rules/sample
 import ../selection
@@ -22,7 +22,7 @@ fn download() {
 
 fn download_outline() {
   if not other_tabs.catch_up_for_copy() { return }
-  text = outline_sheet.to_csv(store.current.hull) catch refusal {
+  text = outline_writer.to_csv(store.current.hull) catch refusal {
     toasts.show(refusal.reason, kind: :error)
     return
   }

@@ -1,9 +1,9 @@
 // Reads the planner's spreadsheet as far as its cells, and what each row says of its own part.
 import csv
+import ./names { comparable }
 import ./numbers
 import ./outline { Contour, Form, Grade, Position, Steel }
-import ./outline_sheet { Column }
-import ./rows { Entry, in_cell }
+import ./outline_rows { Column, Entry }
 import ./units { Coordinate, Kilograms, Length, Meters, Millimeters, Thickness, WorkingDays }
 
 // `row` is the number that a spreadsheet shows, or none if the problem is the whole file's.
@@ -57,7 +57,7 @@ fn records_of(text: Str) -> List<(Int, List<Text>)> {
 
 // This also takes off the ' that a download puts before a name such as =A1.
 fn tidy(cell: Str) -> Text {
-  if cell.is_blank() { "" } else { in_cell(csv.unescape_formula(in_cell(cell))) }
+  if cell.is_blank() { "" } else { comparable(csv.unescape_formula(comparable(cell))) }
 }
 
 // Where each Column is among the headings.
