@@ -48,10 +48,16 @@ test "a fault in the outline is reported where it is, and not for all that's und
     ("Barge,,5", "Barge,,5,", [2], "more cells"),
     ("Aft block,2", "Aft block,2,5", [4], "more cells"),
     ("Keel", "Keel, flat", [5], "more cells"),
+    ("12,2,0,0", "12,2,0,1,000", [5], "It has more cells"),
     ("Grade", "Steel", [1], "no “Grade” column"),
   )
   text = file_with([(from, to)])
   expect bad_rows(text) == numbers and problems(text)[0].reason.contains(words)
+}
+
+test "a row that has only a remark is passed over" {
+  text = file_with([("Z", "Z,Remarks"), ("Keel", ",,,,,,,,,Aft end\nKeel")])
+  expect read(text, barge.hull()) == rows_of(:stage(barge.hull()))
 }
 
 test "the heading row alone has no hull" { expect bad_rows(barge.file.lines()[0]) == [none] }

@@ -1,75 +1,35 @@
-// Reads the planner's spreadsheet as far as its cells, and what each row says of its own part.
-import csv
-import ./names { comparable }
+// Finds the columns of the planner's file, and reads what each row says of its own part.
+import ./csv_file { BadFile, Problem, TextRow }
 import ./numbers
 import ./outline { Contour, Form, Grade, Position, Steel }
 import ./outline_rows { Column, Entry }
 import ./units { Coordinate, Kilograms, Length, Meters, Millimeters, Thickness, WorkingDays }
 
-// `row` is the number that a spreadsheet shows, or none if the problem is the whole file's.
-pub data Problem { row: Int?, reason: Text }
-pub data BadFile { problems: List<Problem> }
-
-// A row that isn't blank, with a cell for each Column. It `is_too_long` if it has more cells than
-// the heading row, so that a comma may have pushed some out of their columns.
-pub data Line { number: Int, cells: List<Text>, is_too_long: Bool }
+// `places` says where each Column is among the headings, and `rows` are those below them.
+pub data Sheet { headings: TextRow, places: List<Int?>, rows: List<TextRow> }
 
 const piece_columns: List<Column> = [:weight, :grade, :thickness, :x, :y, :z]
 
 // Fails only if the rows can't be made out at all.
-pub fn lines_of(text: Str) -> List<Line> {
-  claim fails or fits_headings(text) or result.any(line => line.is_too_long)
-
-  records = records_of(text)
-  [(heading_number, headings), ..] = records[..]
-    else fail BadFile { problems: [Problem { row: none, reason: "The file is empty." }] }
-  places = find_columns(headings, heading_number)
-  records[1..].filter_map(((number, written)) => {
-    cells = places.map(place => Text(if place is some(at) { written.get(at) else "" } else { "" }))
-    is_too_long = written.size > headings.size
-    if not is_too_long and cells.all(cell => cell.is_empty()) { return none }
-    Line { number, cells, is_too_long }
-  })
-}
-
-// Whether no row that isn't blank has more cells than the heading row.
-pub spec fn fits_headings(text: Str) -> Bool {
-  records_of(text) returns records
-    and every record in records { record.1.size <= records[0].1.size }
-}
-
-// The rows that aren't blank, each with its number.
-fn records_of(text: Str) -> List<(Int, List<Text>)> {
-  repaired = csv.repair(text, ',', csv.Leniency { quotes: :allow_bare, trim_around_quotes: true })
-  var reader = csv.reader(repaired, ',')
-  var records = List<(Int, List<Text>)>()
-  loop {
-    has_row = reader.next() catch error {
-      reason = "It can't be read as CSV, since {error.kind.message()}."
-      fail BadFile { problems: [Problem { row: reader.row_number, reason }] }
-    }
-
-    if not has_row { return records }
-    cells = reader.row.map(cell => tidy(cell))
-    if cells.any(cell => not cell.is_empty()) { records.push((reader.row_number, cells)) }
+pub fn Sheet.new(text: Str) -> Sheet {
+  var rows = csv_file.rows_in(text)
+  if rows.is_empty() {
+    fail BadFile { problems: [Problem { row: none, reason: "The file is empty." }] }
   }
+
+  headings = rows.remove(0)
+  Sheet { places: find_columns(headings), headings, rows }
 }
 
-// This also takes off the ' that a download puts before a name such as =A1.
-fn tidy(cell: Str) -> Text {
-  if cell.is_blank() { "" } else { comparable(csv.unescape_formula(comparable(cell))) }
-}
-
-// Where each Column is among the headings.
-fn find_columns(headings: [Text], row: Int) -> List<Int?> {
+fn find_columns(headings: TextRow) -> List<Int?> {
   var places = List<Int?>(), problems = List<Problem>()
   for column in Column.all {
-    places.push(headings.find_where(it => it.equals_no_case_ascii(column.heading)))
-    count = headings.count(it => it.equals_no_case_ascii(column.heading))
+    places.push(headings.cells.find_where(it => it.equals_no_case_ascii(column.heading)))
+    count = headings.cells.count(it => it.equals_no_case_ascii(column.heading))
     if count == 0 and column.is_required {
-      problems.push(Problem { row, reason: "There's no “{column.heading}” column." })
+      problems.push(headings.problem("There's no “{column.heading}” column."))
     } else if count > 1 {
-      problems.push(Problem { row, reason: "There's more than one “{column.heading}” column." })
+      problems.push(headings.problem("There's more than one “{column.heading}” column."))
     }
   }
 
@@ -77,51 +37,51 @@ fn find_columns(headings: [Text], row: Int) -> List<Int?> {
   places
 }
 
-pub fn Line.cell(self, column: Column) -> Str { @cells[Int(column)] }
+// This is blank if the file has no such column, or the row stops short of it.
+pub fn Sheet.cell(self, row: TextRow, column: Column) -> Str {
+  at = @places[Int(column)] else return ""
+  row.cells.get(at) else ""
+}
 
-pub fn Line.problem(self, reason: Str) -> Problem { Problem { row: @number, reason } }
+// A row that has text only in other columns, such as a remark, isn't about a part.
+pub fn Sheet.is_part(self, row: TextRow) -> Bool { Column.all.any(column => @has(row, column)) }
 
-fn Line.has_days(self) -> Bool { not @cell(:days).is_empty() }
+pub fn Sheet.is_piece(self, row: TextRow) -> Bool { @has_steel(row) and not @has(row, :days) }
 
-fn Line.has_steel(self) -> Bool { piece_columns.any(column => not @cell(column).is_empty()) }
+fn Sheet.has(self, row: TextRow, column: Column) -> Bool { not @cell(row, column).is_empty() }
 
-pub fn Line.is_piece(self) -> Bool { @has_steel() and not @has_days() }
+fn Sheet.has_steel(self, row: TextRow) -> Bool { piece_columns.any(column => @has(row, column)) }
 
 // `form` stands in for any size or shape that's left out.
-pub fn Line.entry(self, form: Form) -> Entry {
-  claim if @is_too_long { fails }
+pub fn Sheet.entry(self, row: TextRow, form: Form) -> Entry {
   claim if fails BadFile(bad) { bad.problems.size > 0 }
 
   var wrong = List<Text>()
-  if @is_too_long {
-    wrong.push(
-      "It has more cells than the heading row. Decimals take a point, and a cell with a comma needs quotes."
-    )
-  } else if @has_days() and @has_steel() {
+  if @has(row, :days) and @has_steel(row) {
     wrong.push("It has both a stage's Days and a piece's steel or position.")
-  } else if @has_days() {
-    if @value(:days, edit wrong, read_days) is some(days) { return :stage(days) }
-  } else if @has_steel() {
-    if @piece(form, edit wrong) is some(piece) { return piece }
+  } else if @has(row, :days) {
+    if @value(row, :days, edit wrong, read_days) is some(days) { return :stage(days) }
+  } else if @has_steel(row) {
+    if @piece(row, form, edit wrong) is some(piece) { return piece }
   } else {
     wrong.push("It has neither a stage's Days nor a piece's steel and position.")
   }
 
-  fail BadFile { problems: wrong.map(reason => @problem(reason)) }
+  fail BadFile { problems: wrong.map(reason => row.problem(reason)) }
 }
 
 // Every cell is read before any is used, so that each one that's wrong is reported.
-fn Line.piece(self, form: Form, edit wrong: List<Text>) -> Entry? {
-  kilograms = @value(:weight, edit wrong, read_weight)
-  grade = @value(:grade, edit wrong, read_grade)
-  thickness = @value(:thickness, edit wrong, read_thickness)
-  x = @value(:x, edit wrong, read_coordinate)
-  y = @value(:y, edit wrong, read_coordinate)
-  z = @value(:z, edit wrong, read_coordinate)
-  length = @value(:length, edit wrong, read_length, if_blank: form.length)
-  breadth = @value(:breadth, edit wrong, read_length, if_blank: form.breadth)
-  height = @value(:height, edit wrong, read_length, if_blank: form.height)
-  contour = @value(:shape, edit wrong, read_shape, if_blank: form.contour)
+fn Sheet.piece(self, row: TextRow, form: Form, edit wrong: List<Text>) -> Entry? {
+  kilograms = @value(row, :weight, edit wrong, read_weight)
+  grade = @value(row, :grade, edit wrong, read_grade)
+  thickness = @value(row, :thickness, edit wrong, read_thickness)
+  x = @value(row, :x, edit wrong, read_coordinate)
+  y = @value(row, :y, edit wrong, read_coordinate)
+  z = @value(row, :z, edit wrong, read_coordinate)
+  length = @value(row, :length, edit wrong, read_length, if_blank: form.length)
+  breadth = @value(row, :breadth, edit wrong, read_length, if_blank: form.breadth)
+  height = @value(row, :height, edit wrong, read_length, if_blank: form.height)
+  contour = @value(row, :shape, edit wrong, read_shape, if_blank: form.contour)
   :piece(
     Steel { kilograms: try kilograms, grade: try grade, thickness: try thickness },
     Position { x: try x, y: try y, z: try z },
@@ -129,14 +89,15 @@ fn Line.piece(self, form: Form, edit wrong: List<Text>) -> Entry? {
   )
 }
 
-fn Line.value<T: Copy>(
+fn Sheet.value<T: Copy>(
   self,
+  row: TextRow,
   column: Column,
   edit wrong: List<Text>,
   parse: fn(Str) -> T?,
   if_blank: T? = none,
 ) -> T? {
-  cell = @cell(column)
+  cell = @cell(row, column)
   found = if cell.is_empty() { if_blank } else { parse(cell) }
   if found is none {
     shown = if cell.is_empty() { "blank" } else { "“{cell}”" }

@@ -6,11 +6,11 @@ import widgets/toasts
 import ../changes
 import ../other_tabs
 import ../preview { Preview }
+import ../rules/csv_file { BadFile, Problem }
 import ../rules/outline { Stage }
 import ../rules/outline_reader
 import ../rules/plan { Plan, Refusal }
 import ../rules/revision
-import ../rules/row_reader { BadFile, Problem }
 import ../rules/survey { Survey }
 import ../store
 import ../today
