@@ -2,7 +2,7 @@
 import test_tabs { BrowserTab, css, open_tab, role, wait }
 import ./driver {
   hull, import_outline, load_tanker, open, open_barge, open_file, saved, select, start_bracket,
-  toasts,
+  toasts, toggle_saturdays,
 }
 import ./rules/barge
 import ./rules/plan { to_json }
@@ -110,6 +110,19 @@ test "nor does what's typed in the Yard tab, whose forms are always there" {
   open_file(second, to_json(barge.plan()))
   second.click("Replace")
   expect was_closed(first) and first.value(field) == shown and first.is_disabled("Undo")
+}
+
+test "what's typed there outlasts an edit, and a replacement after that still says so" {
+  set_time_limit(120s)
+  first = open_barge()
+  second = open_tab("/")
+  first.click(role(:tab, "Yard"))
+  first.type("Holiday", "Dock repairs")
+  toggle_saturdays(second)
+  expect first.value("Holiday") == "Dock repairs" and toasts(first).is_empty()
+
+  load_tanker(second)
+  expect was_closed(first) and first.value("Holiday") == ""
 }
 
 test "undoing or redoing a replacement closes a form too" {

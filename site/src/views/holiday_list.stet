@@ -7,7 +7,7 @@ import ../drawing/timeline
 import ../store
 import ../today
 import ../words
-import ./form_dialog { CloseIfReplaced }
+import ./closing { half_typed }
 
 fn add(name: Name, first: PlanDate, last: PlanDate?) -> Bool {
   changes.edit_plan(plan => {
@@ -27,9 +27,8 @@ fn days_of(holiday: Holiday) -> Text {
 }
 
 pub view HolidayList() {
-  var is_begun = false
+  live typing = half_typed()
 
-  if @is_begun { <CloseIfReplaced on.close={@is_begun = false}/> }
   <section class="card stack holidays">
     <h2>"Yard holidays"</h2>
     <p class="muted">
@@ -37,8 +36,8 @@ pub view HolidayList() {
     </p>
     <form
       key={store.current.id}
-      on.input={@is_begun = true}
-      on.reset={@is_begun = false}
+      on.input={@typing.begin()}
+      on.reset={@typing.end()}
       on.submit={if add(form) { form.reset() }}
     >
       <label>"Holiday" <input name="name" autocomplete="off"/></label>

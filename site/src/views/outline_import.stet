@@ -14,6 +14,7 @@ import ../rules/revision
 import ../rules/survey { Survey }
 import ../store
 import ../today
+import ./closing { close_when }
 import ./import_preview { ImportPreview }
 
 const most_problems_listed = 20
@@ -23,6 +24,12 @@ data Proposal { was: Plan, hull: Stage, preview: Preview }
 
 var proposal: Proposal? = none
 var problems: List<Problem> = []
+
+live watch = close_when(
+  @proposal is some(shown) and shown.was != store.current,
+  "The plan has changed in another tab, so the preview was closed and nothing was imported.",
+  on.close: close(),
+)
 
 pub fn choose_outline() { Window.click_match("#outline-file button", 0) }
 
@@ -76,18 +83,6 @@ fn close() {
 
   @proposal = none
   @problems = []
-}
-
-// The message stays, since whoever changed the plan is looking at another tab.
-task close_if_changed {
-  run while @proposal is some(shown) and shown.was != store.current
-
-  toasts.show(
-    "The plan has changed in another tab, so the preview was closed and nothing was imported.",
-    kind: :warning,
-    duration: 0s,
-  )
-  close()
 }
 
 pub view OutlineImport() {

@@ -9,7 +9,8 @@ import ../rules/units { Id }
 import ../selection
 import ../store
 import ../words
-import ./form_dialog { CloseIfReplaced, FormDialog }
+import ./closing { CloseIfReplaced }
+import ./form_dialog { FormDialog }
 import ./piece_form { PieceForm }
 import ./stage_form { StageForm }
 

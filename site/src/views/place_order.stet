@@ -8,6 +8,7 @@ import ../rules/units { LeadTime, PlanDate }
 import ../store
 import ../today
 import ../words
+import ./closing { CloseIfEdited }
 import ./form_dialog { Buttons, FormDialog }
 
 // The order whose form is open, which is for its lead time if it has been placed.
@@ -74,7 +75,7 @@ pub view OrderDialog() {
       title={if order.is_placed() { "Correct the lead time" } else { "Mark as ordered" }}
       on.close={@subject = none}
     >
-      <CloseIfEdited/>
+      <CloseIfEdited on.close={@subject = none}/>
       <p>"{describe(order)}, for {order.piece_names()}."</p>
       if order.heading.kept_lead_time is some(days) {
         <LeadTimeForm order={order} days={days}/>
@@ -82,18 +83,6 @@ pub view OrderDialog() {
         <DateForm order={order}/>
       }
     </FormDialog>
-  }
-}
-
-// What the form describes would be out of date if another tab edited the plan. If the whole plan is
-// replaced, FormDialog closes it and says why.
-view CloseIfEdited() {
-  var opened_on = store.current
-
-  task watch {
-    run while store.current.id == @opened_on.id and store.current != @opened_on
-
-    @subject = none
   }
 }
 

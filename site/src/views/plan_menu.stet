@@ -13,7 +13,7 @@ import ../rules/sample
 import ../selection
 import ../store
 import ../today
-import ./form_dialog { CloseIfReplaced }
+import ./closing { CloseIfReplaced }
 import ./outline_import { choose_outline }
 
 fn download() {

@@ -3,8 +3,8 @@ import ../changes
 import ../rules/outline { Grade }
 import ../rules/units { PlanDate }
 import ../store
+import ./closing { half_typed }
 import ./cranes { Cranes }
-import ./form_dialog { CloseIfReplaced }
 import ./holiday_list { HolidayList }
 
 pub view YardTab() {
@@ -15,20 +15,19 @@ pub view YardTab() {
 }
 
 view Deadline() {
-  var is_begun = false
+  live typing = half_typed()
 
   fn set_due(due: PlanDate) {
-    if changes.edit_plan(plan => plan.due = due) { @is_begun = false }
+    if changes.edit_plan(plan => plan.due = due) { @typing.end() }
   }
 
-  if @is_begun { <CloseIfReplaced on.close={@is_begun = false}/> }
   <section class="card stack">
     <h2>"Deadline"</h2>
     // The date waits for its button, since a half-typed one would be taken for a real change.
     <form
       class="inline"
       key="{store.current.id} {store.current.due}"
-      on.input={@is_begun = true}
+      on.input={@typing.begin()}
       on.submit={set_due(form)}
     >
       <label>"The hull is due on" <input name="due" type="date" value={store.current.due}/></label>
@@ -47,17 +46,11 @@ view Deadline() {
 }
 
 view LeadTimes() {
-  var is_begun = false
+  live typing = half_typed()
 
-  if @is_begun { <CloseIfReplaced on.close={@is_begun = false}/> }
   <section class="card stack">
     <h2>"The mill's lead times, in calendar days"</h2>
-    <div
-      class="grades"
-      key={store.current.id}
-      on.input={@is_begun = true}
-      on.change={@is_begun = false}
-    >
+    <div class="grades" key={store.current.id} on.input={@typing.begin()} on.change={@typing.end()}>
       for grade in Grade.all {
         <label>
           <span><span class="swatch grade-{grade.name}"></span>" {grade.label}"</span>
