@@ -27,7 +27,7 @@ pub data Preview {
 }
 
 pub fn Preview.between(before: Survey, after: Survey, today: Day) -> Preview {
-  (was, now) = (before.jobs[0], after.jobs[0])
+  (was, now) = (before.hull(), after.hull())
   var preview = Preview {
     weight_before: was.mass.kilograms,
     weight_after: now.mass.kilograms,

@@ -1,5 +1,5 @@
 // The stretch of days that the schedule shows, from the first order to the finished hull.
-import ../rules/calendar { Calendar, Day, date_of, week_of }
+import ../rules/calendar { Day, week_of }
 import ../rules/survey { Survey }
 
 // Both ends are included.
@@ -14,7 +14,7 @@ pub fn Span.around(days: [Day]) -> Span? { Span { first: try days.min(), last: t
 pub fn whole(survey: Survey) -> Span {
   starts = survey.needs.map(need => need.order_by) + survey.jobs.map(job => job.start)
   first = starts.min() else panic("there's always a hull")
-  Span { first: week_of(first), last: week_of(survey.jobs[0].finish) + 6 }
+  Span { first: week_of(first), last: week_of(survey.hull().finish) + 6 }
 }
 
 pub fn Span.percent(self, days: Int) -> F64 { 100.0 * F64(days) / F64(@days()) }

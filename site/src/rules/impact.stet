@@ -1,7 +1,7 @@
 // What a regrouping did to the lifts and to the steel's dates.
 import ./lifting { Check, Hook }
-import ./remedies { bare_hooks }
 import ./schedule { Need }
+import ./support { bare_hooks }
 import ./survey { Survey }
 import ./units { Id }
 

@@ -1,7 +1,7 @@
 // Works back from the day that the hull is due. Each stage ends on the working day before the next
 // one starts, and a piece's steel is in the yard on the working day before its own stage starts.
 import ./calendar { Day, working_days }
-import ./outline { Grade, Measure, Part, Piece, Stage, amount, part_total, pieces_in, total }
+import ./outline { Grade, Measure, Piece, Stage, amount, part_total, pieces_in, total }
 import ./plan { Plan, is_sound }
 import ./units { Id, LeadTime }
 

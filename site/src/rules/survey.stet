@@ -188,6 +188,8 @@ pub fn Job.is_flagged(self) -> Bool {
   @hoist is some(hoist) and hoist.check.verdict != :passes
 }
 
+pub fn Survey.hull(self) -> read Job { @jobs[0] }
+
 pub fn Survey.job(self, id: Id) -> read Job? {
   claim result == @jobs.filter(job => job.stage.id == id).first()
 

@@ -5,7 +5,7 @@ import ../today
 import ../words
 
 pub view Figures() {
-  live whole = store.results.jobs[0].mass
+  live whole = store.results.hull().mass
 
   <dl class="figures">
     <div id="hull-weight">

@@ -4,7 +4,7 @@ import ../drawing/lift_scene { Scene }
 import ../drawing/shapes { center_of }
 import ../rules/lifting { Hook, Lift }
 import ../rules/outline { Stage }
-import ../rules/remedies
+import ../rules/support
 import ../rules/survey { Hoist, Job, hoist_for }
 import ../rules/units { Id, Meters }
 import ../selection
@@ -94,7 +94,7 @@ pub view LiftCard(job: Job, lift: Lift) {
         />
       }
     </svg>
-    <BareHooks hooks={remedies.bare_hooks(Stage { ..job.stage, lift: @shown.lift })}/>
+    <BareHooks hooks={support.bare_hooks(Stage { ..job.stage, lift: @shown.lift })}/>
     <p class="muted">"Drag a hook to shift the load. Each also carries {lift.gear} t of gear."</p>
   </section>
 }

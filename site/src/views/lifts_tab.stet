@@ -2,7 +2,7 @@
 import fields
 import extra/data_table { column }
 import ../navigation
-import ../rules/remedies
+import ../rules/support
 import ../rules/survey { Job }
 import ../rules/units { Id, Tonnes }
 import ../store
@@ -69,7 +69,7 @@ pub view LiftsTab() {
         "load_b" => <Gauge hoist={hoist} hook={:b}/>
         else => <div>
           <VerdictBadge verdict={hoist.check.verdict}/>
-          <BareHooks hooks={remedies.bare_hooks(job.stage)}/>
+          <BareHooks hooks={support.bare_hooks(job.stage)}/>
         </div>
       }
     }

@@ -106,7 +106,7 @@ view Journey(need: Need) {
         note={words.working_days(job.stage.days)}
       />
     }
-    <Step day={store.results.jobs[0].finish} title="The hull is finished" note=""/>
+    <Step day={store.results.hull().finish} title="The hull is finished" note=""/>
   </ol>
 }
 

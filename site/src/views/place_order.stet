@@ -5,7 +5,6 @@ import ../changes
 import ../rules/marking
 import ../rules/orders { Order }
 import ../rules/units { LeadTime, PlanDate }
-import ../store
 import ../today
 import ../words
 import ./closing { CloseIfEdited }
