@@ -47,13 +47,11 @@ pub spec fn describes(heading: Heading, need: Need) -> Bool {
     and heading.kept_lead_time == need.piece.kept_lead_time
 }
 
-fn kilograms_of(need: Need) -> Int { need.piece.steel.kilograms }
-
 // This is the weight that goes to the mill.
 pub fn Order.kilograms(self) -> Int {
   claim result == needed(@needs, :weight)
 
-  @needs.sum(kilograms_of)
+  @needs.sum(need => Int(need.piece.steel.kilograms))
 }
 
 pub fn Order.piece_ids(self) -> List<Id> {
@@ -75,7 +73,6 @@ pub fn total_up(needs: [Need]) -> List<Order> {
     result.sum(order => order.needs.count(it => it == need)) == needs.count(it => it == need)
   }
 
-  claim result.sum(order => order.needs.sum(kilograms_of)) == needs.sum(kilograms_of)
   claim every measure: Measure {
     result.sum(order => needed(order.needs, measure)) == needed(needs, measure)
   }

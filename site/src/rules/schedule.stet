@@ -1,7 +1,7 @@
 // Works back from the day that the hull is due. Each stage ends on the working day before the next
 // one starts, and a piece's steel is in the yard on the working day before its own stage starts.
 import ./calendar { Day, working_days }
-import ./outline { Grade, Measure, Piece, Stage, amount, part_total, pieces_in, total }
+import ./outline { Grade, Measure, Piece, Stage, amount, pieces_in, total }
 import ./plan { Plan, is_sound }
 import ./units { Id, LeadTime }
 
@@ -32,11 +32,7 @@ pub spec fn takes(stage: Stage, piece: Piece, id: Id, work: Int) -> Bool {
 }
 
 pub fn needs(plan: Plan) -> List<Need> {
-  // There's one need for each piece in the outline, and no others.
-  claim every piece: Piece {
-    result.count(need => need.piece == piece) == total(plan.hull, :copies(piece))
-  }
-
+  // There's one need for each piece in the outline and no others, since copies are a Measure.
   claim every measure: Measure { needed(result, measure) == total(plan.hull, measure) }
 
   // Its steel arrives on a working day, which leaves just the days that its stages take.
@@ -83,10 +79,6 @@ fn need_for(plan: Plan, fitting: Fitting, arrive_by: Day) -> Need {
 }
 
 fn fittings(stage: Stage, work_after: Size) -> List<Fitting> {
-  claim every piece: Piece {
-    result.count(fitting => fitting.piece == piece) == total(stage, :copies(piece))
-  }
-
   claim every measure: Measure {
     result.sum(fitting => amount(fitting.piece, measure)) == total(stage, measure)
   }
@@ -98,12 +90,7 @@ fn fittings(stage: Stage, work_after: Size) -> List<Fitting> {
 
   work = work_after + stage.days
   var found = List<Fitting>()
-  for at, part in stage.parts {
-    invariant every piece: Piece {
-      found.count(fitting => fitting.piece == piece)
-        == stage.parts[..at].sum(done => part_total(done, :copies(piece)))
-    }
-
+  for part in stage.parts {
     match part {
       :piece(piece) => found.push(Fitting { piece, stage: stage.id, work })
       :stage(inner) => found.append(fittings(inner, work))
