@@ -25,6 +25,7 @@ data Proposal { was: Plan, hull: Stage, preview: Preview }
 var proposal: Proposal? = none
 var problems: List<Problem> = []
 
+// Any change would make the preview wrong. Declaring this watch starts it.
 live watch = close_when(
   @proposal is some(shown) and shown.was != store.current,
   "The plan has changed in another tab, so the preview was closed and nothing was imported.",
